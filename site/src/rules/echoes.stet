@@ -1,0 +1,90 @@
+// What a flick of the wand sounds.
+import ./phrase { LoopLength, Note, Phrase }
+import ./wand { Delay, Wand }
+
+// A flick makes no sound at its own step, so it may be made during a silence.
+pub data Flick { step: Int, pitch: Int }
+
+// A sounded note, with the positions of the one flick and the one delay that it came from.
+pub data Echo { note: Note, flick: Int, delay: Int }
+
+pub fn landing(flick: Flick, delay: Delay, steps: LoopLength) -> Note {
+  claim 0 <= result.step < steps
+
+  // The note is exactly `delay.steps` after the flick, give or take whole turns of the loop.
+  claim (flick.step + delay.steps - result.step) % steps == 0
+  claim result.pitch == flick.pitch + delay.shift
+
+  Note { step: (flick.step + delay.steps).floor_mod(steps), pitch: flick.pitch + delay.shift }
+}
+
+// The flick that would sound this note by this delay.
+pub fn source(note: Note, delay: Delay, steps: LoopLength) -> Flick {
+  claim 0 <= result.step < steps
+  claim if 0 <= note.step < steps { landing(result, delay, steps) == note }
+
+  Flick { step: (note.step - delay.steps).floor_mod(steps), pitch: note.pitch - delay.shift }
+}
+
+// Whether the flick is in the loop, and none of its echoes lands on a silent step.
+pub fn is_allowed(flick: Flick, wand: Wand, phrase: Phrase) -> Bool {
+  0 <= flick.step < phrase.steps
+    and wand.delays.all(
+      delay => not phrase.silent_steps.has(landing(flick, delay, phrase.steps).step)
+    )
+}
+
+// The allowed flicks that would sound this note.
+pub fn flicks_reaching(note: Note, wand: Wand, phrase: Phrase) -> List<Flick> {
+  sources = wand.delays.map(delay => source(note, delay, phrase.steps))
+  sources.filter(flick => is_allowed(flick, wand, phrase))
+}
+
+spec fn is_traced(echo: Echo, flicks: [Flick], delays: [Delay], steps: LoopLength) -> Bool {
+  0 <= echo.flick < flicks.size
+    and 0 <= echo.delay < delays.size
+    and echo.note == landing(flicks[echo.flick], delays[echo.delay], steps)
+}
+
+spec fn count_from(echoes: [Echo], flick: Int, delay: Int) -> Int {
+  echoes.count(echo => echo.flick == flick and echo.delay == delay)
+}
+
+// Each echo is where its flick and its delay put it, and each such pair has exactly one echo.
+pub spec fn are_traced(
+  echoes: [Echo],
+  flicks: [Flick],
+  delays: [Delay],
+  steps: LoopLength,
+) -> Bool {
+  echoes.all(echo => is_traced(echo, flicks, delays, steps)) and every f in 0..flicks.size {
+    every d in 0..delays.size { count_from(echoes, f, d) == 1 }
+  }
+}
+
+pub fn echoes_of(flicks: [Flick], delays: [Delay], steps: LoopLength) -> List<Echo> {
+  claim are_traced(result, flicks, delays, steps)
+
+  var echoes = List<Echo>()
+  for flick in 0..flicks.size {
+    invariant every echo in echoes { is_traced(echo, flicks, delays, steps) }
+    invariant every f in 0..flicks.size {
+      every d in 0..delays.size {
+        count_from(echoes, f, d) == (if f < flick { 1 } else { 0 })
+      }
+    }
+
+    for delay in 0..delays.size {
+      invariant every echo in echoes { is_traced(echo, flicks, delays, steps) }
+      invariant every f in 0..flicks.size {
+        every d in 0..delays.size {
+          count_from(echoes, f, d) == (if f < flick or (f == flick and d < delay) { 1 } else { 0 })
+        }
+      }
+
+      echoes.push(Echo { note: landing(flicks[flick], delays[delay], steps), flick, delay })
+    }
+  }
+
+  echoes
+}

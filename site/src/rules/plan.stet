@@ -1,0 +1,43 @@
+// A set of flicks, and how what they sound compares with the phrase.
+import ./echoes { Echo, Flick, are_traced, echoes_of, is_allowed }
+import ./phrase { Note, Phrase }
+import ./wand { Wand }
+
+// All that the page draws, counts and plays comes from a Plan, so the brief's rules are stated
+// here.
+pub type Plan {
+  pub readonly phrase: Phrase,
+  pub readonly wand: Wand,
+  pub readonly flicks: List<Flick>,
+  pub readonly echoes: List<Echo>,
+  pub readonly missing: Set<Note>,
+  pub readonly strays: Set<Note>,
+}
+  claim are_traced(@echoes, @flicks, @wand.delays, @phrase.steps)
+  claim every echo in @echoes { not @phrase.silent_steps.has(echo.note.step) }
+  claim every note: Note {
+    @missing.has(note) == (@phrase.notes.has(note) and not is_sounded(note, @echoes))
+  }
+  claim every note: Note {
+    @strays.has(note) == (is_sounded(note, @echoes) and not @phrase.notes.has(note))
+  }
+
+spec fn is_sounded(note: Note, echoes: [Echo]) -> Bool {
+  any echo in echoes { echo.note == note }
+}
+
+// A search may propose any flicks at all. Those that would break a silence are dropped here.
+pub fn Plan.new(phrase: Phrase, wand: Wand, proposed: [Flick]) -> Plan {
+  claim identical(result.phrase, phrase) and identical(result.wand, wand)
+  claim result.flicks == proposed.filter(flick => is_allowed(flick, wand, phrase))
+
+  flicks = proposed.filter(flick => is_allowed(flick, wand, phrase))
+  echoes = echoes_of(flicks, wand.delays, phrase.steps)
+  sounded = Set.of(echoes.map(echo => echo.note))
+  missing = phrase.notes.difference(sounded)
+  strays = sounded.difference(phrase.notes)
+  Plan { phrase, wand, flicks, echoes, missing, strays }
+}
+
+// How many of the phrase's notes are sounded.
+pub fn Plan.covered(self) -> Int { @phrase.notes.size - @missing.size }
