@@ -1,0 +1,132 @@
+// The search for flicks. It only proposes them, and `Plan.new` is what holds them to the rules.
+//
+// Choosing the best flicks is a set cover problem, so this is a beam search. Each round adds one
+// flick to each of the best drafts so far, in every useful way, and keeps the best results.
+import ./echoes { Flick, flicks_reaching, landing }
+import ./phrase { Note, Phrase }
+import ./plan { Plan }
+import ./wand { Wand }
+
+pub const max_flicks = 16
+
+// About how many additions a round tries. The page searches at every stroke, so it has to be quick.
+const usual_effort = 12_000
+
+// What to do when no flicks sound the phrase exactly. A cost of 1000 outweighs any number of the
+// other kind of miss.
+pub table Aim   | label: Str      | missing_cost: Int | stray_cost: Int {
+  every_note    | "Every note"    | 1000              | 1
+  fewest_misses | "Fewest misses" | 1                 | 1
+  no_strays     | "No strays"     | 1                 | 1000
+}
+
+pub fn Aim.cost_of(self, plan: Plan) -> Int {
+  plan.missing.size * @missing_cost + plan.strays.size * @stray_cost
+}
+
+// A flick that's worth trying. Its notes are positions in `Puzzle.costs`.
+type Candidate { flick: Flick, notes: List<Int> }
+
+// `costs` says what sounding each note adds to a draft's cost, which is negative if it's wanted.
+type Puzzle { candidates: List<Candidate>, costs: List<Int> }
+
+// `chosen` holds positions in `Puzzle.candidates`, in order.
+type Draft { chosen: List<Int>, is_sounded: List<Bool>, cost: Int }
+
+type Addition { draft: Int, candidate: Int, cost: Int }
+
+// Returns the best plan that was found for each number of flicks, starting with none at all. A plan
+// is only listed if it beats all those with fewer flicks, so the last is the best.
+pub fn find_plans(phrase: Phrase, wand: Wand, aim: Aim, effort: Int = usual_effort) -> List<Plan> {
+  claim result.size >= 1
+  claim every plan in result {
+    identical(plan.phrase, phrase) and identical(plan.wand, wand)
+  }
+
+  puzzle = Puzzle(phrase, wand, aim)
+  best_drafts = puzzle.best_drafts(width: max(1, effort / max(1, puzzle.candidates.size)))
+  [Plan(phrase, wand, [])] + best_drafts.map(draft => Plan(phrase, wand, puzzle.flicks_of(draft)))
+}
+
+fn Puzzle.new(phrase: Phrase, wand: Wand, aim: Aim) -> Puzzle {
+  flicks = Set.of(phrase.notes_in_order().flat_map(note => flicks_reaching(note, wand, phrase)))
+  var positions = Map<Note, Int>(), candidates = List<Candidate>()
+  for flick in flicks {
+    // Two delays can land on the same note, if they're a whole loop apart.
+    var notes = Set<Int>()
+    for delay in wand.delays {
+      next_position = positions.size
+      notes.add(positions.get_or_insert(landing(flick, delay, phrase.steps), next_position))
+    }
+
+    candidates.push(Candidate { flick, notes: notes.keys() })
+  }
+
+  costs = positions.map((note, _) => if phrase.notes.has(note) {
+    -aim.missing_cost
+  } else {
+    aim.stray_cost
+  })
+
+  Puzzle { candidates, costs }
+}
+
+// The best draft of each round that improves on the rounds before it.
+fn Puzzle.best_drafts(self, width: Int) -> List<Draft> {
+  var beam: List<Draft> = [
+    Draft { chosen: [], is_sounded: List.filled(@costs.size, false), cost: 0 },
+  ]
+  var best = List<Draft>()
+  for _ in 0..max_flicks {
+    beam = @next_round(beam, width)
+    leader = beam.first() else break
+    if leader.cost < (best.last()?.cost else 0) { best.push(leader) }
+  }
+
+  best
+}
+
+// The cheapest drafts that have one more flick, with the best first.
+fn Puzzle.next_round(self, beam: [Draft], width: Int) -> List<Draft> {
+  var additions = @additions_to(beam)
+  additions.sort_by(addition => addition.cost)
+
+  var next = List<Draft>(), seen = Set<List<Int>>()
+  for addition in additions {
+    if next.size == width { break }
+    draft = beam[addition.draft]
+    chosen = (draft.chosen + [addition.candidate]).sorted()
+    if not seen.add(chosen) { continue }
+
+    var is_sounded = draft.is_sounded
+    for note in @candidates[addition.candidate].notes { is_sounded[note] = true }
+    next.push(Draft { chosen, is_sounded, cost: addition.cost })
+  }
+
+  next
+}
+
+// Every way to add a flick that sounds a wanted note which its draft lacks.
+fn Puzzle.additions_to(self, beam: [Draft]) -> List<Addition> {
+  var additions = List<Addition>()
+  for draft_index, draft in beam {
+    for candidate_index, candidate in @candidates {
+      var cost = draft.cost, is_useful = false
+      for note in candidate.notes {
+        if draft.is_sounded[note] { continue }
+        cost += @costs[note]
+        if @costs[note] < 0 { is_useful = true }
+      }
+
+      if is_useful {
+        additions.push(Addition { draft: draft_index, candidate: candidate_index, cost })
+      }
+    }
+  }
+
+  additions
+}
+
+fn Puzzle.flicks_of(self, draft: Draft) -> List<Flick> {
+  draft.chosen.map(index => @candidates[index].flick).sorted_by(flick => (flick.step, flick.pitch))
+}

@@ -1,0 +1,95 @@
+import random
+import ./helpers { phrase_of, wand_of }
+import ./phrase { LoopLength, pitch_count }
+
+// Each plan's flicks, missing notes and strays.
+fn tallies(phrase: Phrase, wand: Wand, aim: Aim) -> List<(Int, Int, Int)> {
+  find_plans(phrase, wand, aim).map(plan => (plan.flicks.size, plan.missing.size, plan.strays.size))
+}
+
+test "an empty phrase needs no flicks" (aim: Aim) {
+  expect tallies(Phrase(8), wand_of([(1, 0), (2, 0)]), aim) == [(0, 0, 0)]
+}
+
+test "the aim decides whether a note is worth its strays" {
+  // A run of three, a run of two, and a note by itself.
+  phrase = phrase_of(16, [(0, 0), (1, 0), (2, 0), (6, 3), (7, 3), (12, 5)])
+  wand = wand_of([(1, 0), (2, 0), (3, 0)])
+  expect tallies(phrase, wand, :no_strays) == [(0, 6, 0), (1, 3, 0)]
+  expect tallies(phrase, wand, :fewest_misses) == [(0, 6, 0), (1, 3, 0), (2, 1, 1)]
+  expect tallies(phrase, wand, :every_note) == [(0, 6, 0), (1, 3, 0), (2, 1, 1), (3, 0, 3)]
+}
+
+test "a note is left missing if reaching it would break a silence" {
+  phrase = phrase_of(8, [(3, 0)], silent_steps: [2, 4])
+  expect tallies(phrase, wand_of([(1, 0), (2, 0)]), :every_note) == [(0, 1, 0)]
+}
+
+type SmallStep = Int where 0 <= it < 6
+type SmallPitch = Int where 0 <= it < 2
+type SmallGap = Int where 1 <= it <= 6
+
+// The model tries every flick on the grid, and shares no code with the search or with Plan.
+fn model_cost(
+  phrase: Phrase,
+  wand: Wand,
+  aim: Aim,
+  sounded: Set<Note>,
+  from: Int,
+  left: Int,
+) -> Int {
+  var best = phrase.notes.count(note => not sounded.has(note)) * aim.missing_cost
+    + sounded.count(note => not phrase.notes.has(note)) * aim.stray_cost
+  if left == 0 { return best }
+  for cell in from..6 * 4 {
+    notes = wand.delays.map(delay => Note {
+      step: (cell + delay.steps) % 6,
+      pitch: cell / 6 - 1 + delay.shift,
+    })
+
+    if notes.any(note => phrase.silent_steps.has(note.step)) { continue }
+    best =
+      min(best, model_cost(phrase, wand, aim, Set.of(notes).union(sounded), cell + 1, left - 1))
+  }
+
+  best
+}
+
+test "on small phrases, the search does as well as trying every set of up to three flicks" (
+  notes: [(SmallStep, SmallPitch)],
+  silent: SmallStep?,
+  gaps: (SmallGap, SmallGap),
+  shifts: (SmallPitch, SmallPitch),
+  aim: Aim,
+) {
+  phrase = phrase_of(6, notes.map(((step, pitch)) => (Int(step), Int(pitch))), [silent else -1])
+  wand = wand_of([(1, 0), (1 + gaps.0, shifts.0), (1 + gaps.0 + gaps.1, -shifts.1)])
+  plans = find_plans(phrase, wand, aim)
+  for limit in 0..=3 {
+    found = plans.last_where(plan => plan.flicks.size <= limit) else panic("no plan")
+    expect aim.cost_of(found) == model_cost(phrase, wand, aim, Set(), 0, limit)
+  }
+}
+
+test "a phrase that eight flicks made is sounded exactly, by no more than eight" {
+  var rng = random.new(each(0..30))
+  wand =
+    wand_of([(2, 0), (rng.between(3, 5), rng.below(3)), (rng.between(6, 9), rng.below(3)), (12, 1)])
+  flicks = List.filled_by(8, _ => Flick { step: rng.below(32), pitch: rng.below(2) })
+  phrase = Phrase.from(32, Plan(Phrase(32), wand, flicks).strays.keys())
+  (count, missing, strays) = tallies(phrase, wand, :every_note).last() else panic("no plan")
+  expect count <= 8 and missing == 0 and strays == 0
+}
+
+test "the order in which notes were drawn makes no difference" (notes: [(SmallStep, SmallPitch)]) {
+  pairs = notes.map(((step, pitch)) => (Int(step), Int(pitch)))
+  wand = wand_of([(1, 0), (3, 1)])
+  expect find_plans(phrase_of(6, pairs), wand, :every_note).map(plan => plan.flicks)
+    == find_plans(phrase_of(6, pairs.reversed()), wand, :every_note).map(plan => plan.flicks)
+}
+
+test "a completely full phrase gets all the flicks there are, with none wasted" {
+  notes = List.filled_by(32 * pitch_count, cell => Note { step: cell % 32, pitch: cell / 32 })
+  wand = wand_of([(1, 0), (2, 1), (4, -1), (7, 2), (11, 0)])
+  expect tallies(Phrase.from(32, notes), wand, :every_note).last() == (16, 352 - 16 * 5, 0)
+}
