@@ -1,4 +1,5 @@
-import ./helpers { notes_of, phrase_of, wand_of }
+import ./examples { wand_of }
+import ./helpers { notes_of, phrase_of }
 
 fn flick(step: Int, pitch: Int) -> Flick { Flick { step, pitch } }
 

@@ -1,5 +1,6 @@
 import random
-import ./helpers { phrase_of, wand_of }
+import ./examples { wand_of }
+import ./helpers { phrase_of }
 import ./phrase { LoopLength, pitch_count }
 
 // Each plan's flicks, missing notes and strays.

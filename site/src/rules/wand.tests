@@ -1,4 +1,4 @@
-import ./helpers { wand_of }
+import ./examples { wand_of }
 
 test "a delay moves by itself" {
   wand = wand_of([(2, 0), (5, 1)])

@@ -1,0 +1,19 @@
+// Everything that the player has chosen. The flicks aren't here, since they follow from the rest.
+import ./phrase { Phrase }
+import ./scale { Scale }
+import ./search { Aim }
+import ./wand { Wand }
+
+pub const slowest_tempo = 40
+pub const fastest_tempo = 200
+
+// In beats a minute, where a beat is two steps.
+pub type Tempo = Int where slowest_tempo <= it <= fastest_tempo
+
+pub data Piece {
+  phrase: Phrase,
+  wand: Wand,
+  scale: Scale = :pentatonic,
+  tempo: Tempo = 130,
+  aim: Aim = :every_note,
+}
