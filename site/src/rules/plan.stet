@@ -41,3 +41,5 @@ pub fn Plan.new(phrase: Phrase, wand: Wand, proposed: [Flick]) -> Plan {
 
 // How many of the phrase's notes are sounded.
 pub fn Plan.covered(self) -> Int { @phrase.notes.size - @missing.size }
+
+pub fn Plan.echoes_on(self, note: Note) -> List<Echo> { @echoes.filter(echo => echo.note == note) }

@@ -30,6 +30,17 @@ pub fn Wand.from(delays: [Delay]) -> Wand? {
   if is_wand(delays) { Wand { delays } } else { none }
 }
 
+// How many steps after a flick its last repeat sounds.
+pub fn Wand.last_delay(self) -> Int {
+  @delays.map(delay => delay.steps).max() else panic("a wand has delays")
+}
+
+// Each delay and the next one, in the order that they sound.
+pub fn Wand.legs(self) -> List<(Delay, Delay)> {
+  sorted = @delays.sorted_by(delay => (delay.steps, delay.shift))
+  List.filled_by(sorted.size - 1, index => (sorted[index], sorted[index + 1]))
+}
+
 // Each of these changes gives none if the result wouldn't be a wand.
 
 pub fn Wand.with_delay_at(self, index: Int, steps: Int, shift: Int) -> Wand? {
@@ -53,8 +64,7 @@ pub fn Wand.with_repeat(self, repeat: Delay) -> Wand? { Wand.from(@delays + [rep
 
 // Adds a repeat in a free place, a little after the latest one if there's room.
 pub fn Wand.with_another_repeat(self) -> Wand? {
-  latest = try @delays.max_by(delay => delay.steps)
-  steps = min(latest.steps + 2, longest_delay)
+  steps = min(@last_delay() + 2, longest_delay)
   for shift in 0..=widest_shift {
     if @with_repeat(Delay { steps, shift }) is some(wand) { return wand }
   }

@@ -1,0 +1,50 @@
+// A row for each flick, with a fuse that runs from the flick to the steps where it sounds.
+import ../rules/echoes { Flick }
+import ../rules/plan { Plan }
+import ../rules/scale { Scale }
+import ./lane { At, EmptyLane, Lane, RowLabel, Thread, sparkle, tint_of }
+
+const row_height = 19
+
+pub view FlickLane(plan: Plan, scale: Scale) {
+  <Lane
+    id="flicks"
+    title="Flicks"
+    hint="Flick at each star. The wand sounds later, at the dots."
+    phrase={plan.phrase}
+  >
+    view figure() { {plan.flicks.size.with_noun("flick", "flicks")} }
+    if plan.flicks.is_empty() {
+      <EmptyLane>
+        if plan.phrase.notes.is_empty() {
+          "Draw a note above, and its flick will appear here."
+        } else {
+          "No flick helps. Try another aim or wand, or fewer silent steps."
+        }
+      </EmptyLane>
+    } else {
+      <svg width="100%" height={plan.flicks.size * row_height + 4}>
+        for index, flick in plan.flicks key index {
+          <Fuse plan={plan} scale={scale} index={index} flick={flick}/>
+        }
+      </svg>
+    }
+  </Lane>
+}
+
+view Fuse(plan: Plan, scale: Scale, index: Int, flick: Flick) {
+  live steps = plan.phrase.steps
+  live y = index * row_height + 11
+  live length = plan.wand.last_delay()
+
+  <g class="tint-{tint_of(index)}">
+    <RowLabel y={@y} text="{index + 1}·{scale.name_of(flick.pitch)}"/>
+    <Thread start={flick.step} length={@length} steps={@steps} from_y={@y} to_y={@y}/>
+    for echo in plan.echoes.filter(it => it.flick == index) key echo.delay {
+      <At class="spark" step={echo.note.step} steps={@steps} y={@y}>
+        <circle r={if echo.delay == 0 { 4.5 } else { 2.75 }}/>
+      </At>
+    }
+    <At class="flick" step={flick.step} steps={@steps} y={@y}><path d={sparkle}/></At>
+  </g>
+}

@@ -1,0 +1,56 @@
+// What the lanes have in common. Their drawings measure across in percentages and down in pixels,
+// so they stretch to any width while their marks and words keep their size.
+import ../rules/phrase { Phrase }
+
+const tint_count = 8
+
+pub const sparkle = "M 0 -9 Q 1.5 -1.5 9 0 Q 1.5 1.5 0 9 Q -1.5 1.5 -9 0 Q -1.5 -1.5 0 -9"
+
+// The number of a flick's tint in style.css.
+pub fn tint_of(flick: Int) -> Int { flick % tint_count }
+
+// The middle of a step's column.
+fn across(step: Int, steps: Int) -> Text {
+  "{((F64(step) + 0.5) * 100.0 / F64(steps)).to_fixed(3)}%"
+}
+
+pub view Lane(title: Str, hint: Str, phrase: Phrase, figure: view(), children: view(), ...section) {
+  <section aria-label={title} ...>
+    <header>
+      <h2>{title}</h2>
+      <span class="figure">figure()</span>
+      <span class="hint">{hint}</span>
+    </header>
+    <div class="track">
+      <div class="backdrop">
+        for step in 0..phrase.steps {
+          <div class.bar={step % 4 == 0} class.silent={phrase.silent_steps.has(step)}></div>
+        }
+      </div>
+      <div class="marks">children()</div>
+    </div>
+  </section>
+}
+
+// Draws its children with their origin in the middle of a step's column.
+pub view At(step: Int, steps: Int, y: Int, children: view(), ...svg) {
+  <svg x={across(step, steps)} y={y} ...>children()</svg>
+}
+
+pub view RowLabel(y: Int, text: Str) {
+  <text class="row-label" x="-7" y={y}>{text}</text>
+}
+
+// A line that runs for `length` steps. Where it leaves the loop's end, it comes back at its start.
+pub view Thread(start: Int, length: Int, steps: Int, from_y: Int, to_y: Int) {
+  <svg class="thread">
+    for turn in 0..=(start + length) / steps {
+      from = start - turn * steps
+      <line x1={across(from, steps)} y1={from_y} x2={across(from + length, steps)} y2={to_y}/>
+    }
+  </svg>
+}
+
+pub view EmptyLane(children: view()) {
+  <p class="nothing">children()</p>
+}

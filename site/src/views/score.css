@@ -1,0 +1,11 @@
+.score {
+  --gutter: 2.5rem;
+  container-type: inline-size;
+  overflow-x: auto;
+}
+
+.lanes {
+  display: grid;
+  gap: 0.5rem;
+  padding-bottom: 2px;
+}

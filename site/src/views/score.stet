@@ -1,0 +1,13 @@
+// The lanes, one above another, with a column for each step of the loop.
+import ../studio
+import ./echo_lane { EchoLane }
+import ./flick_lane { FlickLane }
+
+pub view Score() {
+  <div class="score">
+    <div class="lanes" style.min-width="{studio.phrase.steps * 19 + 40}px">
+      <FlickLane plan={studio.plan} scale={studio.scale}/>
+      <EchoLane plan={studio.plan} scale={studio.scale}/>
+    </div>
+  </div>
+}
