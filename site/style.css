@@ -49,3 +49,5 @@ h2 {
 .tint-5 { --tint: #8fa9ff }
 .tint-6 { --tint: #bfe86e }
 .tint-7 { --tint: #d5f3f2 }
+
+.dimmed { opacity: 0.22 }

@@ -1,3 +1,5 @@
+import widgets/toasts
+import widgets/tooltips
 import ./views/score { Score }
 
 view Page() {
@@ -15,5 +17,7 @@ view Page() {
         <Score/>
       </div>
     </main>
+    <tooltips.Tooltips delay={150ms}/>
+    <toasts.ToastList/>
   </div>
 }

@@ -3,7 +3,9 @@ import ../rules/echoes { Echo, Flick, landing }
 import ../rules/phrase { pitch_count }
 import ../rules/plan { Plan }
 import ../rules/scale { Scale }
-import ./lane { At, Lane, RowLabel, Thread, tint_of }
+import ../rules/words
+import ../spotlight
+import ./lane { Lane, Mark, RowLabel, Thread, tint_of }
 
 const row_height = 14
 const margin = 11
@@ -31,14 +33,14 @@ pub view EchoLane(plan: Plan, scale: Scale) {
         <Constellation plan={plan} index={index} flick={flick} highest={@highest}/>
       }
       for index, echo in plan.echoes key index {
-        <Orb plan={plan} echo={echo} y={down(echo.note.pitch, @highest)}/>
+        <Orb plan={plan} scale={scale} echo={echo} y={down(echo.note.pitch, @highest)}/>
       }
     </svg>
   </Lane>
 }
 
 view Constellation(plan: Plan, index: Int, flick: Flick, highest: Int) {
-  <g class="tint-{tint_of(index)}">
+  <g class="tint-{tint_of(index)}" class.dimmed={spotlight.is_dimmed(index)}>
     for leg, (from, to) in plan.wand.legs() key leg {
       <Thread
         start={landing(flick, from, plan.phrase.steps).step}
@@ -51,15 +53,22 @@ view Constellation(plan: Plan, index: Int, flick: Flick, highest: Int) {
   </g>
 }
 
-view Orb(plan: Plan, echo: Echo, y: Int) {
+view Orb(plan: Plan, scale: Scale, echo: Echo, y: Int) {
   // Echoes that land on the same note stand side by side.
   live sharers = plan.echoes_on(echo.note)
   live x = (2 * (@sharers.find(echo) else 0) + 1 - @sharers.size) * 6
 
-  <At class="echo tint-{tint_of(echo.flick)}" step={echo.note.step} steps={plan.phrase.steps} y={y}>
-    <g class.stray={plan.strays.has(echo.note)}>
+  <Mark
+    class="echo tint-{tint_of(echo.flick)}"
+    step={echo.note.step}
+    steps={plan.phrase.steps}
+    y={y}
+    flick={echo.flick}
+    story={words.echo(echo, plan, scale)}
+  >
+    <g class.stray={plan.strays.has(echo.note)} class.dimmed={spotlight.is_dimmed(echo.flick)}>
       <circle cx={@x} r={if echo.delay == 0 { 8.5 } else { 7.0 }}/>
       <text x={@x}>"{echo.flick + 1}"</text>
     </g>
-  </At>
+  </Mark>
 }

@@ -2,7 +2,9 @@
 import ../rules/echoes { Flick }
 import ../rules/plan { Plan }
 import ../rules/scale { Scale }
-import ./lane { At, EmptyLane, Lane, RowLabel, Thread, sparkle, tint_of }
+import ../rules/words
+import ../spotlight
+import ./lane { EmptyLane, Lane, Mark, RowLabel, Thread, sparkle, tint_of }
 
 const row_height = 19
 
@@ -37,14 +39,30 @@ view Fuse(plan: Plan, scale: Scale, index: Int, flick: Flick) {
   live y = index * row_height + 11
   live length = plan.wand.last_delay()
 
-  <g class="tint-{tint_of(index)}">
+  <g class="tint-{tint_of(index)}" class.dimmed={spotlight.is_dimmed(index)}>
     <RowLabel y={@y} text="{index + 1}·{scale.name_of(flick.pitch)}"/>
     <Thread start={flick.step} length={@length} steps={@steps} from_y={@y} to_y={@y}/>
     for echo in plan.echoes.filter(it => it.flick == index) key echo.delay {
-      <At class="spark" step={echo.note.step} steps={@steps} y={@y}>
+      <Mark
+        class="spark"
+        step={echo.note.step}
+        steps={@steps}
+        y={@y}
+        flick={index}
+        story={words.echo(echo, plan, scale)}
+      >
         <circle r={if echo.delay == 0 { 4.5 } else { 2.75 }}/>
-      </At>
+      </Mark>
     }
-    <At class="flick" step={flick.step} steps={@steps} y={@y}><path d={sparkle}/></At>
+    <Mark
+      class="flick"
+      step={flick.step}
+      steps={@steps}
+      y={@y}
+      flick={index}
+      story={words.flick(index, plan, scale)}
+    >
+      <path d={sparkle}/>
+    </Mark>
   </g>
 }

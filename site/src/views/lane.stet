@@ -1,6 +1,8 @@
 // What the lanes have in common. Their drawings measure across in percentages and down in pixels,
 // so they stretch to any width while their marks and words keep their size.
+import widgets/toasts
 import ../rules/phrase { Phrase }
+import ../spotlight
 
 const tint_count = 8
 
@@ -32,9 +34,23 @@ pub view Lane(title: Str, hint: Str, phrase: Phrase, figure: view(), children: v
   </section>
 }
 
-// Draws its children with their origin in the middle of a step's column.
-pub view At(step: Int, steps: Int, y: Int, children: view(), ...svg) {
-  <svg x={across(step, steps)} y={y} ...>children()</svg>
+// Draws its children with their origin in the middle of a step's column. When it's pointed at, it
+// tells its story and picks out its flick.
+pub view Mark(step: Int, steps: Int, y: Int, flick: Int?, story: Str, children: view(), ...svg) {
+  <svg
+    x={across(step, steps)}
+    y={y}
+    role="img"
+    aria-label={story}
+    data-tip={story}
+    on.pointerenter={spotlight.shine_on(flick)}
+    on.pointerleave={spotlight.shine_on(none)}
+    // A finger can't hover, so it never gets the tooltip.
+    on.pointerup={if event.touch { toasts.show(story) }}
+    ...
+  >
+    children()
+  </svg>
 }
 
 pub view RowLabel(y: Int, text: Str) {

@@ -1,5 +1,5 @@
 .score {
-  --gutter: 2.5rem;
+  --gutter: 44px;
   container-type: inline-size;
   overflow-x: auto;
 }

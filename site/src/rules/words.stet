@@ -1,0 +1,54 @@
+// The sentences that explain a plan. People count steps and flicks from 1.
+import ./echoes { Echo, flicks_reaching }
+import ./phrase { Note }
+import ./plan { Plan }
+import ./scale { Scale }
+import ./wand { Delay }
+
+pub fn note(note: Note, scale: Scale) -> Text {
+  "{scale.name_of(note.pitch)} at step {note.step + 1}"
+}
+
+pub fn delay_name(index: Int) -> Text {
+  if index == 0 { "Release" } else { "Repeat {index}" }
+}
+
+pub fn shift(degrees: Int) -> Text {
+  if degrees == 0 { "same pitch" } else if degrees > 0 { "{degrees} up" } else { "{-degrees} down" }
+}
+
+pub fn delay(delay: Delay) -> Text {
+  "{delay.steps.with_noun("step", "steps")} late, {shift(delay.shift)}"
+}
+
+pub fn flick(index: Int, plan: Plan, scale: Scale) -> Text {
+  made = plan.flicks[index]
+  "Flick {index + 1} ({note(Note { step: made.step, pitch: made.pitch }, scale)})"
+}
+
+pub fn echo(echo: Echo, plan: Plan, scale: Scale) -> Text {
+  cause = plan.wand.delays[echo.delay]
+  is_wrapped = plan.flicks[echo.flick].step + cause.steps >= plan.phrase.steps
+  "{flick(echo.flick, plan, scale)} + {delay_name(echo.delay)} ({delay(cause)})"
+    + " = {note(echo.note, scale)}{if is_wrapped { ", round the loop" } else { "" }}"
+}
+
+pub fn stray(stray: Note, plan: Plan, scale: Scale) -> Text {
+  "Stray: {plan.echoes_on(stray).map(it => echo(it, plan, scale)).join(". Also ")}"
+}
+
+pub fn missing(missing: Note, plan: Plan, scale: Scale) -> Text {
+  "Missing: {note(missing, scale)}. {why_missing(missing, plan)}"
+}
+
+fn why_missing(missing: Note, plan: Plan) -> Text {
+  extra_strays = flicks_reaching(missing, plan.wand, plan.phrase).map(extra => {
+    Plan(plan.phrase, plan.wand, plan.flicks + [extra]).strays.size - plan.strays.size
+  })
+
+  match extra_strays.min() {
+    none => "Every flick that reaches it would also sound in a silent step."
+    some(0) => "It would take one more flick."
+    some(count) => "It would take one more flick, and add {count.with_noun("stray", "strays")}."
+  }
+}

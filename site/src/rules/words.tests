@@ -1,0 +1,21 @@
+import ./echoes { Flick }
+import ./examples { wand_of }
+import ./helpers { phrase_of }
+
+test "an echo is traced to its flick and its delay" {
+  plan = Plan(phrase_of(8, []), wand_of([(1, 0), (2, -2)]), [Flick { step: 6, pitch: 4 }])
+  expect plan.echoes.map(it => echo(it, plan, :major)) == [
+    "Flick 1 (G4 at step 7) + Release (1 step late, same pitch) = G4 at step 8",
+    "Flick 1 (G4 at step 7) + Repeat 1 (2 steps late, 2 down) = E4 at step 1, round the loop",
+  ]
+}
+
+test "a missing note says what it would take" {
+  phrase = phrase_of(12, [(1, 0), (4, 0), (5, 0), (9, 0)], silent_steps: [0, 2])
+  plan = Plan(phrase, wand_of([(1, 0), (2, 0)]), [])
+  expect [1, 5, 9].map(step => missing(Note { step, pitch: 0 }, plan, :major)) == [
+    "Missing: C4 at step 2. Every flick that reaches it would also sound in a silent step.",
+    "Missing: C4 at step 6. It would take one more flick.",
+    "Missing: C4 at step 10. It would take one more flick, and add 1 stray.",
+  ]
+}

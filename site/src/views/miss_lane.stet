@@ -1,0 +1,62 @@
+// Where the echoes and the phrase disagree, with the missing notes above the strays.
+import ../rules/phrase { Note }
+import ../rules/plan { Plan }
+import ../rules/scale { Scale }
+import ../rules/words
+import ./lane { Lane, Mark, RowLabel }
+
+const row_height = 19
+
+table Miss | label: Str {
+  missing  | "Missing"
+  stray    | "Stray"
+}
+
+// Misses on the same step are stacked, with the highest on top.
+fn row_of(note: Note, notes: Set<Note>) -> Int {
+  notes.count(other => other.step == note.step and other.pitch > note.pitch)
+}
+
+fn rows_for(notes: Set<Note>) -> Int { (notes.map(note => row_of(note, notes)).max() else 0) + 1 }
+
+fn hint_for(plan: Plan) -> Str {
+  if plan.missing.size + plan.strays.size > 0 {
+    "Point at a miss to see why it happens."
+  } else if plan.flicks.is_empty() {
+    "There's nothing to miss yet."
+  } else {
+    "✦ A perfect spell: the echoes are exactly your phrase."
+  }
+}
+
+pub view MissLane(plan: Plan, scale: Scale) {
+  <Lane id="misses" title="Misses" hint={hint_for(plan)} phrase={plan.phrase}>
+    view figure() {
+      "{plan.missing.size} missing, {plan.strays.size.with_noun("stray", "strays")}"
+    }
+    <Misses kind={:missing} notes={plan.missing} plan={plan} scale={scale}/>
+    <Misses kind={:stray} notes={plan.strays} plan={plan} scale={scale}/>
+  </Lane>
+}
+
+view Misses(kind: Miss, notes: Set<Note>, plan: Plan, scale: Scale) {
+  <svg width="100%" height={rows_for(notes) * row_height + 3}>
+    <RowLabel y={11} text={kind.label}/>
+    for note in notes.keys() key (note.step, note.pitch) {
+      <Mark
+        class="miss-{kind.name}"
+        step={note.step}
+        steps={plan.phrase.steps}
+        y={row_of(note, notes) * row_height + 11}
+        flick={plan.echoes_on(note).first()?.flick}
+        story={match kind {
+          :missing => words.missing(note, plan, scale)
+          :stray => words.stray(note, plan, scale)
+        }}
+      >
+        <rect x="-11.5" y="-8" width="23" height="16" rx={if kind == :stray { 8 } else { 3 }}/>
+        <text>{scale.name_of(note.pitch)}</text>
+      </Mark>
+    }
+  </svg>
+}
