@@ -1,5 +1,7 @@
+import icons { Icon }
 import widgets/toasts
 import widgets/tooltips
+import ./studio
 import ./views/score { Score }
 
 view Page() {
@@ -11,6 +13,24 @@ view Page() {
           "Write the rhythm you want to hear. The page finds the few flicks whose echoes play it."
         </p>
       </hgroup>
+      <div class="row">
+        <button
+          class="ghost icon"
+          aria-label="Undo"
+          disabled={not studio.can_undo}
+          on.click={studio.undo()}
+        >
+          <Icon name={icons.undo_2}/>
+        </button>
+        <button
+          class="ghost icon"
+          aria-label="Redo"
+          disabled={not studio.can_redo}
+          on.click={studio.redo()}
+        >
+          <Icon name={icons.redo_2}/>
+        </button>
+      </div>
     </header>
     <main>
       <div class="panel">

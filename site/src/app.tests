@@ -6,7 +6,7 @@ with test_tabs
 // The first lesson's wand has the delays 2, 5, 8 and 12, with the shifts 0, 2, 4 and 1.
 test "the page opens on a phrase that four flicks cover" {
   tab = open_tab("/")
-  expect figures(tab) == ["4 flicks", "15 of 15 covered", "0 missing, 1 stray"]
+  expect figures(tab) == ["15 notes", "4 flicks", "15 of 15 covered", "0 missing, 1 stray"]
   expect tab.texts(css("#flicks .row-label")) == ["1·A4", "2·C5", "3·C4", "4·G4"]
   expect steps_of(tab, ".flick") == [5, 7, 13, 15]
 }

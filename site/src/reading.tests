@@ -14,3 +14,7 @@ pub fn steps_of(tab: BrowserTab, selector: Str, steps: Int = 16) -> List<Int> {
 
   found
 }
+
+pub fn is_pressed(tab: BrowserTab, label: Str) -> Bool {
+  tab.attribute(label, "aria-pressed") == "true"
+}

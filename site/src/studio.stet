@@ -1,8 +1,20 @@
-// The piece that's being worked on, and the plan that follows from it.
+// The piece that's being worked on, its history, and the plan that follows from it.
+import extra/undo { History }
 import ./rules/examples { examples }
+import ./rules/phrase { Note, Phrase }
+import ./rules/piece { Piece }
 import ./rules/search { find_plans }
 
-pub var piece = examples[0].piece
+var kept = examples[0].piece
+var history = History<Piece>.new()
+
+// While a gesture such as a drag goes on, this is what the piece will be if it's finished. So a
+// whole gesture is one step to undo, and one that's interrupted leaves nothing behind.
+var draft: Piece? = none
+
+pub live piece = @draft else @kept
+pub live can_undo = @history.can_undo()
+pub live can_redo = @history.can_redo()
 
 pub live phrase = @piece.phrase
 pub live wand = @piece.wand
@@ -12,3 +24,46 @@ pub live scale = @piece.scale
 // The plans are derived and never stored, so they can't be for an older phrase or wand.
 pub live plans = find_plans(@phrase, @wand, @aim)
 pub live plan = @plans[@plans.size - 1]
+
+// Makes a change that can be undone, and ends any gesture.
+pub fn change(take next: Piece) {
+  @draft = none
+  if next == @kept { return }
+  @history.record(@kept)
+  @kept = next
+}
+
+// In the middle of a gesture, this takes back only the gesture.
+pub fn undo() {
+  if @draft.take() is none { @history.undo(edit @kept) }
+}
+
+pub fn redo() {
+  @draft = none
+  @history.redo(edit @kept)
+}
+
+pub fn begin_gesture() { @draft = @piece }
+
+// This does nothing if the gesture has been ended by something else, such as Undo.
+pub fn preview(take next: Piece) {
+  if @draft is some(shown) and shown != next { @draft = next }
+}
+
+pub fn preview_phrase(take next: Phrase) { preview(Piece { ..@piece, phrase: next }) }
+
+pub fn end_gesture(is_kept: Bool) {
+  if @draft.take() is some(next) and is_kept { change(next) }
+}
+
+pub fn toggle_note(note: Note) {
+  var next = @piece
+  next.phrase.toggle(note)
+  change(next)
+}
+
+pub fn toggle_silence(step: Int) {
+  var next = @piece
+  next.phrase.toggle_silence(step)
+  change(next)
+}

@@ -41,6 +41,10 @@ pub fn Phrase.draw(edit self, note: Note) {
 
 pub fn Phrase.erase(edit self, note: Note) { @notes.swap_remove(note) }
 
+pub fn Phrase.toggle(edit self, note: Note) {
+  if @notes.has(note) { @erase(note) } else { @draw(note) }
+}
+
 // Marks a step as silent, which erases its notes.
 pub fn Phrase.silence(edit self, step: Int) {
   if step < 0 or step >= @steps { return }

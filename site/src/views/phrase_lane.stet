@@ -1,0 +1,144 @@
+// The grid on which the phrase is drawn, under a row of step numbers that mark silences.
+import widgets/toasts
+import ../rules/phrase { Note, pitch_count }
+import ../rules/stroke { Stroke }
+import ../rules/words
+import ../spotlight
+import ../studio
+import ./lane { Lane, tint_of }
+
+// To the arrow keys, the step numbers are one more row above the highest pitch.
+const ruler_row = pitch_count
+
+// The one cell that Tab stops at.
+var cursor = Note { step: 0, pitch: 0 }
+live tab_stop = Note { ..@cursor, step: min(@cursor.step, studio.phrase.steps - 1) }
+
+var stroke: Stroke? = none
+var pointer_id = 0
+
+fn begin_stroke(event: PointerEvent, cell: Note) {
+  if event.button != 0 or (@stroke is not none and event.id != @pointer_id) { return }
+  respond_to_press(cell)
+  var phrase = studio.phrase
+  @stroke = Stroke.begin(edit phrase, cell)
+  @pointer_id = event.id
+  studio.begin_gesture()
+  studio.preview_phrase(phrase)
+}
+
+fn extend_stroke(event: PointerEvent) {
+  if event.id != @pointer_id { return }
+  if edit @stroke is some(stroke) {
+    var phrase = studio.phrase
+    stroke.extend(edit phrase, cell_under(event))
+    studio.preview_phrase(phrase)
+  }
+}
+
+fn end_stroke(event: PointerEvent, is_kept: Bool) {
+  if event.id == @pointer_id and @stroke.take() is not none { studio.end_gesture(is_kept) }
+}
+
+// A pointer that has left the grid is on a cell just outside it, where nothing can be drawn.
+fn cell_under(event: PointerEvent) -> Note {
+  steps = studio.phrase.steps
+  row = (event.y / event.height * F64(pitch_count)).floor().to_int_clamped(-1, pitch_count)
+  step = (event.x / event.width * F64(steps)).floor().to_int_clamped(-1, steps)
+  Note { step, pitch: pitch_count - 1 - row }
+}
+
+fn respond_to_press(cell: Note) {
+  if studio.phrase.silent_steps.has(cell.step) {
+    toasts.show("Step {cell.step + 1} is silent. Press its number to allow notes there.")
+  }
+}
+
+fn move_cursor(event: KeyEvent) {
+  (right, up) = match event.key {
+    "ArrowLeft" => (-1, 0)
+    "ArrowRight" => (1, 0)
+    "ArrowUp" => (0, 1)
+    "ArrowDown" => (0, -1)
+    else => return
+  }
+
+  event.prevent_default()
+  step = (@tab_stop.step + right).floor_mod(studio.phrase.steps)
+  Window.focus("cell-{step}-{(@tab_stop.pitch + up).clamp(0, ruler_row)}")
+}
+
+pub view PhraseLane() {
+  <Lane
+    id="phrase"
+    title="Your phrase"
+    hint="Click or drag to draw. Press a step's number to keep it silent."
+    phrase={studio.phrase}
+    on.keydown={move_cursor(event)}
+  >
+    view figure() { {studio.phrase.notes.size.with_noun("note", "notes")} }
+    <div class="cells ruler">
+      for step in 0..studio.phrase.steps { <StepNumber step={step}/> }
+    </div>
+    // The empty handler makes the grid follow a stroke past its edges.
+    <div
+      class="grid"
+      on.pointerdown={}
+      on.pointermove={extend_stroke(event)}
+      on.pointerup={end_stroke(event, true)}
+      on.pointercancel={end_stroke(event, false)}
+    >
+      for pitch in reverse 0..pitch_count {
+        <div class="cells" class.root={pitch % studio.scale.semitones.size == 0}>
+          <span aria-hidden="true">{studio.scale.name_of(pitch)}</span>
+          for step in 0..studio.phrase.steps { <Cell cell={Note { step, pitch }}/> }
+        </div>
+      }
+    </div>
+  </Lane>
+}
+
+view StepNumber(step: Int) {
+  <GridButton
+    cell={Note { step, pitch: ruler_row }}
+    aria-label="Keep step {step + 1} silent"
+    aria-pressed={studio.phrase.silent_steps.has(step)}
+    on.click={studio.toggle_silence(step)}
+  >
+    "{step + 1}"
+  </GridButton>
+}
+
+view Cell(cell: Note) {
+  live flick = studio.plan.echoes_on(cell).first()?.flick
+
+  <GridButton
+    cell={cell}
+    class="cell tint-{tint_of(@flick else 0)}"
+    class.missing={studio.plan.missing.has(cell)}
+    class.stray={studio.plan.strays.has(cell)}
+    class.dimmed={@flick is some(index) and spotlight.is_dimmed(index)}
+    aria-label={words.note(cell, studio.scale)}
+    aria-pressed={studio.phrase.notes.has(cell)}
+    on.pointerdown={begin_stroke(event, cell)}
+    on.click={
+      // A pointer's click has already been handled as a stroke, so this is only for a key's.
+      if event.click_count > 0 { return }
+      respond_to_press(cell)
+      studio.toggle_note(cell)
+    }
+  >
+    ""
+  </GridButton>
+}
+
+view GridButton(cell: Note, children: view(), ...button) {
+  <button
+    id="cell-{cell.step}-{cell.pitch}"
+    tabindex={if cell == @tab_stop { 0 } else { -1 }}
+    on.focus={@cursor = cell}
+    ...
+  >
+    children()
+  </button>
+}

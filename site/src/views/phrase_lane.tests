@@ -1,0 +1,85 @@
+import test_tabs { BrowserTab, css, open_tab }
+import ../reading { figures, is_pressed, steps_of }
+
+with test_tabs
+
+fn note_count(tab: BrowserTab) -> Text { figures(tab)[0] }
+
+test "drawing a note where the stray is makes the spell perfect, and a second click erases it" {
+  tab = open_tab("/")
+  tab.click(css(".cell.stray"))
+  expect is_pressed(tab, "C4 at step 15")
+  expect figures(tab) == ["16 notes", "4 flicks", "16 of 16 covered", "0 missing, 0 strays"]
+  expect tab.has_text(css("#misses"), "A perfect spell")
+  tab.click("C4 at step 15")
+  expect figures(tab) == ["15 notes", "4 flicks", "15 of 15 covered", "0 missing, 1 stray"]
+  expect not tab.has_text(css("#misses"), "A perfect spell")
+}
+
+test "no echo is drawn in a step that's been made silent, whichever it is" {
+  tab = open_tab("/")
+  for step in [1, 2, 3, 4, 5, 6, 7, 9, 10, 11, 12, 13, 14, 15] {
+    tab.click("Keep step {step} silent")
+    echoes = steps_of(tab, ".echo")
+    expect echoes.size > 0 and not echoes.any(it => [step, 8, 16].has(it))
+    tab.click("Undo")
+  }
+}
+
+test "a silent step takes no note, and says how to allow one" {
+  tab = open_tab("/")
+  tab.click("C4 at step 8")
+  expect note_count(tab) == "15 notes" and tab.is_disabled("Undo")
+  expect tab.has_text(css(".toast"), "Step 8 is silent.")
+  tab.click("Keep step 8 silent")
+  tab.click("C4 at step 8")
+  expect note_count(tab) == "16 notes"
+}
+
+fn start_dragging(tab: BrowserTab, from: Str, to: Str) {
+  tab.hover(from)
+  tab.pointer_down()
+  tab.point_at(to, 8.0, 8.0)
+}
+
+test "a quick drag draws a note on each step that isn't silent, and is undone as one" {
+  tab = open_tab("/")
+  start_dragging(tab, "C6 at step 6", "D5 at step 10")
+  tab.pointer_up()
+  expect ["C6 at step 6", "A5 at step 7", "E5 at step 9"].all(cell => is_pressed(tab, cell))
+  expect note_count(tab) == "18 notes"  // D5 at step 10 was there already.
+  tab.click("Undo")
+  expect note_count(tab) == "15 notes" and tab.is_disabled("Undo")
+  tab.click("Redo")
+  expect note_count(tab) == "18 notes" and tab.is_disabled("Redo")
+}
+
+test "a drag that starts on a note erases, and may be let go outside the grid" {
+  tab = open_tab("/")
+  start_dragging(tab, "G4 at step 1", "Keep step 1 silent")
+  tab.pointer_up()
+  tab.hover("D5 at step 3")
+  expect note_count(tab) == "13 notes" and not is_pressed(tab, "Keep step 1 silent")
+}
+
+test "a touch that's interrupted leaves nothing behind, and a second finger is ignored" {
+  tab = open_tab("/")
+  tab.finger_down("C6 at step 1", 8.0, 8.0)
+  tab.finger_down("C4 at step 5", 8.0, 8.0, finger: 2)
+  tab.finger_move("C6 at step 3", 8.0, 8.0)
+  expect note_count(tab) == "18 notes"
+  tab.cancel_touch()
+  expect note_count(tab) == "15 notes" and tab.is_disabled("Undo")
+  tab.tap("C6 at step 1")
+  expect note_count(tab) == "16 notes"
+}
+
+test "the arrow keys reach every cell and the step numbers" {
+  tab = open_tab("/")
+  tab.press_in("C6 at step 1", "right")
+  tab.press("enter")
+  expect is_pressed(tab, "C6 at step 2")
+  for key in ["up", "up", "left", "left", "enter"] { tab.press(key) }
+  expect not is_pressed(tab, "Keep step 16 silent")
+  expect tab.count(css("#phrase [tabindex='0']")) == 1
+}
