@@ -36,16 +36,14 @@ main {
   gap: 0.75rem;
 }
 
-.panel {
-  padding: 0.75rem 1rem;
-  border: 1px solid var(--border);
-  border-radius: 14px;
-  background: var(--card);
+aside {
+  display: grid;
+  grid-template-columns: repeat(auto-fit, minmax(min(20rem, 100%), 1fr));
+  gap: 0.75rem;
 }
 
 @media (max-width: 64rem) {
   .page { padding-inline: 0.5rem }
-  .panel { padding-inline: 0.625rem }
   header { padding-inline: 0.25rem }
   main { grid-template-columns: minmax(0, 1fr) }
 }

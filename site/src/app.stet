@@ -3,6 +3,7 @@ import widgets/toasts
 import widgets/tooltips
 import ./studio
 import ./views/score { Score }
+import ./views/wand_panel { WandPanel }
 
 view Page() {
   <div class="page dark">
@@ -36,6 +37,9 @@ view Page() {
       <div class="panel">
         <Score/>
       </div>
+      <aside>
+        <section id="wand" class="panel" aria-label="The wand"><WandPanel/></section>
+      </aside>
     </main>
     <tooltips.Tooltips delay={150ms}/>
     <toasts.ToastList/>

@@ -18,3 +18,6 @@ pub fn steps_of(tab: BrowserTab, selector: Str, steps: Int = 16) -> List<Int> {
 pub fn is_pressed(tab: BrowserTab, label: Str) -> Bool {
   tab.attribute(label, "aria-pressed") == "true"
 }
+
+// The release's delay, and then each repeat's delay and shift.
+pub fn wand_settings(tab: BrowserTab) -> Text { tab.texts(css("#wand output")).join(", ") }

@@ -4,6 +4,7 @@ import ./rules/examples { examples }
 import ./rules/phrase { Note, Phrase }
 import ./rules/piece { Piece }
 import ./rules/search { find_plans }
+import ./rules/wand { Wand }
 
 var kept = examples[0].piece
 var history = History<Piece>.new()
@@ -51,6 +52,7 @@ pub fn preview(take next: Piece) {
 }
 
 pub fn preview_phrase(take next: Phrase) { preview(Piece { ..@piece, phrase: next }) }
+pub fn preview_wand(take next: Wand) { preview(Piece { ..@piece, wand: next }) }
 
 pub fn end_gesture(is_kept: Bool) {
   if @draft.take() is some(next) and is_kept { change(next) }
@@ -67,3 +69,5 @@ pub fn toggle_silence(step: Int) {
   next.phrase.toggle_silence(step)
   change(next)
 }
+
+pub fn set_wand(take next: Wand) { change(Piece { ..@piece, wand: next }) }

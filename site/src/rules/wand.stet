@@ -43,7 +43,7 @@ pub fn Wand.legs(self) -> List<(Delay, Delay)> {
 
 // Each of these changes gives none if the result wouldn't be a wand.
 
-pub fn Wand.with_delay_at(self, index: Int, steps: Int, shift: Int) -> Wand? {
+fn Wand.with_delay_at(self, index: Int, steps: Int, shift: Int) -> Wand? {
   if index < 0 or index >= @delays.size { return none }
   var delays = copy @delays
   delays[index] = try Delay.from(steps, shift)
@@ -53,6 +53,16 @@ pub fn Wand.with_delay_at(self, index: Int, steps: Int, shift: Int) -> Wand? {
 pub fn Wand.nudged(self, index: Int, later: Int, higher: Int) -> Wand? {
   delay = try @delays.get(index)
   @with_delay_at(index, delay.steps + later, delay.shift + higher)
+}
+
+// Moves a delay as near to a place as the order of the release and its repeats allows.
+pub fn Wand.dragged(self, index: Int, steps: Int, shift: Int) -> Wand? {
+  if index > 0 {
+    return @with_delay_at(index, max(steps, @delays[0].steps + 1), shift)
+  }
+
+  first_repeat = try @delays[1..].map(delay => delay.steps).min()
+  @with_delay_at(0, min(steps, first_repeat - 1), 0)
 }
 
 pub fn Wand.without_repeat(self, index: Int) -> Wand? {

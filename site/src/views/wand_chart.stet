@@ -1,0 +1,113 @@
+// The wand and its delays, which can be dragged. Time runs to the right, and pitch upward.
+import ../rules/wand { longest_delay, widest_shift }
+import ../studio
+import ./lane { sparkle }
+
+const width = 304
+const height = 156
+const tip_x = 50
+const tip_y = 71
+const step_width = 15
+const shift_height = 12
+
+// The delay that's being dragged, and the pointer that has it.
+type Grip { index: Int, pointer_id: Int }
+
+var grip: Grip? = none
+
+fn x_of(steps: Int) -> Int { tip_x + steps * step_width }
+fn y_of(shift: Int) -> Int { tip_y - shift * shift_height }
+
+fn grab(event: PointerEvent, index: Int) {
+  if event.button != 0 { return }
+  @grip = Grip { index, pointer_id: event.id }
+  studio.begin_gesture()
+}
+
+fn drag(event: PointerEvent) {
+  held = @grip else return
+  if event.id != held.pointer_id { return }
+  scale = F64(width) / event.width
+  across = (event.x * scale - F64(tip_x)) / F64(step_width)
+  up = (F64(tip_y) - event.y * scale) / F64(shift_height)
+  steps = across.round().to_int_clamped(1, longest_delay)
+  shift = up.round().to_int_clamped(-widest_shift, widest_shift)
+  if studio.wand.dragged(held.index, steps, shift) is some(wand) { studio.preview_wand(wand) }
+}
+
+fn let_go(event: PointerEvent, is_kept: Bool) {
+  if @grip?.pointer_id != event.id { return }
+  @grip = none
+  studio.end_gesture(is_kept)
+}
+
+pub view WandChart() {
+  <svg
+    id="wand-chart"
+    viewBox="0 0 {width} {height}"
+    role="img"
+    aria-label="The wand's delays, which are also listed below"
+    on.pointermove={drag(event)}
+    on.pointerup={let_go(event, true)}
+    on.pointercancel={let_go(event, false)}
+  >
+    <Axes/>
+    <WandPicture/>
+    <line class="wait" x1={tip_x} y1={tip_y} x2={x_of(studio.wand.delays[0].steps)} y2={tip_y}/>
+    for leg, (from, to) in studio.wand.legs() key leg {
+      <line
+        class="leg"
+        x1={x_of(from.steps)}
+        y1={y_of(from.shift)}
+        x2={x_of(to.steps)}
+        y2={y_of(to.shift)}
+      />
+    }
+    for index, delay in studio.wand.delays key index {
+      <g
+        class="delay"
+        class.release={index == 0}
+        transform="translate({x_of(delay.steps)} {y_of(delay.shift)})"
+        on.pointerdown={grab(event, index)}
+        on.pointermove={}
+      >
+        <circle r="9"/>
+        <text>
+          if index == 0 { "R" } else { "{index}" }
+        </text>
+      </g>
+    }
+  </svg>
+}
+
+view Axes() {
+  <g class="axes">
+    for steps in 1..=longest_delay {
+      // The dashes are as far apart as the shifts, so there's a dot wherever a delay can go.
+      <line
+        class.bar={steps % 4 == 0}
+        x1={x_of(steps)}
+        y1={y_of(widest_shift)}
+        x2={x_of(steps)}
+        y2={y_of(-widest_shift) + 1}
+        stroke-dasharray="0 {shift_height}"
+      />
+      if steps % 4 == 0 { <text x={x_of(steps)} y={height - 11}>"{steps}"</text> }
+    }
+    <text x={tip_x + 6} y={height - 11}>"steps late"</text>
+    <text x={tip_x - 12} y={y_of(widest_shift)}>"higher"</text>
+    <text x={tip_x - 10} y={y_of(-widest_shift)}>"lower"</text>
+  </g>
+}
+
+// A crooked wand with a bandage. It's drawn from its tip, which is where a flick happens.
+view WandPicture() {
+  <g transform="translate({tip_x} {tip_y})">
+    <g class="wand">
+      <path class="shaft" d="M -28 32 L -15 21 L -2 3"/>
+      <path class="handle" d="M -41 44 L -29 33"/>
+      <path class="bandage" d="M -20 21 l 4 5 M -17.5 18.5 l 5 4 M -15 15.5 l 5 4"/>
+      <path class="tip" d={sparkle}/>
+    </g>
+  </g>
+}

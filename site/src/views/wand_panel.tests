@@ -1,0 +1,44 @@
+import test_tabs { css, open_tab }
+import ../reading { steps_of, wand_settings }
+
+with test_tabs
+
+test "a wand that's a step later all through is flicked a step sooner" {
+  tab = open_tab("/")
+  for name in ["Release", "Repeat 1", "Repeat 2", "Repeat 3"] { tab.click("{name} later") }
+  expect wand_settings(tab) == "3 late, 6 late, 2 up, 9 late, 4 up, 13 late, 1 up"
+  expect steps_of(tab, ".flick") == [4, 6, 12, 14]
+}
+
+test "the buttons stop at the wand's limits" {
+  tab = open_tab("/")
+  for label in ["Release sooner", "Repeat 2 higher", "Add a repeat"] {
+    tab.click(label)
+    expect tab.is_disabled(label)
+  }
+
+  for _ in 0..3 { tab.click("Remove repeat 1") }
+  tab.click("Repeat 1 lower")
+  expect wand_settings(tab) == "1 late, 14 late, 1 down"
+  expect tab.is_disabled("Remove repeat 1")
+}
+
+test "a dragged repeat snaps to whole steps, and the release stops short of it" {
+  tab = open_tab("/")
+  chart = css("#wand-chart")
+  tab.point_at(chart, 125.0, 47.0)
+  tab.pointer_down()
+  tab.point_at(chart, 200.0, 60.0)
+  tab.point_at(chart, 152.0, 110.0)
+  tab.pointer_up()
+  expect wand_settings(tab) == "2 late, 7 late, 3 down, 8 late, 4 up, 12 late, 1 up"
+
+  tab.point_at(chart, 80.0, 71.0)
+  tab.pointer_down()
+  tab.point_at(chart, 280.0, 20.0)
+  tab.pointer_up()
+  expect wand_settings(tab) == "6 late, 7 late, 3 down, 8 late, 4 up, 12 late, 1 up"
+
+  for _ in 0..2 { tab.click("Undo") }
+  expect tab.is_disabled("Undo")
+}
