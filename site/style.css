@@ -79,3 +79,18 @@ h2 {
 @media (max-width: 64rem) {
   .panel { padding-inline: 0.625rem }
 }
+
+/* A mark swells and glows as it sounds. */
+.ringing {
+  filter: brightness(1.25) drop-shadow(0 0 6px var(--tint, white));
+  transform-box: fill-box;
+  transform-origin: center;
+}
+
+@media (prefers-reduced-motion: no-preference) {
+  .ringing { animation: swell 220ms ease-out }
+}
+
+@keyframes swell {
+  from { scale: var(--swell, 1.7) }
+}

@@ -1,9 +1,13 @@
 import icons { Icon }
 import widgets/toasts
 import widgets/tooltips
+import ./speaker { Speaker, WebAudio }
 import ./studio
 import ./views/score { Score }
+import ./views/transport { Transport }
 import ./views/wand_panel { WandPanel }
+
+with Speaker = WebAudio {}
 
 view Page() {
   <div class="page dark">
@@ -35,6 +39,7 @@ view Page() {
     </header>
     <main>
       <div class="panel">
+        <Transport/>
         <Score/>
       </div>
       <aside>

@@ -2,7 +2,7 @@
 import extra/undo { History }
 import ./rules/examples { examples }
 import ./rules/phrase { Note, Phrase }
-import ./rules/piece { Piece }
+import ./rules/piece { Piece, Tempo }
 import ./rules/search { find_plans }
 import ./rules/wand { Wand }
 
@@ -71,3 +71,8 @@ pub fn toggle_silence(step: Int) {
 }
 
 pub fn set_wand(take next: Wand) { change(Piece { ..@piece, wand: next }) }
+
+pub fn slide_tempo(tempo: Tempo) {
+  begin_gesture()
+  preview(Piece { ..@piece, tempo })
+}

@@ -17,3 +17,5 @@ pub data Piece {
   tempo: Tempo = 130,
   aim: Aim = :every_note,
 }
+
+pub fn Piece.step_seconds(self) -> F64 { 30.0 / F64(@tempo) }

@@ -1,4 +1,5 @@
 // Every note that the wand sounds. A flick's notes are joined up, like a constellation.
+import ../player
 import ../rules/echoes { Echo, Flick, landing }
 import ../rules/phrase { pitch_count }
 import ../rules/plan { Plan }
@@ -66,7 +67,11 @@ view Orb(plan: Plan, scale: Scale, echo: Echo, y: Int) {
     flick={echo.flick}
     story={words.echo(echo, plan, scale)}
   >
-    <g class.stray={plan.strays.has(echo.note)} class.dimmed={spotlight.is_dimmed(echo.flick)}>
+    <g
+      class.stray={plan.strays.has(echo.note)}
+      class.dimmed={spotlight.is_dimmed(echo.flick) or not player.listening.hears(echo.delay)}
+      class.ringing={player.is_ringing(echo)}
+    >
       <circle cx={@x} r={if echo.delay == 0 { 8.5 } else { 7.0 }}/>
       <text x={@x}>"{echo.flick + 1}"</text>
     </g>

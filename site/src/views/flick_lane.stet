@@ -1,4 +1,5 @@
 // A row for each flick, with a fuse that runs from the flick to the steps where it sounds.
+import ../player
 import ../rules/echoes { Flick }
 import ../rules/plan { Plan }
 import ../rules/scale { Scale }
@@ -51,7 +52,11 @@ view Fuse(plan: Plan, scale: Scale, index: Int, flick: Flick) {
         flick={index}
         story={words.echo(echo, plan, scale)}
       >
-        <circle r={if echo.delay == 0 { 4.5 } else { 2.75 }}/>
+        <circle
+          class.ringing={player.is_ringing(echo)}
+          class.dimmed={not player.listening.hears(echo.delay)}
+          r={if echo.delay == 0 { 4.5 } else { 2.75 }}
+        />
       </Mark>
     }
     <Mark
@@ -62,7 +67,10 @@ view Fuse(plan: Plan, scale: Scale, index: Int, flick: Flick) {
       flick={index}
       story={words.flick(index, plan, scale)}
     >
-      <path d={sparkle}/>
+      <path
+        class.ringing={player.step == flick.step and player.listening != :as_drawn}
+        d={sparkle}
+      />
     </Mark>
   </g>
 }

@@ -45,6 +45,7 @@ header {
 
 .backdrop > div + div { border-left: 1px solid #ffffff09 }
 .backdrop > div + .bar { border-left-color: #ffffff22 }
+.playhead { background-color: #f5d27a21 }
 .silent { background-image: repeating-linear-gradient(135deg, #ffffff17 0 1px, transparent 1px 6px) }
 
 .marks { position: relative }

@@ -1,6 +1,7 @@
 // What the lanes have in common. Their drawings measure across in percentages and down in pixels,
 // so they stretch to any width while their marks and words keep their size.
 import widgets/toasts
+import ../player
 import ../rules/phrase { Phrase }
 import ../spotlight
 
@@ -26,7 +27,11 @@ pub view Lane(title: Str, hint: Str, phrase: Phrase, figure: view(), children: v
     <div class="track">
       <div class="backdrop">
         for step in 0..phrase.steps {
-          <div class.bar={step % 4 == 0} class.silent={phrase.silent_steps.has(step)}></div>
+          <div
+            class.playhead={player.step == step}
+            class.bar={step % 4 == 0}
+            class.silent={phrase.silent_steps.has(step)}
+          ></div>
         }
       </div>
       <div class="marks">children()</div>

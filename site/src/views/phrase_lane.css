@@ -23,8 +23,15 @@
 }
 
 button {
-  all: unset;
+  --swell: 1.3;
   position: relative;
+  min-height: 0;
+  padding: 0;
+  border: 0;
+  background: none;
+  box-shadow: none;
+  color: inherit;
+  font: inherit;
   border-radius: 5px;
   cursor: pointer;
 }

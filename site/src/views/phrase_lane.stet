@@ -1,5 +1,6 @@
 // The grid on which the phrase is drawn, under a row of step numbers that mark silences.
 import widgets/toasts
+import ../player
 import ../rules/phrase { Note, pitch_count }
 import ../rules/stroke { Stroke }
 import ../rules/words
@@ -110,14 +111,21 @@ view StepNumber(step: Int) {
 }
 
 view Cell(cell: Note) {
-  live flick = studio.plan.echoes_on(cell).first()?.flick
+  live echoes = studio.plan.echoes_on(cell)
+  live flick = @echoes.first()?.flick
+  live is_heard = if player.listening == :as_drawn {
+    studio.phrase.notes.has(cell)
+  } else {
+    @echoes.any(echo => player.listening.hears(echo.delay))
+  }
 
   <GridButton
     cell={cell}
     class="cell tint-{tint_of(@flick else 0)}"
     class.missing={studio.plan.missing.has(cell)}
     class.stray={studio.plan.strays.has(cell)}
-    class.dimmed={@flick is some(index) and spotlight.is_dimmed(index)}
+    class.dimmed={@flick is not none and @echoes.all(echo => spotlight.is_dimmed(echo.flick))}
+    class.ringing={@is_heard and player.step == cell.step}
     aria-label={words.note(cell, studio.scale)}
     aria-pressed={studio.phrase.notes.has(cell)}
     on.pointerdown={begin_stroke(event, cell)}

@@ -34,3 +34,12 @@ path { fill: none }
 .delay circle { fill: currentColor; stroke: currentColor; stroke-opacity: 0.16; stroke-width: 6 }
 .delay:hover circle { stroke-opacity: 0.4 }
 .delay text { fill: var(--sky); font-weight: 700 }
+
+@media (prefers-reduced-motion: no-preference) {
+  .flicking { animation: flick 150ms ease-out; transform-origin: -41px 44px }
+}
+
+@keyframes flick {
+  from { rotate: -28deg }
+  65% { rotate: 9deg }
+}

@@ -1,4 +1,5 @@
 // The wand and its delays, which can be dragged. Time runs to the right, and pitch upward.
+import ../player
 import ../rules/wand { longest_delay, widest_shift }
 import ../studio
 import ./lane { sparkle }
@@ -71,7 +72,12 @@ pub view WandChart() {
         on.pointerdown={grab(event, index)}
         on.pointermove={}
       >
-        <circle r="9"/>
+        <circle
+          r="9"
+          class.ringing={studio.plan.echoes.any(
+            echo => echo.delay == index and player.is_ringing(echo)
+          )}
+        />
         <text>
           if index == 0 { "R" } else { "{index}" }
         </text>
@@ -102,8 +108,11 @@ view Axes() {
 
 // A crooked wand with a bandage. It's drawn from its tip, which is where a flick happens.
 view WandPicture() {
+  live is_flicking =
+    player.listening != :as_drawn and studio.plan.flicks.any(flick => player.step == flick.step)
+
   <g transform="translate({tip_x} {tip_y})">
-    <g class="wand">
+    <g class="wand" class.flicking={@is_flicking}>
       <path class="shaft" d="M -28 32 L -15 21 L -2 3"/>
       <path class="handle" d="M -41 44 L -29 33"/>
       <path class="bandage" d="M -20 21 l 4 5 M -17.5 18.5 l 5 4 M -15 15.5 l 5 4"/>

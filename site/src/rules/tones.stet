@@ -1,0 +1,65 @@
+// What's heard at each step of the loop.
+import ./echoes { landing }
+import ./phrase { Note, Phrase }
+import ./plan { Plan }
+
+// Without its echoes, a spell is still released late, but isn't repeated. `as_drawn` leaves the
+// wand out, and plays the phrase for comparison.
+pub table Listening | label: Str       | hint: Str {
+  with_echoes       | "With echoes"    | "Hear all that the wand sounds"
+  without_echoes    | "Without echoes" | "Hear only each flick's late release"
+  as_drawn          | "As drawn"       | "Hear your phrase, with no wand"
+}
+
+// Whether the wand's delay at this position is heard.
+pub table Listening.hears(self, delay: Int) -> Bool {
+  :with_echoes    | _ => true
+  :without_echoes | 0 => true
+  _               | _ => false
+}
+
+// `delay` is the position of the delay that sounds it, or none if the wand doesn't.
+pub data Tone { pitch: Int, delay: Int? }
+
+spec fn is_from_wand(tone: Tone, step: Int, plan: Plan) -> Bool {
+  tone.delay is some(delay) and 0 <= delay < plan.wand.delays.size and any flick in plan.flicks {
+    landing(flick, plan.wand.delays[delay], plan.phrase.steps) == Note { step, pitch: tone.pitch }
+  }
+}
+
+pub fn tones_at(step: Int, plan: Plan, listening: Listening) -> List<Tone> {
+  claim every tone in result { listening == :as_drawn or is_from_wand(tone, step, plan) }
+  claim every echo in plan.echoes {
+    if listening == :with_echoes and echo.note.step == step {
+      result.has(Tone { pitch: echo.note.pitch, delay: echo.delay })
+    }
+  }
+
+  // However the player listens, nothing is struck in a silence.
+  claim if plan.phrase.silent_steps.has(step) { result.is_empty() }
+
+  if listening == :as_drawn {
+    notes = plan.phrase.notes.keys().filter(note => note.step == step)
+    return notes.map(note => Tone { pitch: note.pitch, delay: none })
+  }
+
+  echoes = plan.echoes.filter(echo => echo.note.step == step and listening.hears(echo.delay))
+  echoes.map(echo => Tone { pitch: echo.note.pitch, delay: echo.delay })
+}
+
+const longest_ring = 8
+
+// How many steps a tone that's struck here may ring for, so that it doesn't hang over a silence.
+pub fn ring_steps(step: Int, phrase: Phrase) -> Int {
+  claim 1 <= result <= longest_ring
+  claim every later in 1..result { not phrase.silent_steps.has((step + later) % phrase.steps) }
+  claim result == longest_ring or phrase.silent_steps.has((step + result) % phrase.steps)
+
+  for later in 1..longest_ring {
+    if phrase.silent_steps.has((step + later) % phrase.steps) { return later }
+  }
+
+  longest_ring
+}
+
+expect [2, 10, 15, 0].map(step => ring_steps(step, Phrase.from(16, [], [1]))) == [8, 7, 2, 1]
