@@ -4,6 +4,7 @@ import widgets/tooltips
 import ./speaker { Speaker, WebAudio }
 import ./studio
 import ./views/score { Score }
+import ./views/search_panel { SearchPanel }
 import ./views/transport { Transport }
 import ./views/wand_panel { WandPanel }
 
@@ -44,6 +45,7 @@ view Page() {
       </div>
       <aside>
         <section id="wand" class="panel" aria-label="The wand"><WandPanel/></section>
+        <section id="search" class="panel" aria-label="The search"><SearchPanel/></section>
       </aside>
     </main>
     <tooltips.Tooltips delay={150ms}/>

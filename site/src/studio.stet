@@ -3,7 +3,7 @@ import extra/undo { History }
 import ./rules/examples { examples }
 import ./rules/phrase { Note, Phrase }
 import ./rules/piece { Piece, Tempo }
-import ./rules/search { find_plans }
+import ./rules/search { Aim, FlickLimit, best_within, find_plans }
 import ./rules/wand { Wand }
 
 var kept = examples[0].piece
@@ -24,7 +24,7 @@ pub live scale = @piece.scale
 
 // The plans are derived and never stored, so they can't be for an older phrase or wand.
 pub live plans = find_plans(@phrase, @wand, @aim)
-pub live plan = @plans[@plans.size - 1]
+pub live plan = best_within(@plans, @piece.flick_limit)
 
 // Makes a change that can be undone, and ends any gesture.
 pub fn change(take next: Piece) {
@@ -76,3 +76,6 @@ pub fn slide_tempo(tempo: Tempo) {
   begin_gesture()
   preview(Piece { ..@piece, tempo })
 }
+
+pub fn set_aim(next: Aim) { change(Piece { ..@piece, aim: next }) }
+pub fn limit_flicks(limit: FlickLimit?) { change(Piece { ..@piece, flick_limit: limit }) }

@@ -1,7 +1,7 @@
 // Everything that the player has chosen. The flicks aren't here, since they follow from the rest.
 import ./phrase { Phrase }
 import ./scale { Scale }
-import ./search { Aim }
+import ./search { Aim, FlickLimit }
 import ./wand { Wand }
 
 pub const slowest_tempo = 40
@@ -16,6 +16,7 @@ pub data Piece {
   scale: Scale = :pentatonic,
   tempo: Tempo = 130,
   aim: Aim = :every_note,
+  flick_limit: FlickLimit? = none,
 }
 
 pub fn Piece.step_seconds(self) -> F64 { 30.0 / F64(@tempo) }

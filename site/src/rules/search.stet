@@ -9,6 +9,8 @@ import ./wand { Wand }
 
 pub const max_flicks = 16
 
+pub type FlickLimit = Int where 1 <= it <= max_flicks
+
 // About how many additions a round tries. The page searches at every stroke, so it has to be quick.
 const usual_effort = 12_000
 
@@ -38,7 +40,7 @@ type Addition { draft: Int, candidate: Int, cost: Int }
 // Returns the best plan that was found for each number of flicks, starting with none at all. A plan
 // is only listed if it beats all those with fewer flicks, so the last is the best.
 pub fn find_plans(phrase: Phrase, wand: Wand, aim: Aim, effort: Int = usual_effort) -> List<Plan> {
-  claim result.size >= 1
+  claim result.size >= 1 and result[0].flicks.is_empty()
   claim every plan in result {
     identical(plan.phrase, phrase) and identical(plan.wand, wand)
   }
@@ -46,6 +48,12 @@ pub fn find_plans(phrase: Phrase, wand: Wand, aim: Aim, effort: Int = usual_effo
   puzzle = Puzzle(phrase, wand, aim)
   best_drafts = puzzle.best_drafts(width: max(1, effort / max(1, puzzle.candidates.size)))
   [Plan(phrase, wand, [])] + best_drafts.map(draft => Plan(phrase, wand, puzzle.flicks_of(draft)))
+}
+
+// Chooses among the plans that `find_plans` returned.
+pub fn best_within(plans: [Plan], limit: FlickLimit?) -> Plan {
+  plans.last_where(plan => plan.flicks.size <= (limit else max_flicks))
+    else panic("the first plan has no flicks")
 }
 
 fn Puzzle.new(phrase: Phrase, wand: Wand, aim: Aim) -> Puzzle {

@@ -33,6 +33,14 @@ pub fn echo(echo: Echo, plan: Plan, scale: Scale) -> Text {
     + " = {note(echo.note, scale)}{if is_wrapped { ", round the loop" } else { "" }}"
 }
 
+pub fn misses(plan: Plan) -> Text {
+  "{plan.missing.size} missing, {plan.strays.size.with_noun("stray", "strays")}"
+}
+
+pub fn tally(plan: Plan) -> Text {
+  "{plan.flicks.size.with_noun("flick", "flicks")}: {misses(plan)}"
+}
+
 pub fn stray(stray: Note, plan: Plan, scale: Scale) -> Text {
   "Stray: {plan.echoes_on(stray).map(it => echo(it, plan, scale)).join(". Also ")}"
 }

@@ -31,9 +31,7 @@ fn hint_for(plan: Plan) -> Str {
 
 pub view MissLane(plan: Plan, scale: Scale) {
   <Lane id="misses" title="Misses" hint={hint_for(plan)} phrase={plan.phrase}>
-    view figure() {
-      "{plan.missing.size} missing, {plan.strays.size.with_noun("stray", "strays")}"
-    }
+    view figure() { {words.misses(plan)} }
     <Misses kind={:missing} notes={plan.missing} plan={plan} scale={scale}/>
     <Misses kind={:stray} notes={plan.strays} plan={plan} scale={scale}/>
   </Lane>
