@@ -1,10 +1,9 @@
-import icons { Icon }
 import widgets/toasts
 import widgets/tooltips
 import ./speaker { Speaker, WebAudio }
-import ./studio
 import ./views/score { Score }
 import ./views/search_panel { SearchPanel }
+import ./views/toolbar { Toolbar }
 import ./views/transport { Transport }
 import ./views/wand_panel { WandPanel }
 
@@ -19,24 +18,7 @@ view Page() {
           "Write the rhythm you want to hear. The page finds the few flicks whose echoes play it."
         </p>
       </hgroup>
-      <div class="row">
-        <button
-          class="ghost icon"
-          aria-label="Undo"
-          disabled={not studio.can_undo}
-          on.click={studio.undo()}
-        >
-          <Icon name={icons.undo_2}/>
-        </button>
-        <button
-          class="ghost icon"
-          aria-label="Redo"
-          disabled={not studio.can_redo}
-          on.click={studio.redo()}
-        >
-          <Icon name={icons.redo_2}/>
-        </button>
-      </div>
+      <Toolbar/>
     </header>
     <main>
       <div class="panel">

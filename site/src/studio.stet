@@ -1,8 +1,10 @@
 // The piece that's being worked on, its history, and the plan that follows from it.
 import extra/undo { History }
+import widgets/toasts
 import ./rules/examples { examples }
-import ./rules/phrase { Note, Phrase }
+import ./rules/phrase { LoopLength, Note, Phrase }
 import ./rules/piece { Piece, Tempo }
+import ./rules/scale { Scale }
 import ./rules/search { Aim, FlickLimit, best_within, find_plans }
 import ./rules/wand { Wand }
 
@@ -79,3 +81,16 @@ pub fn slide_tempo(tempo: Tempo) {
 
 pub fn set_aim(next: Aim) { change(Piece { ..@piece, aim: next }) }
 pub fn limit_flicks(limit: FlickLimit?) { change(Piece { ..@piece, flick_limit: limit }) }
+pub fn set_scale(next: Scale) { change(Piece { ..@piece, scale: next }) }
+
+pub fn clear_phrase() {
+  change(Piece { ..@piece, phrase: Phrase(@phrase.steps), flick_limit: none })
+}
+
+pub fn set_loop_length(steps: LoopLength) {
+  lost = @phrase.notes.count(note => note.step >= steps)
+  change(Piece { ..@piece, phrase: @phrase.resized(steps) })
+  if lost > 0 {
+    toasts.show("That cut off {lost.with_noun("note", "notes")}, which Undo will bring back.")
+  }
+}

@@ -4,6 +4,7 @@ import ./scale { Scale }
 import ./search { Aim, FlickLimit }
 import ./wand { Wand }
 
+pub const loop_lengths = [8, 12, 16, 24, 32]
 pub const slowest_tempo = 40
 pub const fastest_tempo = 200
 

@@ -1,0 +1,15 @@
+.toolbar {
+  display: flex;
+  flex-wrap: wrap;
+  align-items: center;
+  gap: 0.375rem;
+}
+
+select { width: auto }
+
+.tools { display: flex }
+
+@media (max-width: 34rem) {
+  select { flex: 1 1 6rem; min-width: 0 }
+  .tools { justify-content: space-around; width: 100% }
+}

@@ -1,0 +1,52 @@
+// The controls for the piece as a whole.
+import icons { Icon }
+import widgets/menus
+import ../rules/conjure { conjure }
+import ../rules/examples { examples }
+import ../rules/piece { loop_lengths }
+import ../rules/scale { Scale }
+import ../studio
+
+pub view Toolbar() {
+  <div class="toolbar">
+    <Spellbook/>
+    <select
+      aria-label="Loop length"
+      value={studio.phrase.steps}
+      on.change={studio.set_loop_length(value)}
+    >
+      for steps in loop_lengths { <option value="{steps}">"{steps} steps"</option> }
+    </select>
+    <select aria-label="Scale" value={studio.scale} on.change={studio.set_scale(value)}>
+      for scale in Scale.all { <option value={scale.name}>{scale.label}</option> }
+    </select>
+    <div class="tools">
+      <Tool label="Clear the phrase" on.click={studio.clear_phrase()}>
+        <Icon name={icons.eraser}/>
+      </Tool>
+      <Tool label="Undo" disabled={not studio.can_undo} on.click={studio.undo()}>
+        <Icon name={icons.undo_2}/>
+      </Tool>
+      <Tool label="Redo" disabled={not studio.can_redo} on.click={studio.redo()}>
+        <Icon name={icons.redo_2}/>
+      </Tool>
+    </div>
+  </div>
+}
+
+view Spellbook() {
+  <menus.Menu>
+    view label() { <Icon name={icons.book_open}/>"Spellbook" }
+    for example in examples {
+      <menus.MenuItem on.click={studio.change(example.piece)}>{example.title}</menus.MenuItem>
+    }
+    <hr/>
+    <menus.MenuItem on.click={studio.change(conjure(Random.below(1_000_000_000)))}>
+      <Icon name={icons.sparkles}/>"Conjure a new one"
+    </menus.MenuItem>
+  </menus.Menu>
+}
+
+view Tool(label: Str, children: view(), ...button) {
+  <button class="ghost icon" aria-label={label} data-tip={label} ...>children()</button>
+}
