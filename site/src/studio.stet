@@ -1,14 +1,18 @@
 // The piece that's being worked on, its history, and the plan that follows from it.
+import storage
 import extra/undo { History }
 import widgets/toasts
 import ./rules/examples { examples }
+import ./rules/notation
 import ./rules/phrase { LoopLength, Note, Phrase }
 import ./rules/piece { Piece, Tempo }
 import ./rules/scale { Scale }
 import ./rules/search { Aim, FlickLimit, best_within, find_plans }
 import ./rules/wand { Wand }
 
-var kept = examples[0].piece
+live saved = storage.slot<Text>("piece", "")
+
+var kept = notation.parse(@saved.value) else examples[0].piece
 var history = History<Piece>.new()
 
 // While a gesture such as a drag goes on, this is what the piece will be if it's finished. So a
@@ -34,16 +38,25 @@ pub fn change(take next: Piece) {
   if next == @kept { return }
   @history.record(@kept)
   @kept = next
+  save()
+}
+
+fn save() { @saved.set(notation.write(@kept)) }
+
+// Shows someone else's piece. The player's own stays saved until they change this one.
+pub fn visit(take shared: Piece) {
+  @draft = none
+  if shared != @kept { @history.record(replace(edit @kept, shared)) }
 }
 
 // In the middle of a gesture, this takes back only the gesture.
 pub fn undo() {
-  if @draft.take() is none { @history.undo(edit @kept) }
+  if @draft.take() is none and @history.undo(edit @kept) { save() }
 }
 
 pub fn redo() {
   @draft = none
-  @history.redo(edit @kept)
+  if @history.redo(edit @kept) { save() }
 }
 
 pub fn begin_gesture() { @draft = @piece }

@@ -1,5 +1,6 @@
 // Pieces to start from.
-import ./phrase { Note, Phrase }
+import ./notation
+import ./phrase { Phrase }
 import ./piece { Piece }
 import ./wand { Delay, Wand }
 
@@ -66,17 +67,7 @@ pub fn wand_of(pairs: [(Int, Int)]) -> Wand {
   Wand.from(pairs.map(((steps, shift)) => Delay { steps, shift })) else panic("not a wand")
 }
 
-// Each word is a step. It lists pitches as hexadecimal digits, or is "." if the step is empty, or
-// "_" if it's marked as silent.
+// Each word is a step, as notation.stet writes it.
 fn tune(text: Str) -> Phrase {
-  words = text.split(' ').list()
-  var phrase = Phrase(words.size)
-  for step, word in words {
-    if word == "_" { phrase.silence(step) }
-    for digit in word.bytes {
-      if digit.to_digit(16) is some(pitch) { phrase.draw(Note { step, pitch }) }
-    }
-  }
-
-  phrase
+  notation.parse_steps(text.split(' ').list()) else panic("not a phrase")
 }

@@ -5,6 +5,7 @@ import ../rules/conjure { conjure }
 import ../rules/examples { examples }
 import ../rules/piece { loop_lengths }
 import ../rules/scale { Scale }
+import ../sharing
 import ../studio
 
 pub view Toolbar() {
@@ -30,6 +31,7 @@ pub view Toolbar() {
       <Tool label="Redo" disabled={not studio.can_redo} on.click={studio.redo()}>
         <Icon name={icons.redo_2}/>
       </Tool>
+      <Tool label="Copy a link" on.click={sharing.copy_link()}><Icon name={icons.link}/></Tool>
     </div>
   </div>
 }

@@ -1,0 +1,34 @@
+import ./conjure { conjure }
+import ./examples { examples, wand_of }
+import ./helpers { phrase_of }
+
+const sample = "2:0,5:-1/35,.,2,_,4,.,a,./major/130/every_note/any"
+
+test "the sample means what it says" {
+  phrase = phrase_of(8, [(0, 3), (0, 5), (2, 2), (4, 4), (6, 10)], silent_steps: [3])
+  expect parse(sample) == Piece { wand: wand_of([(2, 0), (5, -1)]), phrase, scale: :major }
+}
+
+expect examples.all(example => parse(write(example.piece)) == example.piece)
+
+test "any piece reads back" (seed: Int, tempo: Tempo, aim: Aim, flick_limit: FlickLimit?) {
+  piece = Piece { ..conjure(seed), tempo, aim, flick_limit }
+  expect parse(write(piece)) == piece
+}
+
+test "text that's cut short is refused" { expect parse(sample[..each(0..sample.size)]) is none }
+
+test "text that breaks a limit is refused" {
+  (good, bad) = each(
+    ("2:0", "0:0"),
+    ("2:0", "2:1"),
+    ("5:-1", "2:-1"),
+    ("5:-1", "5:-6"),
+    (",a,", ",b,"),
+    (",a,", ","),
+    (",_,", ",_1,"),
+    ("130", "0"),
+    ("any", "17"),
+  )
+  expect parse(sample.replace(good, bad)) is none
+}

@@ -1,0 +1,59 @@
+import test_tabs { css, open_blank_tab, open_tab }
+import ./reading { figures }
+
+with test_tabs
+
+const two_notes = "/#1:0,2:0/0,0,.,.,.,.,.,./major/100/every_note/any"
+
+test "a copied link opens the same piece for a friend" {
+  tab = open_tab("/")
+  tab.click("C4 at step 15")
+  tab.type("Tempo", "90")
+  tab.click("Copy a link")
+  link = tab.copied() else panic("nothing was copied")
+  friend = open_tab("/#{link.cut('#').1 else ""}", browser: "friend")
+  expect figures(friend) == ["16 notes", "4 flicks", "16 of 16 covered", "0 missing, 0 strays"]
+  expect friend.value("Tempo") == "90"
+}
+
+test "changes to a shared piece outlast a reload" {
+  tab = open_tab(two_notes)
+  tab.click("C4 at step 5")
+  tab.type("Tempo", "90")
+  tab.reload()
+  expect figures(tab)[0] == "3 notes" and tab.value("Tempo") == "90"
+}
+
+test "looking at a link doesn't cost the player their own piece" {
+  tab = open_tab("/")
+  tab.click("C4 at step 15")
+  tab.visit(two_notes)
+  expect figures(tab)[0] == "2 notes"
+  expect figures(open_tab("/"))[0] == "16 notes"
+  tab.click("Undo")
+  expect figures(tab)[0] == "16 notes"
+}
+
+test "what's undone stays undone after a reload" {
+  tab = open_tab("/")
+  tab.click("Clear the phrase")
+  tab.click("Undo")
+  tab.reload()
+  expect figures(tab)[0] == "15 notes"
+}
+
+test "two tabs keep their own pieces, and the last change is the one that's remembered" {
+  (first, second) = (open_tab("/"), open_tab("/"))
+  first.click("Clear the phrase")
+  second.click("C4 at step 15")
+  first.click("C4 at step 1")
+  expect [first, second, open_tab("/")].map(tab => figures(tab)[0])
+    == ["1 note", "16 notes", "1 note"]
+}
+
+test "a damaged link is refused, and damaged storage gives the first lesson" {
+  tab = open_blank_tab()
+  tab.store(:local, "piece", `"1:0/nonsense"`)
+  tab.visit(two_notes[..20])
+  expect tab.has_text(css(".toast"), "That link is damaged") and figures(tab)[0] == "15 notes"
+}
