@@ -12,7 +12,7 @@ pub const max_flicks = 16
 pub type FlickLimit = Int where 1 <= it <= max_flicks
 
 // About how many additions a round tries. The page searches at every stroke, so it has to be quick.
-const usual_effort = 12_000
+pub const usual_effort = 12_000
 
 // What to do when no flicks sound the phrase exactly. A cost of 1000 outweighs any number of the
 // other kind of miss.

@@ -3,6 +3,7 @@ import icons { Icon }
 import ../rules/wand { Delay, Wand }
 import ../rules/words
 import ../studio
+import ../wandmaker
 import ./wand_chart { WandChart }
 
 pub view WandPanel() {
@@ -18,6 +19,15 @@ pub view WandPanel() {
     <WandButton class="small" result={studio.wand.with_another_repeat()}>
       <Icon name={icons.plus}/>"Add a repeat"
     </WandButton>
+    <button
+      class="small"
+      data-tip="Look for delays that need fewer flicks, with fewer misses"
+      aria-busy={wandmaker.fit_wand.running}
+      disabled={studio.phrase.notes.size < 2}
+      on.click={wandmaker.fit_wand()}
+    >
+      <Icon name={icons.wand_sparkles}/>"Fit to my phrase"
+    </button>
   </footer>
 }
 

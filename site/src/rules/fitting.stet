@@ -1,0 +1,86 @@
+// The search turned round: given a phrase, which wand would suit it?
+//
+// A useful repeat is a hop that the phrase often makes from one note to another. So this grows
+// wands a repeat at a time out of the commonest hops, and tries each with a hasty search.
+import ./phrase { Phrase }
+import ./piece { Piece }
+import ./search { best_within, find_plans, usual_effort }
+import ./wand { Delay, Wand, longest_delay, max_delays, widest_shift }
+
+const hops_tried = 24
+const wands_kept = 8
+const hasty_effort = 200
+
+// A repeat, measured from the release and not from the flick.
+type Hop { steps: Int, shift: Int }
+
+// `hops` holds positions in the list of common hops, in order.
+type Trial { hops: List<Int>, wand: Wand, burden: Int }
+
+// Returns a wand that suits the piece better than its own does, if one is found.
+pub fn better_wand(piece: Piece) -> Wand? {
+  hops = common_hops(piece.phrase)
+  var best = piece.wand, least = burden(piece, piece.wand, usual_effort)
+  var stems: List<List<Int>> = [[]]
+  for _ in 1..max_delays {
+    trials = grow(stems, hops, piece)
+    leader = trials.first() else break
+    leaders_burden = burden(piece, leader.wand, usual_effort)
+    if leaders_burden < least { (best, least) = (leader.wand, leaders_burden) }
+    stems = trials.map(trial => trial.hops)
+  }
+
+  if best == piece.wand { none } else { best }
+}
+
+// How badly a wand suits the piece. A miss is worse than a flick, and a missing note is worst.
+fn burden(piece: Piece, wand: Wand, effort: Int) -> Int {
+  plan = best_within(find_plans(piece.phrase, wand, piece.aim, effort), piece.flick_limit)
+  6 * plan.missing.size + 3 * plan.strays.size + 2 * plan.flicks.size
+}
+
+fn common_hops(phrase: Phrase) -> List<Hop> {
+  var counts = Map<Hop, Int>()
+  for from in phrase.notes {
+    for to in phrase.notes {
+      hop = Hop {
+        steps: (to.step - from.step).floor_mod(phrase.steps),
+        shift: to.pitch - from.pitch,
+      }
+
+      if 0 < hop.steps < longest_delay and hop.shift.abs() <= widest_shift {
+        counts.get_or_insert(hop, 0) += 1
+      }
+    }
+  }
+
+  var hops = counts.keys().sorted_by(hop => (-(counts.get(hop) else 0), hop.steps, hop.shift))
+  hops.truncate(hops_tried)
+  hops
+}
+
+// The best wands that add one hop to one of the stems, with the best of all first.
+fn grow(stems: [List<Int>], hops: [Hop], piece: Piece) -> List<Trial> {
+  var trials = List<Trial>(), seen = Set<List<Int>>()
+  for stem in stems {
+    for added in 0..hops.size {
+      chosen = (stem + [added]).sorted()
+      if stem.has(added) or not seen.add(chosen) { continue }
+      wand = wand_with(chosen.map(index => hops[index]), piece.wand.delays[0].steps)
+      trials.push(Trial { hops: chosen, wand, burden: burden(piece, wand, hasty_effort) })
+    }
+  }
+
+  // Of two wands that do equally well, the shorter is easier to follow.
+  trials.sort_by(trial => (trial.burden, trial.wand.last_delay()))
+  trials.truncate(wands_kept)
+  trials
+}
+
+// The release stays as late as it was, unless the hops need the room.
+fn wand_with(hops: [Hop], lateness: Int) -> Wand {
+  release = min(lateness, longest_delay - (hops.map(hop => hop.steps).max() else 0))
+  in_order = hops.sorted_by(hop => (hop.steps, hop.shift))
+  repeats = in_order.map(hop => Delay { steps: release + hop.steps, shift: hop.shift })
+  Wand.from([Delay { steps: release }] + repeats) else panic("different hops make a wand")
+}
