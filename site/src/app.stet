@@ -1,5 +1,6 @@
 import widgets/toasts
 import widgets/tooltips
+import ./keys
 import ./speaker { Speaker, WebAudio }
 import ./views/score { Score }
 import ./views/search_panel { SearchPanel }
@@ -10,7 +11,7 @@ import ./views/wand_panel { WandPanel }
 with Speaker = WebAudio {}
 
 view Page() {
-  <div class="page dark">
+  <div class="page dark" on.keydown={keys.press(event)} on.pointerdown={keys.notice_pointer()}>
     <header>
       <hgroup>
         <h1>"The Wand That Fires " <em>"Late"</em></h1>

@@ -21,6 +21,10 @@ pub var step: Int? = none
 
 pub fn listen(choice: Listening) { @listening = choice }
 
+pub fn toggle_echoes() {
+  @listening = if @listening == :with_echoes { :without_echoes } else { :with_echoes }
+}
+
 pub fn is_ringing(echo: Echo) -> Bool { @step == echo.note.step and @listening.hears(echo.delay) }
 
 pub fn play_or_stop() {

@@ -83,6 +83,16 @@ test "after a stall, the loop carries on and doesn't rush to catch up" {
   expect chimes().map(chime => chime.hertz.to_fixed(0)).sorted() == ["330", "392", "523"]
 }
 
+test "Space plays once however long it's held, and then stops" {
+  tab = open_tab("/")
+  tab.key_down("space")
+  tab.key_repeat("space")
+  tab.key_up("space")
+  expect tab.is_visible("Stop")
+  tab.press("space")
+  expect tab.is_visible("Play")
+}
+
 test "a browser with no sound says so" {
   tab = open_tab("/")
   Speaker.wake.answer_next(false)

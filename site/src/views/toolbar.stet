@@ -7,8 +7,11 @@ import ../rules/piece { loop_lengths }
 import ../rules/scale { Scale }
 import ../sharing
 import ../studio
+import ./help { Help }
 
 pub view Toolbar() {
+  var shows_help = false
+
   <div class="toolbar">
     <Spellbook/>
     <select
@@ -32,7 +35,11 @@ pub view Toolbar() {
         <Icon name={icons.redo_2}/>
       </Tool>
       <Tool label="Copy a link" on.click={sharing.copy_link()}><Icon name={icons.link}/></Tool>
+      <Tool label="How it works" on.click={@shows_help = true}>
+        <Icon name={icons.circle_question_mark}/>
+      </Tool>
     </div>
+    if @shows_help { <Help on.close={@shows_help = false}/> }
   </div>
 }
 

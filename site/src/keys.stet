@@ -1,0 +1,35 @@
+// The keyboard's shortcuts.
+import widgets/shortcuts { Command }
+import ./player
+import ./studio
+
+pub type Shortcut = play | toggle_echoes | undo | redo
+
+pub const commands: List<Command<Shortcut>> = [
+  Command { id: :play, label: "Play or stop", keys: "space" },
+  Command { id: :play, label: "Play or stop, while tabbing", keys: "p" },
+  Command { id: :toggle_echoes, label: "Echoes on or off", keys: "e" },
+  Command { id: :undo, label: "Undo", keys: "mod+z" },
+  Command { id: :redo, label: "Redo", keys: "mod+shift+z" },
+]
+
+var listener = shortcuts.Listener()
+
+// Someone who has clicked a note expects Space to play, but someone who has tabbed to a button
+// expects Space to press it.
+var is_tabbing = false
+
+pub fn notice_pointer() { @is_tabbing = false }
+
+pub fn press(event: KeyEvent) {
+  if event.key == "Tab" { @is_tabbing = true }
+  if event.key == " " and @is_tabbing { return }
+  shortcut = @listener.press(event, commands) else return
+  match shortcut {
+    :play | :toggle_echoes if event.repeat => {}
+    :play => player.play_or_stop()
+    :toggle_echoes => player.toggle_echoes()
+    :undo => studio.undo()
+    :redo => studio.redo()
+  }
+}

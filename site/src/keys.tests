@@ -1,0 +1,44 @@
+import test_tabs { open_tab, role }
+import ./reading { figures, is_pressed }
+
+with test_tabs
+
+test "Space leaves a clicked note alone, but presses a button that was tabbed to" {
+  tab = open_tab("/")
+  tab.click("C4 at step 15")
+  tab.press("space")
+  expect is_pressed(tab, "C4 at step 15")
+  for key in ["tab", "shift+tab", "space"] { tab.press(key) }
+  expect not is_pressed(tab, "C4 at step 15")
+}
+
+test "E turns the echoes off and on" {
+  tab = open_tab("/")
+  for choice in ["Without echoes", "With echoes"] {
+    tab.press("e")
+    expect is_pressed(tab, choice)
+  }
+}
+
+test "undoing in the middle of a stroke takes back just that stroke, and ends it" {
+  tab = open_tab("/")
+  tab.click("C4 at step 15")
+  tab.hover("C6 at step 1")
+  tab.pointer_down()
+  tab.press("ctrl+z")
+  tab.point_at("C6 at step 4", 8.0, 8.0)
+  tab.pointer_up()
+  expect figures(tab)[0] == "16 notes"
+  tab.press("ctrl+z")
+  expect figures(tab)[0] == "15 notes"
+  tab.press("ctrl+shift+z")
+  expect figures(tab)[0] == "16 notes"
+}
+
+test "the help lists the keys, and Escape closes it" {
+  tab = open_tab("/")
+  tab.click("How it works")
+  expect commands.all(command => tab.has_text(role(:dialog), command.label))
+  tab.press("escape")
+  expect tab.count(role(:dialog)) == 0
+}

@@ -1,0 +1,3 @@
+h2 { font-size: 1.5rem }
+li + li { margin-top: 0.375rem }
+strong { color: var(--primary) }
