@@ -3,8 +3,9 @@
 @palette { color: #8b7cf6 }
 
 /* The page is a night sky, whatever the device prefers. Each view's own styles are beside it. */
-:root {
-  color-scheme: dark;
+:root { color-scheme: dark }
+
+:root:has(.dark) {
   --background: #0c0b1f;
   --card: #15142f;
   --popover: #201e42;
@@ -12,7 +13,7 @@
   --secondary: #27254d;
   --accent: #35326a;
   --border: #2d2b55;
-  --input: #7571a8;
+  --input: #8581b8;
   --foreground: #f1edff;
   --muted-foreground: #aba7d1;
   --primary: #f5d27a;
@@ -29,6 +30,9 @@
 
 body {
   background:
+    radial-gradient(1px 1px at 37px 19px, #ffffffb0 50%, transparent) 0 0 / 157px 113px,
+    radial-gradient(1px 1px at 101px 53px, #ffffff70 50%, transparent) 0 0 / 119px 167px,
+    radial-gradient(1.5px 1.5px at 61px 8px, #f5d27ab0 50%, transparent) 0 0 / 283px 241px,
     radial-gradient(60rem 26rem at 12% -6rem, #35277566, transparent) no-repeat,
     radial-gradient(50rem 24rem at 95% -8rem, #14527055, transparent) no-repeat,
     var(--background);
@@ -76,7 +80,7 @@ h2 {
   font-size: 0.75rem;
 }
 
-@media (max-width: 64rem) {
+@media (max-width: 56rem) {
   .panel { padding-inline: 0.625rem }
 }
 

@@ -2,6 +2,7 @@
   max-width: 96rem;
   margin-inline: auto;
   padding: 0.75rem 1.25rem 1.25rem;
+  background: none;
 }
 
 header {
@@ -42,8 +43,12 @@ aside {
   gap: 0.75rem;
 }
 
-@media (max-width: 64rem) {
+@media (max-width: 56rem) {
   .page { padding-inline: 0.5rem }
   header { padding-inline: 0.25rem }
   main { grid-template-columns: minmax(0, 1fr) }
+
+  /* The lanes are above the controls here, and change height with the plan. While the controls are
+     in use, the browser should hold those still and let the lanes move. */
+  main:has(aside:is(:hover, :active)) > .panel { overflow-anchor: none }
 }

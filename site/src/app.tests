@@ -49,3 +49,26 @@ test "a finger gets the same story by tapping" {
   tab.tap(css(".miss-stray text"))
   expect tab.has_text(css(".toast"), stray_story)
 }
+
+test "the page fits a phone, even with the longest loop" {
+  tab = open_tab("/")
+  tab.resize(390, 800)
+  expect not tab.overflows_horizontally(css("html, .score"))
+  tab.type("Loop length", "32 steps")
+  expect not tab.overflows_horizontally(css("html"))
+}
+
+test "on a phone, the wand's buttons stay put as the lanes above them grow" {
+  tab = open_tab("/")
+  tab.resize(390, 800)
+  tab.hover("Repeat 1 higher")
+  before = tab.bounding_box("Repeat 1 higher")
+  tab.tap("Repeat 1 higher")
+  expect tab.count(css(".flick")) > 4
+  expect (tab.bounding_box("Repeat 1 higher").y - before.y).abs() < 1.0
+}
+
+test "the page survives being used at random" {
+  set_time_limit(120s)
+  open_tab("/").run_random_steps(80)
+}

@@ -38,6 +38,9 @@ pub view MissLane(plan: Plan, scale: Scale) {
 }
 
 view Misses(kind: Miss, notes: Set<Note>, plan: Plan, scale: Scale) {
+  // As a percentage of the lane, a miss is a little narrower than its column.
+  live width = 92.0 / F64(plan.phrase.steps)
+
   <svg width="100%" height={rows_for(notes) * row_height + 3}>
     <RowLabel y={11} text={kind.label}/>
     for note in notes.keys() key (note.step, note.pitch) {
@@ -52,7 +55,13 @@ view Misses(kind: Miss, notes: Set<Note>, plan: Plan, scale: Scale) {
           :stray => words.stray(note, plan, scale)
         }}
       >
-        <rect x="-11.5" y="-8" width="23" height="16" rx={if kind == :stray { 8 } else { 3 }}/>
+        <rect
+          x="{-@width / 2.0}%"
+          y="-8"
+          width="{@width}%"
+          height="16"
+          rx={if kind == :stray { 8 } else { 3 }}
+        />
         <text>{scale.name_of(note.pitch)}</text>
       </Mark>
     }

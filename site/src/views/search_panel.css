@@ -18,6 +18,11 @@
   background: var(--sky);
 }
 
+.bars > small {
+  align-self: end;
+  padding: 0 0.25rem 0.0625rem;
+}
+
 .bar {
   display: block;
   flex: 0 1 3rem;
@@ -28,7 +33,7 @@
   background: none;
   box-shadow: none;
   color: var(--muted-foreground);
-  font-size: 0.75rem;
+  font-size: 0.6875rem;
 }
 
 .bar:hover { background: var(--muted) }

@@ -19,6 +19,7 @@ pub view SearchPanel() {
   <small>{explain(studio.aim)}</small>
   if studio.plans.size > 1 {
     <div class="bars" role="group" aria-label="The best plan for each number of flicks">
+      <small>"Flicks"</small>
       for plan in studio.plans[1..] key plan.flicks.size { <Bar plan={plan} tallest={@tallest}/> }
     </div>
     <small class="legend">

@@ -18,7 +18,7 @@ test "each bar shows its plan, to a scale of the 15 notes and one stray" {
   for (bar, part, height) in [
     (1, "covered", "25%"), (1, "missing", "68.75%"), (4, "strays", "6.25%"),
   ] {
-    style = tab.attribute(css("#search .bar:nth-child({bar}) .{part}"), "style") else ""
+    style = tab.attribute(css("#search .bar:nth-of-type({bar}) .{part}"), "style") else ""
     expect style.contains(" {height}")
   }
 }

@@ -1,6 +1,6 @@
 // The wand and its delays, which can be dragged. Time runs to the right, and pitch upward.
 import ../player
-import ../rules/wand { longest_delay, widest_shift }
+import ../rules/wand { Delay, longest_delay, widest_shift }
 import ../studio
 import ./lane { sparkle }
 
@@ -11,8 +11,8 @@ const tip_y = 71
 const step_width = 15
 const shift_height = 12
 
-// The delay that's being dragged, and the pointer that has it.
-type Grip { index: Int, pointer_id: Int }
+// The delay that's being dragged, as it was when the pointer pressed on it.
+type Grip { index: Int, delay: Delay, pointer_id: Int, client_x: F64, client_y: F64 }
 
 var grip: Grip? = none
 
@@ -21,16 +21,25 @@ fn y_of(shift: Int) -> Int { tip_y - shift * shift_height }
 
 fn grab(event: PointerEvent, index: Int) {
   if event.button != 0 { return }
-  @grip = Grip { index, pointer_id: event.id }
+  @grip = Grip {
+    index,
+    delay: studio.wand.delays[index],
+    pointer_id: event.id,
+    client_x: event.client_x,
+    client_y: event.client_y,
+  }
+
   studio.begin_gesture()
 }
 
+// On a narrow screen, the chart may be pushed about as the lanes above it change. So a drag is
+// measured in the window, from where it began.
 fn drag(event: PointerEvent) {
   held = @grip else return
   if event.id != held.pointer_id { return }
   scale = F64(width) / event.width
-  across = (event.x * scale - F64(tip_x)) / F64(step_width)
-  up = (F64(tip_y) - event.y * scale) / F64(shift_height)
+  across = F64(held.delay.steps) + (event.client_x - held.client_x) * scale / F64(step_width)
+  up = F64(held.delay.shift) + (held.client_y - event.client_y) * scale / F64(shift_height)
   steps = across.round().to_int_clamped(1, longest_delay)
   shift = up.round().to_int_clamped(-widest_shift, widest_shift)
   if studio.wand.dragged(held.index, steps, shift) is some(wand) { studio.preview_wand(wand) }
