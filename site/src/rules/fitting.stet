@@ -33,10 +33,10 @@ pub fn better_wand(piece: Piece) -> Wand? {
   if best == piece.wand { none } else { best }
 }
 
-// How badly a wand suits the piece. A miss is worse than a flick, and a missing note is worst.
+// How badly a wand suits the piece. The aim weighs the misses, and any miss is worse than a flick.
 fn burden(piece: Piece, wand: Wand, effort: Int) -> Int {
   plan = best_within(find_plans(piece.phrase, wand, piece.aim, effort), piece.flick_limit)
-  6 * plan.missing.size + 3 * plan.strays.size + 2 * plan.flicks.size
+  3 * piece.aim.cost_of(plan) + 2 * plan.flicks.size
 }
 
 fn common_hops(phrase: Phrase) -> List<Hop> {

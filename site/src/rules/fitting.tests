@@ -1,3 +1,4 @@
+import random
 import ./conjure { conjure }
 import ./examples { wand_of }
 import ./helpers { phrase_of }
@@ -11,4 +12,14 @@ test "given only a conjured phrase, it finds a wand as good as the one that made
 test "a phrase with no hops gets no wand" {
   phrase = each(Phrase(8), phrase_of(8, [(3, 3)]), phrase_of(8, [(0, 0), (1, 10)]))
   expect better_wand(Piece { phrase, wand: wand_of([(1, 0), (2, 0)]) }) is none
+}
+
+test "when the aim is every note, a fitted wand never covers fewer" {
+  var rng = random.new(each(0..4))
+  phrase = phrase_of(32, List.filled_by(32, step => (step, rng.below(11))))
+  wand = wand_of([(1, 0), (3, -1), (6, -3), (10, -5), (14, 1)])
+  fitted = better_wand(Piece { phrase, wand }) else wand
+  covered =
+    [wand, fitted].map(it => best_within(find_plans(phrase, it, :every_note), none).covered())
+  expect covered[1] >= covered[0]
 }
