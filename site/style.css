@@ -31,7 +31,7 @@
 body {
   background:
     radial-gradient(1px 1px at 37px 19px, #ffffffb0 50%, transparent) 0 0 / 157px 113px,
-    radial-gradient(1px 1px at 101px 53px, #ffffff70 50%, transparent) 0 0 / 119px 167px,
+    radial-gradient(1px 1px at 101px 72px, #ffffff70 50%, transparent) 0 0 / 119px 167px,
     radial-gradient(1.5px 1.5px at 61px 8px, #f5d27ab0 50%, transparent) 0 0 / 283px 241px,
     radial-gradient(60rem 26rem at 12% -6rem, #35277566, transparent) no-repeat,
     radial-gradient(50rem 24rem at 95% -8rem, #14527055, transparent) no-repeat,

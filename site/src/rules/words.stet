@@ -1,5 +1,5 @@
 // The sentences that explain a plan. People count steps and flicks from 1.
-import ./echoes { Echo, flicks_reaching }
+import ./echoes { Echo, flicks_reaching, landing }
 import ./phrase { Note }
 import ./plan { Plan }
 import ./scale { Scale }
@@ -51,7 +51,8 @@ pub fn missing(missing: Note, plan: Plan, scale: Scale) -> Text {
 
 fn why_missing(missing: Note, plan: Plan) -> Text {
   extra_strays = flicks_reaching(missing, plan.wand, plan.phrase).map(extra => {
-    Plan(plan.phrase, plan.wand, plan.flicks + [extra]).strays.size - plan.strays.size
+    notes = Set.of(plan.wand.delays.map(it => landing(extra, it, plan.phrase.steps)))
+    notes.count(it => not plan.phrase.notes.has(it) and not plan.strays.has(it))
   })
 
   match extra_strays.min() {
