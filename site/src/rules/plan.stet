@@ -15,6 +15,13 @@ pub type Plan {
 }
   claim are_traced(@echoes, @flicks, @wand.delays, @phrase.steps)
   claim every echo in @echoes { not @phrase.silent_steps.has(echo.note.step) }
+  // The same is said again from the flicks' side, in terms that share no code with the echoes.
+  claim every flick in @flicks {
+    every delay in @wand.delays {
+      not @phrase.silent_steps.has((flick.step + delay.steps) % @phrase.steps)
+    }
+  }
+  claim every flick in @flicks { 0 <= flick.step < @phrase.steps }
   claim every note: Note {
     @missing.has(note) == (@phrase.notes.has(note) and not is_sounded(note, @echoes))
   }
