@@ -1,7 +1,12 @@
-import test_tabs { css, open_tab, role, wait }
+import test_tabs { BrowserTab, css, open_tab, role, wait }
 import ./reading { figures, steps_of }
 
 with test_tabs
+
+// How far down the lane of echoes a pitch's row is.
+fn row_of(tab: BrowserTab, name: Str) -> Text {
+  tab.attribute(css("#echoes .row-label", text: name), "y") else panic("no row")
+}
 
 // The first lesson's wand has the delays 2, 5, 8 and 12, with the shifts 0, 2, 4 and 1.
 test "the page opens on a phrase that four flicks cover" {
@@ -15,8 +20,7 @@ test "a flick's echoes are drawn at its delays, wrapped around the loop, and at 
   tab = open_tab("/")
   expect steps_of(tab, ".tint-2 .spark") == [2, 5, 9, 15]
   for (name, step) in [("C4", 15), ("E4", 2), ("A4", 5), ("D4", 9)] {
-    y = tab.attribute(css("#echoes .row-label", text: name), "y") else panic("no row")
-    expect steps_of(tab, ".echo.tint-2[y='{y}']") == [step]
+    expect steps_of(tab, ".echo.tint-2[y='{row_of(tab, name)}']") == [step]
   }
 
   expect tab.count(css(".echo")) == 16
@@ -28,6 +32,35 @@ test "a fuse that leaves the loop's end comes back at its start" {
   expect tab.count(css("#flicks .tint-2 line")) == 2
   expect tab.attribute(css("#flicks .tint-2 line:first-child"), "x1") == "78.125%"  // Step 13.
   expect tab.attribute(css("#flicks .tint-2 line:last-child"), "x2") == "53.125%"   // Step 9.
+}
+
+test "a flick's notes are joined in order, and have its tint in the phrase too" {
+  tab = open_tab("/")
+  for (from, to) in [("G4", "C5"), ("C5", "E5"), ("E5", "A4")] {
+    ends = "[y1='{row_of(tab, from)}'][y2='{row_of(tab, to)}']"
+    expect tab.count(css("#echoes .tint-3 line{ends}")) == 1
+  }
+
+  for note in ["G4 at step 1", "C5 at step 4", "E5 at step 7", "A4 at step 11"] {
+    expect tab.count(css(".cell.tint-3[aria-label='{note}']")) == 1
+  }
+}
+
+test "echoes on one note stand side by side, and misses on one step are stacked" {
+  tab = open_tab("/#1:0,2:0/0,0,0,_,24,_,.,./major/100/every_note/any")
+  expect figures(tab) == ["5 notes", "2 flicks", "3 of 5 covered", "2 missing, 0 strays"]
+  for x in [-6, 6] {
+    expect steps_of(tab, ".echo:has([cx='{x}'])", steps: 8) == [2]
+  }
+
+  expect tab.texts(css(".miss-missing[y='11']")) == ["G4"]
+  expect tab.texts(css(".miss-missing[y='30']")) == ["E4"]
+}
+
+test "without echoes, only the releases stay lit" {
+  tab = open_tab("/")
+  tab.click("Without echoes")
+  expect steps_of(tab, ".echo:not(:has(.dimmed))") == [1, 7, 9, 15]
 }
 
 const stray_story =

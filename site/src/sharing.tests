@@ -42,6 +42,13 @@ test "what's undone stays undone after a reload" {
   expect figures(tab)[0] == "15 notes"
 }
 
+test "what's redone stays done after a reload" {
+  tab = open_tab("/")
+  for label in ["Clear the phrase", "Undo", "Redo"] { tab.click(label) }
+  tab.reload()
+  expect figures(tab)[0] == "0 notes"
+}
+
 test "two tabs keep their own pieces, and the last change is the one that's remembered" {
   (first, second) = (open_tab("/"), open_tab("/"))
   first.click("Clear the phrase")

@@ -42,3 +42,13 @@ test "a dragged repeat snaps to whole steps, and the release stops short of it" 
   for _ in 0..2 { tab.click("Undo") }
   expect tab.is_disabled("Undo")
 }
+
+test "a repeat goes back if its drag is interrupted" {
+  tab = open_tab("/")
+  before = wand_settings(tab)
+  tab.finger_down(css("#wand-chart"), 125.0, 47.0)
+  tab.finger_move(css("#wand-chart"), 152.0, 110.0)
+  expect wand_settings(tab) != before
+  tab.cancel_touch()
+  expect wand_settings(tab) == before and tab.is_disabled("Undo")
+}
