@@ -68,14 +68,8 @@ pub fn echoes_of(flicks: [Flick], delays: [Delay], steps: LoopLength) -> List<Ec
   var echoes = List<Echo>()
   for flick in 0..flicks.size {
     invariant every echo in echoes { is_traced(echo, flicks, delays, steps) }
-    invariant every f in 0..flicks.size {
-      every d in 0..delays.size {
-        count_from(echoes, f, d) == (if f < flick { 1 } else { 0 })
-      }
-    }
 
     for delay in 0..delays.size {
-      invariant every echo in echoes { is_traced(echo, flicks, delays, steps) }
       invariant every f in 0..flicks.size {
         every d in 0..delays.size {
           count_from(echoes, f, d) == (if f < flick or (f == flick and d < delay) { 1 } else { 0 })
