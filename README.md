@@ -24,14 +24,14 @@ These are proved for every phrase and wand, whatever flicks the search proposes.
 
 1. **Every note that the wand sounds traces to one flick and one delay.** It's that delay's whole steps after the flick, wrapped around the loop, and shifted by that delay's pitch. Each flick has exactly one echo for each delay.
 2. **Missing and stray notes are exact.** The missing notes are just those that are drawn and not sounded, and the strays are just those that are sounded and not drawn. The counts are the sizes of those two sets.
-3. **No proposed flick sends an echo into a silent step.** Also, in each way of listening, a silent step is given no tones to play, and no tone is given a length that reaches one.
+3. **No proposed flick sends an echo into a silent step.** Also, in each way of listening, a silent step is given no tones to play, and the number of steps that a tone may ring for never reaches one.
 
 The claims are in `plan.stet`, `echoes.stet` and `tones.stet`, in site/src/rules.
 
 These are only tested:
 
 - **That the flicks are good ones.** The search is a beam search of up to 16 flicks, so it can miss the best answer. It's compared with trying every set of up to three flicks on small loops, and it has to cover phrases that were made from known flicks. Fitting the wand can miss the best answer too.
-- **That the page draws and prints what the plan says,** and sends its tones to the synthesizer at the right times and frequencies.
+- **That the page draws and prints what the plan says,** and sends its tones to the synthesizer at the right times, lengths and frequencies.
 - **Gestures, keys, undo, saving and links.**
 
 No test checks the synthesizer's output. Its level was measured by hand in Chromium, where it didn't clip and fell to nothing in silent steps.

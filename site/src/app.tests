@@ -86,9 +86,9 @@ test "a finger gets the same story by tapping" {
 test "the page fits a phone, even with the longest loop" {
   tab = open_tab("/")
   tab.resize(390, 800)
-  expect not tab.overflows_horizontally(css("html, .score"))
+  expect not tab.overflows_horizontally(css("html, .score")) and not tab.is_visible(css(".more"))
   tab.type("Loop length", "32 steps")
-  expect not tab.overflows_horizontally(css("html"))
+  expect not tab.overflows_horizontally(css("html")) and tab.is_visible(css(".more"))
 }
 
 test "on a phone, the wand's buttons stay put as the lanes above them grow" {

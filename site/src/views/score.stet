@@ -5,9 +5,16 @@ import ./flick_lane { FlickLane }
 import ./miss_lane { MissLane }
 import ./phrase_lane { PhraseLane }
 
+// These are in pixels, and score.css has to agree with them.
+const narrowest_step = 17
+const gutter = 44
+
 pub view Score() {
   <div class="score">
-    <div class="lanes" style.min-width="{studio.phrase.steps * 19 + 40}px">
+    <small class="more steps-{studio.phrase.steps}">
+      "Scroll the step numbers sideways for the rest of the loop."
+    </small>
+    <div class="lanes" style.min-width="{studio.phrase.steps * narrowest_step + gutter}px">
       <PhraseLane/>
       <FlickLane plan={studio.plan} scale={studio.scale}/>
       <EchoLane plan={studio.plan} scale={studio.scale}/>
