@@ -27,12 +27,29 @@ spec fn is_from_wand(tone: Tone, step: Int, plan: Plan) -> Bool {
   }
 }
 
+// How many times a tone is to be struck at a step. This doesn't call `hears`, so that a slip there
+// can't change the claim too.
+spec fn strikes_due(tone: Tone, step: Int, plan: Plan, listening: Listening) -> Int {
+  note = Note { step, pitch: tone.pitch }
+  echoes = plan.echoes.count(echo => echo.note == note and tone.delay == echo.delay)
+  match listening {
+    :with_echoes => echoes
+    :without_echoes => if tone.delay == 0 { echoes } else { 0 }
+    :as_drawn => if tone.delay is none and plan.phrase.notes.has(note) { 1 } else { 0 }
+  }
+}
+
 pub fn tones_at(step: Int, plan: Plan, listening: Listening) -> List<Tone> {
   claim every tone in result { listening == :as_drawn or is_from_wand(tone, step, plan) }
   claim every echo in plan.echoes {
     if listening == :with_echoes and echo.note.step == step {
       result.has(Tone { pitch: echo.note.pitch, delay: echo.delay })
     }
+  }
+
+  // Each way of listening strikes all of its notes, once each, and nothing else.
+  claim every tone: Tone {
+    result.count(struck => struck == tone) == strikes_due(tone, step, plan, listening)
   }
 
   // However the player listens, nothing is struck in a silence.
