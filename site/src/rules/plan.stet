@@ -25,6 +25,7 @@ pub type Plan {
   claim every note: Note {
     @missing.has(note) == (@phrase.notes.has(note) and not is_sounded(note, @echoes))
   }
+  claim @missing.size == @phrase.notes.count(note => not is_sounded(note, @echoes))
   claim every note: Note {
     @strays.has(note) == (is_sounded(note, @echoes) and not @phrase.notes.has(note))
   }
@@ -47,6 +48,14 @@ pub fn Plan.new(phrase: Phrase, wand: Wand, proposed: [Flick]) -> Plan {
 }
 
 // How many of the phrase's notes are sounded.
-pub fn Plan.covered(self) -> Int { @phrase.notes.size - @missing.size }
+pub fn Plan.covered(self) -> Int {
+  claim result == @phrase.notes.count(note => is_sounded(note, @echoes))
+
+  // The figures on the page add up, and a phrase is never called covered while a note is unheard.
+  claim result + @missing.size == @phrase.notes.size
+  claim (result == @phrase.notes.size) == every note in @phrase.notes { is_sounded(note, @echoes) }
+
+  @phrase.notes.size - @missing.size
+}
 
 pub fn Plan.echoes_on(self, note: Note) -> List<Echo> { @echoes.filter(echo => echo.note == note) }
