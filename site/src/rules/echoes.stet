@@ -26,8 +26,18 @@ pub fn source(note: Note, delay: Delay, steps: LoopLength) -> Flick {
   Flick { step: (note.step - delay.steps).floor_mod(steps), pitch: note.pitch - delay.shift }
 }
 
+// What `is_allowed` has to mean, in terms that share no code with it.
+spec fn keeps_silences(flick: Flick, wand: Wand, phrase: Phrase) -> Bool {
+  0 <= flick.step < phrase.steps and every delay in wand.delays {
+    not phrase.silent_steps.has((flick.step + delay.steps) % phrase.steps)
+  }
+}
+
 // Whether the flick is in the loop, and none of its echoes lands on a silent step.
 pub fn is_allowed(flick: Flick, wand: Wand, phrase: Phrase) -> Bool {
+  // Plan's own claims would all hold if every flick were refused, so this says that no others are.
+  claim result == keeps_silences(flick, wand, phrase)
+
   0 <= flick.step < phrase.steps
     and wand.delays.all(
       delay => not phrase.silent_steps.has(landing(flick, delay, phrase.steps).step)
@@ -36,6 +46,16 @@ pub fn is_allowed(flick: Flick, wand: Wand, phrase: Phrase) -> Bool {
 
 // The allowed flicks that would sound this note.
 pub fn flicks_reaching(note: Note, wand: Wand, phrase: Phrase) -> List<Flick> {
+  // The search tries no others, and if there are none, the page blames the silent steps.
+  claim if 0 <= note.step < phrase.steps {
+    every flick: Flick {
+      result.has(flick) == (keeps_silences(flick, wand, phrase) and any delay in wand.delays {
+        (flick.step + delay.steps) % phrase.steps == note.step
+          and flick.pitch + delay.shift == note.pitch
+      })
+    }
+  }
+
   sources = wand.delays.map(delay => source(note, delay, phrase.steps))
   sources.filter(flick => is_allowed(flick, wand, phrase))
 }
