@@ -49,10 +49,11 @@ pub fn flicks_reaching(note: Note, wand: Wand, phrase: Phrase) -> List<Flick> {
   // The search tries no others, and if there are none, the page blames the silent steps.
   claim if 0 <= note.step < phrase.steps {
     every flick: Flick {
-      result.has(flick) == (keeps_silences(flick, wand, phrase) and any delay in wand.delays {
-        (flick.step + delay.steps) % phrase.steps == note.step
-          and flick.pitch + delay.shift == note.pitch
-      })
+      result.has(flick)
+        == (keeps_silences(flick, wand, phrase) and any delay in wand.delays {
+          (flick.step + delay.steps) % phrase.steps == note.step
+            and flick.pitch + delay.shift == note.pitch
+        })
     }
   }
 

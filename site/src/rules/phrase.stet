@@ -19,7 +19,22 @@ pub type Phrase {
   // A phrase never asks for both a note and silence.
   claim every note in @notes { not @silent_steps.has(note.step) }
 
+pub spec fn has_same_silences(a: Phrase, b: Phrase) -> Bool {
+  a.steps == b.steps and identical(a.silent_steps, b.silent_steps)
+}
+
+// Whether two phrases have the same notes and silences, apart from those on one step.
+spec fn has_same_other_steps(a: Phrase, b: Phrase, step: Int) -> Bool {
+  a.steps == b.steps
+    and (every other: Int {
+      other == step or a.silent_steps.has(other) == b.silent_steps.has(other)
+    })
+    and every note: Note { note.step == step or a.notes.has(note) == b.notes.has(note) }
+}
+
 pub fn Phrase.new(steps: LoopLength) -> Phrase {
+  claim result.steps == steps and result.notes.is_empty() and result.silent_steps.is_empty()
+
   Phrase { steps, notes: Set(), silent_steps: Set() }
 }
 
@@ -36,23 +51,51 @@ pub fn Phrase.has_room_for(self, note: Note) -> Bool {
 }
 
 pub fn Phrase.draw(edit self, note: Note) {
+  claim has_same_silences(self, old self)
+  claim @notes.has(note)
+    == (0 <= note.step < @steps
+      and 0 <= note.pitch < pitch_count
+      and not @silent_steps.has(note.step))
+  claim every other: Note {
+    other == note or @notes.has(other) == (old @notes).has(other)
+  }
+
   if @has_room_for(note) { @notes.add(note) }
 }
 
-pub fn Phrase.erase(edit self, note: Note) { @notes.swap_remove(note) }
+pub fn Phrase.erase(edit self, note: Note) {
+  claim has_same_silences(self, old self)
+  claim every other: Note {
+    @notes.has(other) == (other != note and (old @notes).has(other))
+  }
+
+  @notes.swap_remove(note)
+}
 
 pub fn Phrase.toggle(edit self, note: Note) {
+  claim has_same_silences(self, old self)
+  claim @notes.has(note) == (@has_room_for(note) and not (old @notes).has(note))
+  claim every other: Note {
+    other == note or @notes.has(other) == (old @notes).has(other)
+  }
+
   if @notes.has(note) { @erase(note) } else { @draw(note) }
 }
 
 // Marks a step as silent, which erases its notes.
 pub fn Phrase.silence(edit self, step: Int) {
+  claim @silent_steps.has(step) == (0 <= step < @steps)
+  claim has_same_other_steps(self, old self, step)
+
   if step < 0 or step >= @steps { return }
   @notes.retain(note => note.step != step)
   @silent_steps.add(step)
 }
 
 pub fn Phrase.toggle_silence(edit self, step: Int) {
+  claim @silent_steps.has(step) == (0 <= step < @steps and not (old @silent_steps).has(step))
+  claim has_same_other_steps(self, old self, step)
+
   if @silent_steps.has(step) { @silent_steps.swap_remove(step) } else { @silence(step) }
 }
 
@@ -63,11 +106,38 @@ pub fn Phrase.notes_in_order(self) -> List<Note> {
 
 // A shorter loop loses its end, and a longer one is filled by repeating the phrase.
 pub fn Phrase.resized(self, steps: LoopLength) -> Phrase {
+  claim result.steps == steps and repeats_until(result, self, steps)
+
   var resized = Phrase(steps)
-  for start in 0..steps by @steps {
-    for step in @silent_steps { resized.silence(start + step) }
-    for note in @notes { resized.draw(Note { ..note, step: start + note.step }) }
+  for step in 0..steps {
+    invariant resized.steps == steps and repeats_until(resized, self, step)
+
+    original = step % @steps
+    if @silent_steps.has(original) { resized.silence(step) }
+    for pitch in 0..pitch_count {
+      invariant every note: Note {
+        resized.notes.has(note)
+          == ((0 <= note.step < step or (note.step == step and note.pitch < pitch))
+            and @notes.has(Note { ..note, step: note.step % @steps }))
+      }
+
+      if @notes.has(Note { step: original, pitch }) { resized.draw(Note { step, pitch }) }
+    }
   }
 
   resized
+}
+
+// Whether a phrase has the original's silences and notes, round and round until `end`, and no more.
+spec fn repeats_until(phrase: Phrase, original: Phrase, end: Int) -> Bool {
+  has_silences = every step: Int {
+    phrase.silent_steps.has(step)
+      == (0 <= step < end and original.silent_steps.has(step % original.steps))
+  }
+
+  has_silences and every note: Note {
+    phrase.notes.has(note)
+      == (0 <= note.step < end
+        and original.notes.has(Note { ..note, step: note.step % original.steps }))
+  }
 }

@@ -1,9 +1,11 @@
 // A drag across the phrase. It erases if it began on a note, and otherwise it draws.
-import ./phrase { Note, Phrase }
+import ./phrase { Note, Phrase, has_same_silences }
 
 pub type Stroke { is_erasing: Bool, last: Note }
 
 pub fn Stroke.begin(edit phrase: Phrase, cell: Note) -> Stroke {
+  claim has_same_silences(phrase, old phrase)
+
   is_erasing = phrase.notes.has(cell)
   phrase.toggle(cell)
   Stroke { is_erasing, last: cell }
@@ -12,6 +14,8 @@ pub fn Stroke.begin(edit phrase: Phrase, cell: Note) -> Stroke {
 // A quick pointer skips cells, so this follows the line from where it last was. Drawing leaves one
 // note on each step that it enters, which makes a wobbly drag a melody and not a smear of chords.
 pub fn Stroke.extend(edit self, edit phrase: Phrase, cell: Note) {
+  claim has_same_silences(phrase, old phrase)
+
   across = cell.step - @last.step
   up = cell.pitch - @last.pitch
   count = if @is_erasing { max(across.abs(), up.abs()) } else { across.abs() }

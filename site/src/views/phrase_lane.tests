@@ -54,6 +54,26 @@ test "a quick drag draws a note on each step that isn't silent, and is undone as
   expect note_count(tab) == "18 notes" and tab.is_disabled("Redo")
 }
 
+fn silent_steps(tab: BrowserTab) -> Text {
+  tab.texts(css(".ruler [aria-pressed='true']")).join(" ")
+}
+
+test "silent steps outlast drawing, erasing, another length and a reload" {
+  tab = open_tab("/")
+  tab.click("Keep step 3 silent")
+  for (from, to) in [("C6 at step 2", "C6 at step 9"), ("C6 at step 9", "C6 at step 2")] {
+    start_dragging(tab, from, to)
+    tab.pointer_up()
+    expect silent_steps(tab) == "3 8 16"
+  }
+
+  tab.type("Loop length", "24 steps")
+  expect silent_steps(tab) == "3 8 16 19 24"
+  tab.type("Loop length", "12 steps")
+  tab.reload()
+  expect silent_steps(tab) == "3 8"
+}
+
 test "a drag that starts on a note erases, and may be let go outside the grid" {
   tab = open_tab("/")
   start_dragging(tab, "G4 at step 1", "Keep step 1 silent")
