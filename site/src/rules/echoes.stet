@@ -85,6 +85,7 @@ pub spec fn are_traced(
 
 pub fn echoes_of(flicks: [Flick], delays: [Delay], steps: LoopLength) -> List<Echo> {
   claim are_traced(result, flicks, delays, steps)
+  claim result.size == flicks.size * delays.size
 
   var echoes = List<Echo>()
   for flick in 0..flicks.size {

@@ -14,6 +14,7 @@ pub type Plan {
   pub readonly strays: Set<Note>,
 }
   claim are_traced(@echoes, @flicks, @wand.delays, @phrase.steps)
+  claim @echoes.size == @flicks.size * @wand.delays.size
   claim every echo in @echoes { not @phrase.silent_steps.has(echo.note.step) }
   // The same is said again from the flicks' side, in terms that share no code with the echoes.
   claim every flick in @flicks {
@@ -25,7 +26,6 @@ pub type Plan {
   claim every note: Note {
     @missing.has(note) == (@phrase.notes.has(note) and not is_sounded(note, @echoes))
   }
-  claim @missing.size == @phrase.notes.count(note => not is_sounded(note, @echoes))
   claim every note: Note {
     @strays.has(note) == (is_sounded(note, @echoes) and not @phrase.notes.has(note))
   }
@@ -49,12 +49,18 @@ pub fn Plan.new(phrase: Phrase, wand: Wand, proposed: [Flick]) -> Plan {
 
 // How many of the phrase's notes are sounded.
 pub fn Plan.covered(self) -> Int {
-  claim result == @phrase.notes.count(note => is_sounded(note, @echoes))
+  claim result == @phrase.notes.keys().count(note => is_sounded(note, @echoes))
 
   // The figures on the page add up, and a phrase is never called covered while a note is unheard.
   claim result + @missing.size == @phrase.notes.size
   claim (result == @phrase.notes.size) == every note in @phrase.notes { is_sounded(note, @echoes) }
 
+  // The missing notes and the unheard ones each contain the other, so there are as many of each.
+  spec unheard = @phrase.notes.keys().filter(note => not is_sounded(note, @echoes))
+  proof pigeonhole(@missing.keys(), note => note, unheard)
+  proof pigeonhole(unheard, note => note, @missing.keys())
+  prove @missing.size == unheard.size
+  prove unheard.size + @phrase.notes.keys().count(note => is_sounded(note, @echoes)) == @phrase.notes.size
   @phrase.notes.size - @missing.size
 }
 

@@ -3,9 +3,9 @@
 // Choosing the best flicks is a set cover problem, so this is a beam search. Each round adds one
 // flick to each of the best drafts so far, in every useful way, and keeps the best results.
 import ./echoes { Flick, flicks_reaching, landing }
-import ./phrase { Note, Phrase }
+import ./phrase { Note, Phrase, max_steps, pitch_count }
 import ./plan { Plan }
-import ./wand { Wand }
+import ./wand { Wand, max_delays }
 
 pub const max_flicks = 16
 
@@ -24,6 +24,31 @@ pub table Aim   | label: Str      | missing_cost: Int | stray_cost: Int {
 
 pub fn Aim.cost_of(self, plan: Plan) -> Int {
   plan.missing.size * @missing_cost + plan.strays.size * @stray_cost
+}
+
+// What each aim means by a better plan, without the costs that the search goes by.
+spec fn beats(plan: Plan, other: Plan, aim: Aim) -> Bool {
+  more_missing = plan.missing.size - other.missing.size
+  more_strays = plan.strays.size - other.strays.size
+  match aim {
+    :every_note => more_missing < 0 or (more_missing == 0 and more_strays < 0)
+    :fewest_misses => more_missing + more_strays < 0
+    :no_strays => more_strays < 0 or (more_strays == 0 and more_missing < 0)
+  }
+}
+
+// This is why a cost of 1000 is enough.
+proof fn misses_are_few(plan: Plan) {
+  claim plan.missing.size <= max_steps * pitch_count
+  claim plan.strays.size <= plan.flicks.size * max_delays
+
+  pigeonhole_in_range(
+    plan.phrase.notes.keys(),
+    note => note.step * pitch_count + note.pitch,
+    0,
+    max_steps * pitch_count,
+  )
+  pigeonhole(plan.strays.keys(), note => note, plan.echoes.map(echo => echo.note))
 }
 
 // A flick that's worth trying. Its notes are positions in `Puzzle.costs`.
@@ -45,9 +70,41 @@ pub fn find_plans(phrase: Phrase, wand: Wand, aim: Aim, effort: Int = usual_effo
     identical(plan.phrase, phrase) and identical(plan.wand, wand)
   }
 
+  claim every plan in result { plan.flicks.size <= max_flicks }
+  claim if aim == :no_strays {
+    every plan in result { plan.strays.is_empty() }
+  }
+
+  claim are_improving(result, aim)
+
   puzzle = Puzzle(phrase, wand, aim)
-  best_drafts = puzzle.best_drafts(width: max(1, effort / max(1, puzzle.candidates.size)))
-  [Plan(phrase, wand, [])] + best_drafts.map(draft => Plan(phrase, wand, puzzle.flicks_of(draft)))
+  var plans: List<Plan> = [Plan(phrase, wand, [])]
+  for draft in puzzle.best_drafts(width: max(1, effort / max(1, puzzle.candidates.size))) {
+    invariant plans.size >= 1 and plans[0].flicks.is_empty()
+    invariant are_improving(plans, aim)
+
+    // A plan is judged by its own misses, so the claims don't depend on the drafts' running costs.
+    plan = Plan(phrase, wand, puzzle.flicks_of(draft))
+    best = plans[plans.size - 1]
+    proof misses_are_few(plan)
+    proof misses_are_few(best)
+    if best.flicks.size < plan.flicks.size <= max_flicks and aim.cost_of(plan) < aim.cost_of(best) {
+      prove beats(plan, best, aim)
+      plans.push(plan)
+    }
+  }
+
+  plans
+}
+
+// Whether each plan has more flicks than all those before it, and beats them.
+spec fn are_improving(plans: [Plan], aim: Aim) -> Bool {
+  every later in 0..plans.size {
+    every earlier in 0..later {
+      plans[later].flicks.size > plans[earlier].flicks.size
+        and beats(plans[later], plans[earlier], aim)
+    }
+  }
 }
 
 // Chooses among the plans that `find_plans` returned.
@@ -79,7 +136,7 @@ fn Puzzle.new(phrase: Phrase, wand: Wand, aim: Aim) -> Puzzle {
   Puzzle { candidates, costs }
 }
 
-// The best draft of each round that improves on the rounds before it.
+// The best draft of each round.
 fn Puzzle.best_drafts(self, width: Int) -> List<Draft> {
   var beam: List<Draft> = [
     Draft { chosen: [], is_sounded: List.filled(@costs.size, false), cost: 0 },
@@ -88,7 +145,7 @@ fn Puzzle.best_drafts(self, width: Int) -> List<Draft> {
   for _ in 0..max_flicks {
     beam = @next_round(beam, width)
     leader = beam.first() else break
-    if leader.cost < (best.last()?.cost else 0) { best.push(leader) }
+    best.push(leader)
   }
 
   best
