@@ -60,7 +60,8 @@ pub fn Plan.covered(self) -> Int {
   proof pigeonhole(@missing.keys(), note => note, unheard)
   proof pigeonhole(unheard, note => note, @missing.keys())
   prove @missing.size == unheard.size
-  prove unheard.size + @phrase.notes.keys().count(note => is_sounded(note, @echoes)) == @phrase.notes.size
+  prove unheard.size + @phrase.notes.keys().count(note => is_sounded(note, @echoes))
+    == @phrase.notes.size
   @phrase.notes.size - @missing.size
 }
 

@@ -107,10 +107,32 @@ spec fn are_improving(plans: [Plan], aim: Aim) -> Bool {
   }
 }
 
+spec fn is_within(plan: Plan, limit: FlickLimit?) -> Bool {
+  if limit is some(most) { plan.flicks.size <= most } else { true }
+}
+
 // Chooses among the plans that `find_plans` returned.
 pub fn best_within(plans: [Plan], limit: FlickLimit?) -> Plan {
+  claim is_within(result, limit)
+  claim any plan in plans { identical(plan, result) }
+
   plans.last_where(plan => plan.flicks.size <= (limit else max_flicks))
     else panic("the first plan has no flicks")
+}
+
+// What the player gets from the two together.
+pub proof fn chosen_plan_suits(phrase: Phrase, wand: Wand, aim: Aim, limit: FlickLimit?) {
+  spec plans = find_plans(phrase, wand, aim)
+  claim if best_within(plans, limit) returns chosen {
+    identical(chosen.phrase, phrase)
+      and identical(chosen.wand, wand)
+      and every plan in plans { not (is_within(plan, limit) and beats(plan, chosen, aim)) }
+  }
+
+  // Someone who asks for no strays never hears a note that they didn't draw.
+  claim if best_within(plans, limit) returns chosen {
+    aim != :no_strays or every echo in chosen.echoes { phrase.notes.has(echo.note) }
+  }
 }
 
 fn Puzzle.new(phrase: Phrase, wand: Wand, aim: Aim) -> Puzzle {

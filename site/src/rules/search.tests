@@ -26,6 +26,13 @@ test "a note is left missing if reaching it would break a silence" {
   expect tallies(phrase, wand_of([(1, 0), (2, 0)]), :every_note) == [(0, 1, 0)]
 }
 
+test "a limit is used in full, unless fewer flicks do as well" {
+  phrase = phrase_of(16, [(0, 0), (1, 0), (2, 0), (6, 3), (7, 3), (12, 5)])
+  plans = find_plans(phrase, wand_of([(1, 0), (2, 0), (3, 0)]), :every_note)
+  limits: List<FlickLimit?> = [1, 2, 3, max_flicks, none]
+  expect limits.map(limit => best_within(plans, limit).flicks.size) == [1, 2, 3, 3, 3]
+}
+
 type SmallStep = Int where 0 <= it < 6
 type SmallPitch = Int where 0 <= it < 2
 type SmallGap = Int where 1 <= it <= 6
