@@ -1,6 +1,7 @@
 import widgets/toasts
 import widgets/tooltips
 import ./keys
+import ./player
 import ./speaker { Speaker, WebAudio }
 import ./views/score { Score }
 import ./views/search_panel { SearchPanel }
@@ -9,6 +10,9 @@ import ./views/transport { Transport }
 import ./views/wand_panel { WandPanel }
 
 with Speaker = WebAudio {}
+
+// All sound comes from the loop's steps, so no handler can play a note that has no flick.
+claim never uses Speaker.ring except [player.sound]
 
 view Page() {
   <div class="page dark" on.keydown={keys.press(event)} on.pointerdown={keys.notice_pointer()}>

@@ -32,6 +32,11 @@ pub live scale = @piece.scale
 pub live plans = find_plans(@phrase, @wand, @aim)
 pub live plan = best_within(@plans, @piece.flick_limit)
 
+// The proofs are about a plan's own phrase and wand, so these check that it's the player's plan.
+tested claim @plan.phrase == @piece.phrase and @plan.wand == @piece.wand
+tested claim if @piece.flick_limit is some(limit) { @plan.flicks.size <= limit }
+tested claim if @piece.aim == :no_strays { @plan.strays.is_empty() }
+
 // Makes a change that can be undone, and ends any gesture.
 pub fn change(take next: Piece) {
   @draft = none
