@@ -2,8 +2,13 @@
 
 const pause = ms => new Promise(resolve => setTimeout(resolve, ms))
 
-function press(label) {
-  [...document.querySelectorAll("button")].find(it => it.textContent.trim() === label).click()
+// Presses a button, or moves a slider to a value.
+function press(label, value) {
+  const control = [...document.querySelectorAll("button, input")]
+    .find(it => (it.ariaLabel ?? it.textContent.trim()) === label)
+  if (value === undefined) return control.click()
+  control.value = value
+  for (const name of ["input", "change"]) control.dispatchEvent(new Event(name, { bubbles: true }))
 }
 
 // Presses Play, and returns both channels' samples. `presses` has a time and a label for each later
@@ -43,9 +48,9 @@ async function record(rate, seconds, listening, presses) {
     const stopped = context.suspend(tick / 20)
     runClock()
     await stopped
-    for (const [time, label] of presses) {
+    for (const [time, label, value] of presses) {
       if (Math.round(time * 20) !== tick) continue
-      press(label)
+      press(label, value)
       isPlaying = label !== "Stop"
     }
   }

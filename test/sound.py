@@ -111,12 +111,29 @@ class Synthesizer(unittest.TestCase):
         self.assertGreater(peak(sound, silence - 0.075, silence), AUDIBLE)
         self.assertLess(peak(sound, silence - 0.004, silence), AUDIBLE)
 
+    def test_a_ringing_note_stops_at_a_step_that_is_silenced_after_it_was_struck(self):
+        piece = "1:0,2:1/0,1,.,.,0,1,.,./pentatonic/200/every_note/any"
+        sound = record(piece, 1, presses=[(0.1, "Keep step 4 silent")])
+        silence = first_sound(sound) + 3 * 0.15
+        self.assertGreater(peak(sound, silence - 0.075, silence), AUDIBLE)
+        self.assertLess(peak(sound, silence, silence + 0.149), SILENT)
+        self.assertTrue(is_struck(sound, HERTZ["C4"], silence + 0.15))
+
+    def test_a_ringing_note_stops_at_a_silence_that_a_faster_tempo_brings_forward(self):
+        piece = "1:0,5:1/0,.,_,.,1,.,.,./pentatonic/60/every_note/any"
+        sound = record(piece, 1.5, presses=[(0.1, "Tempo", 200)])
+        silence = first_sound(sound) + 0.5 + 0.15
+        self.assertLess(peak(sound, silence, silence + 0.149), SILENT)
+        self.assertTrue(is_struck(sound, HERTZ["D4"], silence + 2 * 0.15))
+
     def test_stop_silences_queued_notes_too_and_play_sounds_again(self):
-        # At 0.3 seconds, G4 is ringing and C4 has been queued.
-        sound = record(two_flicks(200), 2, presses=[(0.3, "Stop"), (1, "Play")])
-        self.assertGreater(peak(sound, 0.25, 0.3), AUDIBLE)
-        self.assertLess(peak(sound, 0.5, 1), SILENT)
-        self.assertGreater(peak(sound, 1, 2), AUDIBLE)
+        # At 0.3 seconds, one note is ringing and the next has been queued.
+        for piece in (two_flicks(200), "1:0,2:1/0,1,0,1,0,1,0,1/pentatonic/200/every_note/any"):
+            with self.subTest(piece=piece):
+                sound = record(piece, 2, presses=[(0.3, "Stop"), (1, "Play")])
+                self.assertGreater(peak(sound, 0.25, 0.3), AUDIBLE)
+                self.assertLess(peak(sound, 0.5, 1), SILENT)
+                self.assertGreater(peak(sound, 1, 2), AUDIBLE)
 
     def test_thick_chords_do_not_clip(self):
         # The second is A4 and A5 on every step, whose waves pile up in phase at this tempo.

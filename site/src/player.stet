@@ -62,6 +62,9 @@ task keep_time {
 }
 
 fn sound(cue: Cue) {
+  // A chime is set to end at the next silence, but an edit since then may have brought one closer.
+  if studio.phrase.silent_steps.has(cue.step) { Speaker.damp(cue.time) }
+
   tones = tones_at(cue.step, studio.plan, @listening)
   end = cue.time + F64(ring_steps(cue.step, studio.phrase)) * studio.piece.step_seconds()
 

@@ -7,6 +7,7 @@ FakeSpeaker is Speaker {
   fn wake(self) -> Bool { true }
   fn now(self) -> F64 { F64(Clock.now().ms() % 3_600_000) / 1000.0 }
   fn ring(self, _chime: Chime) {}
+  fn damp(self, _time: F64) {}
   fn hush(self) {}
 }
 

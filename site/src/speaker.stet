@@ -11,6 +11,9 @@ pub port Speaker {
   now() -> F64
   ring(chime: Chime)
 
+  // Has every chime that's been rung so far fade out by this time, if it hasn't ended by then.
+  damp(time: F64)
+
   // Fades out every chime, including those that haven't started yet.
   hush()
 }
@@ -33,12 +36,16 @@ const highest_hertz = 16_000.0
 var context: AudioContext? = none
 var output: GainNode? = none
 
+// The chimes since the last `damp` reach the output through this.
+var damper: GainNode? = none
+
 pub data WebAudio {}
 
 pub WebAudio is Speaker {
   fn wake(self) -> Bool { open_output() }
   fn now(self) -> F64 { current_time() }
   fn ring(self, chime: Chime) { strike(chime) }
+  fn damp(self, time: F64) { close_damper(time) }
   fn hush(self) { close_output() }
 }
 
@@ -69,13 +76,28 @@ action resume(audio: AudioContext) {
 }
 
 fn close_output() {
+  @damper = none
   if @output.take() is some(node) { node.gain.set_target_at_time(0, current_time(), 0.015) }
+}
+
+fn open_damper(audio: AudioContext, destination: GainNode) -> GainNode {
+  if @damper is some(open) { return open }
+  node = GainNode(audio)
+  node.connect(destination)
+  @damper = node
+  node
+}
+
+fn close_damper(time: F64) {
+  node = @damper.take() else return
+  node.gain.set_value_at_time(1, time - damping_seconds)
+  node.gain.linear_ramp_to_value_at_time(0, time)
 }
 
 fn strike(chime: Chime) {
   (some(audio), some(destination)) = (@context, @output) else return
   panner = StereoPannerNode(audio, pan: chime.pan)
-  panner.connect(destination)
+  panner.connect(open_damper(audio, destination))
 
   envelope = GainNode(audio, gain: 0)
   envelope.gain.set_value_at_time(0, chime.start)
