@@ -1,4 +1,5 @@
-import ./phrase { LoopLength, Note, Phrase }
+import ./phrase { LoopLength, Note, Phrase, max_steps, pitch_count }
+import ./wand { Delay, Wand, longest_delay, max_delays }
 
 // Each pair is a note's step and its pitch.
 pub fn notes_of(pairs: [(Int, Int)]) -> List<Note> {
@@ -7,4 +8,28 @@ pub fn notes_of(pairs: [(Int, Int)]) -> List<Note> {
 
 pub fn phrase_of(steps: LoopLength, pairs: [(Int, Int)], silent_steps: [Int] = []) -> Phrase {
   Phrase.from(steps, notes_of(pairs), silent_steps)
+}
+
+type GridStep = Int where 0 <= it < max_steps
+type GridPitch = Int where 0 <= it < pitch_count
+type Lateness = Int where 1 <= it < longest_delay
+
+// The makings of any phrase and any wand. A test takes one as a parameter.
+pub type Sketch {
+  notes: List<(GridStep, GridPitch)>,
+  silent_steps: List<GridStep>,
+  release: Lateness,
+  repeats: List<Delay>,
+}
+
+pub fn Sketch.phrase(self, steps: LoopLength) -> Phrase {
+  notes = @notes.map(((step, pitch)) => Note { step: step % steps, pitch })
+  Phrase.from(steps, notes, @silent_steps.map(step => Int(step)))
+}
+
+pub fn Sketch.wand(self) -> Wand {
+  var repeats = Set.of(@repeats.filter(repeat => repeat.steps > @release)).keys()
+  if repeats.is_empty() { repeats.push(Delay { steps: @release + 1 }) }
+  repeats.truncate(max_delays - 1)
+  Wand.from([Delay { steps: @release }] + repeats) else panic("these make a wand")
 }

@@ -1,6 +1,6 @@
 import ./conjure { conjure }
 import ./examples { examples, wand_of }
-import ./helpers { phrase_of }
+import ./helpers { Sketch, phrase_of }
 
 const sample = "2:0,5:-1/35,.,2,_,4,.,a,./major/130/every_note/any"
 
@@ -14,6 +14,13 @@ expect examples.all(example => parse(write(example.piece)) == example.piece)
 test "any piece reads back" (seed: Int, tempo: Tempo, aim: Aim, flick_limit: FlickLimit?) {
   piece = Piece { ..conjure(seed), tempo, aim, flick_limit }
   expect parse(write(piece)) == piece
+}
+
+test "any phrase and wand read back, with their silent steps" (sketch: Sketch, scale: Scale) {
+  for steps in loop_lengths {
+    piece = Piece { phrase: sketch.phrase(steps), wand: sketch.wand(), scale }
+    expect parse(write(piece)) == piece
+  }
 }
 
 test "text that's cut short is refused" { expect parse(sample[..each(0..sample.size)]) is none }

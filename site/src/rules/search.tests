@@ -1,6 +1,6 @@
 import random
 import ./examples { wand_of }
-import ./helpers { phrase_of }
+import ./helpers { Sketch, phrase_of }
 import ./phrase { LoopLength, pitch_count }
 
 // Each plan's flicks, missing notes and strays.
@@ -100,4 +100,18 @@ test "a completely full phrase gets all the flicks there are, with none wasted" 
   notes = List.filled_by(32 * pitch_count, cell => Note { step: cell % 32, pitch: cell / 32 })
   wand = wand_of([(1, 0), (2, 1), (4, -1), (7, 2), (11, 0)])
   expect tallies(Phrase.from(32, notes), wand, :every_note).last() == (16, 352 - 16 * 5, 0)
+}
+
+// The claims say nothing of a search that panics, and they'd hold for one that gave up early.
+test "for any phrase and wand, the search covers all that it can, and never repeats a flick" (
+  sketch: Sketch,
+  steps: LoopLength,
+) {
+  (phrase, wand) = (sketch.phrase(steps), sketch.wand())
+  plans = find_plans(phrase, wand, :every_note, effort: 200)
+  expect plans.all(plan => Set.of(plan.flicks).size == plan.flicks.size)
+
+  best = best_within(plans, none)
+  expect best.flicks.size == 16
+    or best.missing.all(note => flicks_reaching(note, wand, phrase).is_empty())
 }
