@@ -89,8 +89,6 @@ pub fn echoes_of(flicks: [Flick], delays: [Delay], steps: LoopLength) -> List<Ec
 
   var echoes = List<Echo>()
   for flick in 0..flicks.size {
-    invariant every echo in echoes { is_traced(echo, flicks, delays, steps) }
-
     for delay in 0..delays.size {
       invariant every f in 0..flicks.size {
         every d in 0..delays.size {

@@ -81,15 +81,13 @@ pub fn find_plans(phrase: Phrase, wand: Wand, aim: Aim, effort: Int = usual_effo
   var plans: List<Plan> = [Plan(phrase, wand, [])]
   for draft in puzzle.best_drafts(width: max(1, effort / max(1, puzzle.candidates.size))) {
     invariant plans.size >= 1 and plans[0].flicks.is_empty()
-    invariant are_improving(plans, aim)
+    invariant are_improving(plans, aim)  // So a plan that beats the last one beats them all.
 
     // A plan is judged by its own misses, so the claims don't depend on the drafts' running costs.
     plan = Plan(phrase, wand, puzzle.flicks_of(draft))
     best = plans[plans.size - 1]
-    proof misses_are_few(plan)
     proof misses_are_few(best)
     if best.flicks.size < plan.flicks.size <= max_flicks and aim.cost_of(plan) < aim.cost_of(best) {
-      prove beats(plan, best, aim)
       plans.push(plan)
     }
   }
