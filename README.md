@@ -4,10 +4,11 @@ An apprentice's faulty wand releases each spell late, and then repeats it at fix
 
 It's written in Stet, whose pages are experimental. It has only been tried in Chromium.
 
-    stet run --watch    # serves the page, and prints its address
-    stet test           # runs the tests, some of which need Chromium
-    stet prove          # proves the claims
-    stet release        # writes the site to site/dist
+    stet run --watch     # serves the page, and prints its address
+    stet test            # runs the tests, some of which need Chromium
+    stet test --scripts  # also records the synthesizer, which needs Python 3.11 or later
+    stet prove           # proves the claims
+    stet release         # writes the site to site/dist
 
 ## Using it
 
@@ -23,18 +24,22 @@ It's written in Stet, whose pages are experimental. It has only been tried in Ch
 These are proved for every phrase and wand, whatever flicks the search proposes. Like any of Stet's claims, they say nothing of a call that panics.
 
 1. **Every note that the wand sounds traces to one flick and one delay.** It's that delay's whole steps after the flick, wrapped around the loop, and shifted by that delay's pitch. Each flick has exactly one echo for each delay.
-2. **Missing and stray notes are exact.** The missing notes are just those that are drawn and not sounded, and the strays are just those that are sounded and not drawn. The counts are the sizes of those two sets.
-3. **No proposed flick sends an echo into a silent step.** Also, in each way of listening, a silent step is given no tones to play, and the number of steps that a tone may ring for never reaches one.
+2. **Missing and stray notes are exact.** The missing notes are just those that are drawn and not sounded, and the strays are just those that are sounded and not drawn. The counts are the sizes of those two sets, and "covered" is the number of drawn notes that are sounded.
+3. **No proposed flick sends an echo into a silent step.** No other flick in the loop is ruled out. In each way of listening, a silent step is given no tones to play, and the number of steps that a tone may ring for never reaches one.
+4. **Each way of listening is given exactly its own notes, once each.** "With echoes" gets every echo, "Without echoes" gets every release and no repeat, and "As drawn" gets the phrase's notes.
+5. **Each bar has more flicks than those before it, and beats them.** For "Every note" that means fewer missing notes, or as many and fewer strays. For "Fewest misses" it means fewer of the two together. With "No strays", no bar has a stray, and each has fewer missing notes.
+6. **The chosen plan keeps to the flick limit,** and no bar within that limit beats it.
+7. **Marking a step silent makes it silent,** unmarking it frees it, and neither changes another step. Drawing and erasing, by a click or a drag, leave the silent steps alone. A new length keeps the notes and silences that still fit, and repeats them to fill a longer loop.
 
-The claims are in `plan.stet`, `echoes.stet` and `tones.stet`, in site/src/rules.
+The claims are in site/src/rules: 1 to 4 in `echoes.stet`, `plan.stet` and `tones.stet`, 5 and 6 in `search.stet`, and 7 in `phrase.stet` and `stroke.stet`. The proofs stop at those functions' answers, and don't cover the handlers, the views or the sound. The compiler also checks that only the function which sounds a step of the loop can ring a chime.
 
 These are only tested:
 
-- **That the flicks are good ones.** The search is a beam search of up to 16 flicks, so it can miss the best answer. It's compared with trying every set of up to three flicks on small loops, and it has to cover phrases that were made from known flicks. Fitting the wand can miss the best answer too.
+- **That the flicks are good ones.** Rule 5 holds because a proposal that isn't an improvement is dropped, so a search that found nothing would keep it too. The search is a beam search of up to 16 flicks, and can miss the best answer. It's compared with trying every set of up to three flicks on small loops, and it has to cover phrases that were made from known flicks. On generated phrases, "Every note" has to cover all that can be reached, unless it runs out of flicks. Fitting the wand can miss the best answer too.
+- **That the page's plan is for your phrase and wand,** and keeps to your flick limit and to "No strays". `studio.stet` has these as claims that are tried after every event of every page test.
 - **That the page draws and prints what the plan says,** and sends its tones to the synthesizer at the right times, lengths and frequencies.
+- **The sound itself.** `test/sound.py` plays a few pieces on the built page in Chromium, and measures the samples. Notes have to be audible, on their steps and at their pitches. Silent steps have to stay 80 dB below full scale, even after an edit during play. Stop has to silence the loop, and thick chords mustn't clip. The samples are rendered offline, and of the browser's live output it only checks that there's sound.
 - **Gestures, keys, undo, saving and links.**
-
-No test checks the synthesizer's output. Its level was measured by hand in Chromium, where it didn't clip and fell to nothing in silent steps.
 
 ## Where the brief left a choice
 
@@ -43,7 +48,7 @@ No test checks the synthesizer's output. Its level was measured by hand in Chrom
 - Shifts count notes of the scale. An echo that's shifted off the grid still sounds, as a stray.
 - "As drawn" isn't the wand's sound, so rule 1 doesn't cover it. The counts are always for the loop with its echoes.
 - Marking a step silent erases its notes. A longer loop repeats the phrase, and a shorter one cuts it.
-- A beat is two steps. Sound is queued a fifth of a second ahead, and an edit doesn't change a tone that's already queued.
+- A beat is two steps. Sound is queued a fifth of a second ahead, and an edit doesn't change a step that's already queued. A note that's still ringing is damped at the next silent step that's queued.
 - The browser remembers the piece that was changed last, in any tab. Opening a link doesn't replace that until you change something.
 
 ## The code
