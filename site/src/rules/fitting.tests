@@ -23,3 +23,11 @@ test "when the aim is every note, a fitted wand never covers fewer" {
     [wand, fitted].map(it => best_within(find_plans(phrase, it, :every_note), none).covered())
   expect covered[1] >= covered[0]
 }
+
+test "a perfect spell isn't given up to save flicks" {
+  phrase = phrase_of(16, [(0, 0), (1, 0), (8, 2), (9, 0), (9, 2), (10, 0), (12, 2), (13, 2)])
+  wand = wand_of([(1, 0), (2, 0)])
+  fitted = better_wand(Piece { phrase, wand }) else wand
+  plan = best_within(find_plans(phrase, fitted, :every_note), none)
+  expect (plan.missing.size, plan.strays.size) == (0, 0)
+}
