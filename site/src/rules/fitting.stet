@@ -4,7 +4,8 @@
 // wands a repeat at a time out of the commonest hops, and tries each with a hasty search.
 import ./phrase { Phrase }
 import ./piece { Piece }
-import ./search { best_within, find_plans, usual_effort }
+import ./plan { Plan }
+import ./search { beats, best_within, find_plans, usual_effort }
 import ./wand { Delay, Wand, longest_delay, max_delays, widest_shift }
 
 const hops_tried = 24
@@ -17,8 +18,20 @@ type Hop { steps: Int, shift: Int }
 // `hops` holds positions in the list of common hops, in order.
 type Trial { hops: List<Int>, wand: Wand, burden: Int }
 
+// The plan that the page would show for the piece with this wand.
+spec fn shown_with(piece: Piece, wand: Wand) -> Plan {
+  best_within(find_plans(piece.phrase, wand, piece.aim), piece.flick_limit)
+}
+
 // Returns a wand that suits the piece better than its own does, if one is found.
 pub fn better_wand(piece: Piece) -> Wand? {
+  // By the player's own aim, the new wand misses less, or as much with fewer flicks.
+  claim if result is some(wand) {
+    (before, after) = (shown_with(piece, piece.wand), shown_with(piece, wand))
+    beats(after, before, piece.aim)
+      or (not beats(before, after, piece.aim) and after.flicks.size < before.flicks.size)
+  }
+
   hops = common_hops(piece.phrase)
   var best = piece.wand, least = burden(piece, piece.wand, usual_effort)
   var stems: List<List<Int>> = [[]]

@@ -27,7 +27,7 @@ pub fn Aim.cost_of(self, plan: Plan) -> Int {
 }
 
 // What each aim means by a better plan, without the costs that the search goes by.
-spec fn beats(plan: Plan, other: Plan, aim: Aim) -> Bool {
+pub spec fn beats(plan: Plan, other: Plan, aim: Aim) -> Bool {
   more_missing = plan.missing.size - other.missing.size
   more_strays = plan.strays.size - other.strays.size
   match aim {
