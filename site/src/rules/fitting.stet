@@ -5,7 +5,7 @@
 import ./phrase { Phrase }
 import ./piece { Piece }
 import ./plan { Plan }
-import ./search { beats, best_within, find_plans, usual_effort }
+import ./search { Aim, beats, best_within, find_plans, misses_are_few, usual_effort }
 import ./wand { Delay, Wand, longest_delay, max_delays, widest_shift }
 
 const hops_tried = 24
@@ -33,24 +33,31 @@ pub fn better_wand(piece: Piece) -> Wand? {
   }
 
   hops = common_hops(piece.phrase)
-  var best = piece.wand, least = burden(piece, piece.wand, usual_effort)
+  own = plan_with(piece, piece.wand, usual_effort)
+  proof misses_are_few(own)
+  var best: Wand? = none, least = burden(own, piece.aim)
   var stems: List<List<Int>> = [[]]
   for _ in 1..max_delays {
     trials = grow(stems, hops, piece)
     leader = trials.first() else break
-    leaders_burden = burden(piece, leader.wand, usual_effort)
-    if leaders_burden < least { (best, least) = (leader.wand, leaders_burden) }
+    plan = plan_with(piece, leader.wand, usual_effort)
+    proof misses_are_few(plan)
+    if piece.aim.cost_of(plan) <= piece.aim.cost_of(own) and burden(plan, piece.aim) < least {
+      (best, least) = (leader.wand, burden(plan, piece.aim))
+    }
+
     stems = trials.map(trial => trial.hops)
   }
 
-  if best == piece.wand { none } else { best }
+  best
 }
 
-// How badly a wand suits the piece. The aim weighs the misses, and any miss is worse than a flick.
-fn burden(piece: Piece, wand: Wand, effort: Int) -> Int {
-  plan = best_within(find_plans(piece.phrase, wand, piece.aim, effort), piece.flick_limit)
-  3 * piece.aim.cost_of(plan) + 2 * plan.flicks.size
+fn plan_with(piece: Piece, wand: Wand, effort: Int) -> Plan {
+  best_within(find_plans(piece.phrase, wand, piece.aim, effort), piece.flick_limit)
 }
+
+// How badly a wand's plan suits the piece. The aim weighs the misses, and one outweighs a flick.
+fn burden(plan: Plan, aim: Aim) -> Int { 3 * aim.cost_of(plan) + 2 * plan.flicks.size }
 
 fn common_hops(phrase: Phrase) -> List<Hop> {
   var counts = Map<Hop, Int>()
@@ -80,7 +87,8 @@ fn grow(stems: [List<Int>], hops: [Hop], piece: Piece) -> List<Trial> {
       chosen = (stem + [added]).sorted()
       if stem.has(added) or not seen.add(chosen) { continue }
       wand = wand_with(chosen.map(index => hops[index]), piece.wand.delays[0].steps)
-      trials.push(Trial { hops: chosen, wand, burden: burden(piece, wand, hasty_effort) })
+      plan = plan_with(piece, wand, hasty_effort)
+      trials.push(Trial { hops: chosen, wand, burden: burden(plan, piece.aim) })
     }
   }
 

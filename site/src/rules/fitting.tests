@@ -6,7 +6,9 @@ import ./helpers { phrase_of }
 test "given only a conjured phrase, it finds a wand as good as the one that made it" {
   conjured = conjure(each(0..12))
   found = better_wand(Piece { ..conjured, wand: wand_of([(15, 0), (16, 5)]) }) else panic("no wand")
-  expect burden(conjured, found, usual_effort) <= burden(conjured, conjured.wand, usual_effort)
+  burdens =
+    [found, conjured.wand].map(it => burden(plan_with(conjured, it, usual_effort), conjured.aim))
+  expect burdens[0] <= burdens[1]
 }
 
 test "a phrase with no hops gets no wand" {

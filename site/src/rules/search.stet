@@ -38,7 +38,7 @@ pub spec fn beats(plan: Plan, other: Plan, aim: Aim) -> Bool {
 }
 
 // This is why a cost of 1000 is enough.
-proof fn misses_are_few(plan: Plan) {
+pub proof fn misses_are_few(plan: Plan) {
   claim plan.missing.size <= max_steps * pitch_count
   claim plan.strays.size <= plan.flicks.size * max_delays
 
