@@ -1,6 +1,7 @@
 import random
 import ./examples { wand_of }
 import ./helpers { Sketch, phrase_of }
+import ./notation
 import ./phrase { LoopLength, pitch_count }
 
 // Each plan's flicks, missing notes and strays.
@@ -114,4 +115,11 @@ test "for any phrase and wand, the search covers all that it can, and never repe
   best = best_within(plans, none)
   expect best.flicks.size == 16
     or best.missing.all(note => flicks_reaching(note, wand, phrase).is_empty())
+}
+
+test "a flick is left out once later ones have covered all its notes" {
+  phrase = notation.parse_steps("0,02,12,.,.,12,12,1,1,.,01,2,0,0,1,2".split(',').list())
+    else panic("not a phrase")
+  expect tallies(phrase, wand_of([(1, 0), (4, 0), (9, 0), (12, 0)]), :every_note).last()
+    == (10, 0, 16)
 }
