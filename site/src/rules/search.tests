@@ -123,3 +123,16 @@ test "a flick is left out once later ones have covered all its notes" {
   expect tallies(phrase, wand_of([(1, 0), (4, 0), (9, 0), (12, 0)]), :every_note).last()
     == (10, 0, 16)
 }
+
+// A crowded row makes flicks overlap, and a narrow search can't hide a slip among other drafts.
+test "every flick in every plan sounds a drawn note that no other does" (seed: Int) {
+  var rng = random.new(seed)
+  phrase = phrase_of(32, List.filled_by(48, _ => (rng.below(32), 0)))
+  wand = wand_of([(1, 0), (rng.between(2, 5), 0), (rng.between(6, 9), rng.below(2)), (12, 0)])
+  for plan in Aim.all.flat_map(aim => find_plans(phrase, wand, aim, effort: 1)) {
+    for index in 0..plan.flicks.size {
+      others = plan.flicks[..index] + plan.flicks[index + 1..]
+      expect Plan(phrase, wand, others).missing.size > plan.missing.size
+    }
+  }
+}
