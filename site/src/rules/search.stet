@@ -1,7 +1,8 @@
 // The search for flicks. It only proposes them, and `Plan.new` is what holds them to the rules.
 //
 // Choosing the best flicks is a set cover problem, so this is a beam search. Each round adds one
-// flick to each of the best drafts so far, in every useful way, and keeps the best results.
+// flick to each of the best drafts so far, in every useful way, and keeps the best results. An
+// earlier flick that this leaves with nothing to do is dropped.
 import ./echoes { Flick, flicks_reaching, landing }
 import ./phrase { Note, Phrase, max_steps, pitch_count }
 import ./plan { Plan }
@@ -57,8 +58,9 @@ type Candidate { flick: Flick, notes: List<Int> }
 // `costs` says what sounding each note adds to a draft's cost, which is negative if it's wanted.
 type Puzzle { candidates: List<Candidate>, costs: List<Int> }
 
-// `chosen` holds positions in `Puzzle.candidates`, in order.
-type Draft { chosen: List<Int>, is_sounded: List<Bool>, cost: Int }
+// `chosen` holds positions in `Puzzle.candidates`, in order. `soundings` says how many of those
+// flicks sound each note.
+type Draft { chosen: List<Int>, soundings: List<Int>, cost: Int }
 
 type Addition { draft: Int, candidate: Int, cost: Int }
 
@@ -156,22 +158,24 @@ fn Puzzle.new(phrase: Phrase, wand: Wand, aim: Aim) -> Puzzle {
   Puzzle { candidates, costs }
 }
 
-// The best draft of each round.
+// The best draft for each number of flicks, with the fewest first.
 fn Puzzle.best_drafts(self, width: Int) -> List<Draft> {
-  var beam: List<Draft> = [
-    Draft { chosen: [], is_sounded: List.filled(@costs.size, false), cost: 0 },
-  ]
-  var best = List<Draft>()
-  for _ in 0..max_flicks {
+  var beam: List<Draft> = [Draft { chosen: [], soundings: List.filled(@costs.size, 0), cost: 0 }]
+  var best = Map<Int, Draft>()
+
+  // A draft sounds more wanted notes than the one that it grew from, so the beam runs out.
+  while not beam.is_empty() {
     beam = @next_round(beam, width)
-    leader = beam.first() else break
-    best.push(leader)
+    for draft in beam {
+      if best.get(draft.chosen.size) is some(rival) and rival.cost <= draft.cost { continue }
+      best[draft.chosen.size] = draft
+    }
   }
 
-  best
+  best.values().sorted_by(draft => draft.chosen.size)
 }
 
-// The cheapest drafts that have one more flick, with the best first.
+// The cheapest drafts that one more flick can make.
 fn Puzzle.next_round(self, beam: [Draft], width: Int) -> List<Draft> {
   var additions = @additions_to(beam)
   additions.sort_by(addition => addition.cost)
@@ -183,22 +187,38 @@ fn Puzzle.next_round(self, beam: [Draft], width: Int) -> List<Draft> {
     chosen = (draft.chosen + [addition.candidate]).sorted()
     if not seen.add(chosen) { continue }
 
-    var is_sounded = draft.is_sounded
-    for note in @candidates[addition.candidate].notes { is_sounded[note] = true }
-    next.push(Draft { chosen, is_sounded, cost: addition.cost })
+    var soundings = draft.soundings
+    for note in @candidates[addition.candidate].notes { soundings[note] += 1 }
+    next.push(@without_idle_flicks(Draft { chosen, soundings, cost: addition.cost }))
   }
 
   next
+}
+
+// A flick is idle if others sound all of its wanted notes.
+fn Puzzle.without_idle_flicks(self, take draft: Draft) -> Draft {
+  for position in reverse 0..draft.chosen.size {
+    notes = @candidates[draft.chosen[position]].notes
+    if notes.any(note => @costs[note] < 0 and draft.soundings[note] == 1) { continue }
+    draft.chosen.remove(position)
+    for note in notes {
+      draft.soundings[note] -= 1
+      if draft.soundings[note] == 0 { draft.cost -= @costs[note] }
+    }
+  }
+
+  draft
 }
 
 // Every way to add a flick that sounds a wanted note which its draft lacks.
 fn Puzzle.additions_to(self, beam: [Draft]) -> List<Addition> {
   var additions = List<Addition>()
   for draft_index, draft in beam {
+    if draft.chosen.size == max_flicks { continue }
     for candidate_index, candidate in @candidates {
       var cost = draft.cost, is_useful = false
       for note in candidate.notes {
-        if draft.is_sounded[note] { continue }
+        if draft.soundings[note] > 0 { continue }
         cost += @costs[note]
         if @costs[note] < 0 { is_useful = true }
       }
