@@ -1,4 +1,4 @@
-import test_tabs { BrowserTab, css, open_tab }
+import test_tabs { BrowserTab, css, open_tab, wait }
 import ../reading { figures, is_pressed, steps_of }
 
 with test_tabs
@@ -102,4 +102,24 @@ test "the arrow keys reach every cell and the step numbers" {
   for key in ["up", "up", "left", "left", "enter"] { tab.press(key) }
   expect not is_pressed(tab, "Keep step 16 silent")
   expect tab.count(css("#phrase [tabindex='0']")) == 1
+}
+
+// A laptop's window, scrolled down as far as it goes to see the misses.
+fn open_scrolled(address: Str, width: Int = 1400) -> BrowserTab {
+  tab = open_tab(address)
+  tab.resize(width, 700)
+  tab.scroll_by(css("h1"), 0.0, 2000.0)
+  wait(1s)
+  tab
+}
+
+test "a click erases one note, though the lanes below shrink and the hand slips a pixel" {
+  tab = open_scrolled("/#1:0,2:5/0123,.,.,.,.,.,.,./major/100/every_note/any")
+  grid = css(".grid")
+  before = tab.bounding_box(grid)
+  tab.point_at(grid, 20.0, before.height - 9.0)
+  tab.pointer_down()
+  tab.point_at(grid, 21.0, before.height - 9.0 + before.y - tab.bounding_box(grid).y)
+  tab.pointer_up()
+  expect note_count(tab) == "3 notes" and not is_pressed(tab, "C4 at step 1")
 }
