@@ -104,17 +104,16 @@ test "the arrow keys reach every cell and the step numbers" {
   expect tab.count(css("#phrase [tabindex='0']")) == 1
 }
 
-// A laptop's window, scrolled down as far as it goes to see the misses.
-fn open_scrolled(address: Str, width: Int = 1400) -> BrowserTab {
-  tab = open_tab(address)
-  tab.resize(width, 700)
-  tab.scroll_by(css("h1"), 0.0, 2000.0)
+// As someone would to see the misses, in a window that's shorter than the page.
+fn scroll_to_end(tab: BrowserTab) {
+  tab.scroll_by(css("#flicks"), 0.0, 2000.0)
   wait(1s)
-  tab
 }
 
 test "a click erases one note, though the lanes below shrink and the hand slips a pixel" {
-  tab = open_scrolled("/#1:0,2:5/0123,.,.,.,.,.,.,./major/100/every_note/any")
+  tab = open_tab("/#1:0,2:5/0123,.,.,.,.,.,.,./major/100/every_note/any")
+  tab.resize(1400, 700)
+  scroll_to_end(tab)
   grid = css(".grid")
   before = tab.bounding_box(grid)
   tab.point_at(grid, 20.0, before.height - 9.0)
@@ -122,4 +121,24 @@ test "a click erases one note, though the lanes below shrink and the hand slips 
   tab.point_at(grid, 21.0, before.height - 9.0 + before.y - tab.bounding_box(grid).y)
   tab.pointer_up()
   expect note_count(tab) == "3 notes" and not is_pressed(tab, "C4 at step 1")
+}
+
+// One stroke shortens the lanes and the search's panel, and the other lengthens them.
+test "the grid holds still for as long as a stroke goes on" {
+  set_time_limit(120s)
+  tab = open_tab("/#1:0,2:5/0,0,0,0,0,.,.,./major/100/every_note/any")
+  for (width, height) in [(1400, 600), (800, 1000)] {
+    tab.resize(width, height)
+    for (from, to) in [("C4 at step 1", "C4 at step 5"), ("F5 at step 1", "F5 at step 8")] {
+      scroll_to_end(tab)
+      tab.hover(from)
+      before = tab.bounding_box(css(".grid"))
+      tab.pointer_down()
+      expect tab.bounding_box(css(".grid")) == before
+      tab.point_at(to, 8.0, 8.0)
+      expect tab.bounding_box(css(".grid")) == before and note_count(tab) != "5 notes"
+      tab.pointer_up()
+      tab.press("ctrl+z")
+    }
+  }
 }
