@@ -5,6 +5,9 @@
 /* The page is a night sky, whatever the device prefers. Each view's own styles are beside it. */
 :root { color-scheme: dark }
 
+/* A scroll bar that came or went during a stroke would move the grid's columns under the pointer. */
+:root { scrollbar-gutter: stable }
+
 :root:has(.dark) {
   --background: #0c0b1f;
   --card: #15142f;

@@ -3,6 +3,7 @@ import widgets/tooltips
 import ./keys
 import ./player
 import ./speaker { Speaker, WebAudio }
+import ./studio
 import ./views/score { Score }
 import ./views/search_panel { SearchPanel }
 import ./views/toolbar { Toolbar }
@@ -15,7 +16,19 @@ with Speaker = WebAudio {}
 claim never uses Speaker.ring except [player.sound]
 
 view Page() {
-  <div class="page dark" on.keydown={keys.press(event)} on.pointerdown={keys.notice_pointer()}>
+  // If a page that's scrolled to its end got shorter, it would slide under the pointer, and a
+  // stroke would take that for a drag. So it doesn't until the gesture is over.
+  var height_at_press = 0.0
+
+  <div
+    class="page dark"
+    style.min-height={if studio.is_in_gesture { "{@height_at_press}px" } else { "auto" }}
+    on.keydown={keys.press(event)}
+    on.pointerdown={
+      keys.notice_pointer()
+      @height_at_press = event.height
+    }
+  >
     <header>
       <hgroup>
         <h1>"The Wand That Fires " <em>"Late"</em></h1>

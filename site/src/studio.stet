@@ -20,6 +20,7 @@ var history = History<Piece>.new()
 var draft: Piece? = none
 
 pub live piece = @draft else @kept
+pub live is_in_gesture = @draft is not none
 pub live can_undo = @history.can_undo()
 pub live can_redo = @history.can_redo()
 
