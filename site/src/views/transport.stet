@@ -37,6 +37,7 @@ pub view Transport() {
         on.change={studio.end_gesture(true)}
         // A slider that's let go where it began reports no change.
         on.pointerup={studio.end_gesture(true)}
+        on.pointercancel={studio.end_gesture(false)}
       />
       <span>"{studio.piece.tempo}"</span>
     </label>
