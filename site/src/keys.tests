@@ -42,3 +42,10 @@ test "the help lists the keys, and Escape closes it" {
   tab.press("escape")
   expect tab.count(role(:dialog)) == 0
 }
+
+test "Space picks the item that the arrows reached in the Spellbook" {
+  tab = open_tab("/")
+  tab.click("Spellbook")
+  for key in ["end", "up", "space"] { tab.press(key) }
+  expect figures(tab)[0] == "16 notes" and tab.value("Tempo") == "180" and tab.is_visible("Play")
+}
