@@ -1,5 +1,5 @@
 import test_tabs { open_tab, role }
-import ./reading { figures, is_pressed }
+import ./reading { figures, is_pressed, wand_settings }
 
 with test_tabs
 
@@ -48,4 +48,15 @@ test "Space picks the item that the arrows reached in the Spellbook" {
   tab.click("Spellbook")
   for key in ["end", "up", "space"] { tab.press(key) }
   expect figures(tab)[0] == "16 notes" and tab.value("Tempo") == "180" and tab.is_visible("Play")
+}
+
+test "no shortcut reaches the page behind an open menu or dialog" {
+  tab = open_tab("/")
+  for label in ["Release later", "Release later", "Undo", each("Spellbook", "How it works")] {
+    tab.click(label)
+  }
+
+  tab.press(commands[each(0..commands.size)].keys.replace("mod", "ctrl"))
+  expect tab.is_visible("Play") and is_pressed(tab, "With echoes")
+  expect tab.is_enabled("Undo") and not wand_settings(tab).starts_with("4 late")
 }
