@@ -24,6 +24,9 @@ pub fn notice_pointer() { @is_tabbing = false }
 pub fn press(event: KeyEvent) {
   if event.key == "Tab" { @is_tabbing = true }
   if event.key == " " and @is_tabbing { return }
+
+  // A dialog keeps its keys to itself, but a menu doesn't.
+  if not Window.find("[role=menu]", "role").is_empty() { return }
   shortcut = @listener.press(event, commands) else return
   match shortcut {
     :play | :toggle_echoes if event.repeat => {}
