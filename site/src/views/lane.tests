@@ -1,4 +1,4 @@
-import test_tabs { open_tab, role, wait }
+import test_tabs { css, open_tab, role, wait }
 
 with test_tabs
 
@@ -10,4 +10,27 @@ test "the keyboard can find out why a note is missing" {
   wait(1s)
   expect tab.texts(role(:tooltip))
     == ["Missing: E4 at step 2. It would take one more flick, and add 1 stray."]
+}
+
+// The piece has a missing note, and a stray that's below the grid.
+test "Tab and the arrows bring up every tooltip that a pointer can" {
+  set_time_limit(120s)
+  tab = open_tab("/#1:0,2:-1/0,.,.,_,4,_,.,./major/100/every_note/any")
+  expect tab.count(css(".miss-missing")) == 1 and tab.count(css(".miss-stray")) == 1
+
+  // A flick's dot and its echo tell the same story, so each is noted with the Tab stop it's in.
+  var seen = Set<(Int, Text)>()
+  tab.focus("Spellbook")
+  for stop in 0..40 {
+    tab.press("tab")
+    for arrows in 0..=tab.count(css("section:focus-within svg[data-tip]")) {
+      if arrows > 0 { tab.press("right") }
+      wait(200ms)
+      for tip in tab.texts(role(:tooltip)) { seen.add((stop, tip)) }
+    }
+
+    if tab.is_focused(css("#search .bar:last-of-type")) { break }
+  }
+
+  expect seen.size == tab.count(css("[data-tip]:not(:disabled)"))
 }
