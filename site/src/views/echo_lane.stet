@@ -6,7 +6,7 @@ import ../rules/plan { Plan }
 import ../rules/scale { Scale }
 import ../rules/words
 import ../spotlight
-import ./lane { Lane, Mark, RowLabel, Thread, tint_of }
+import ./lane { Lane, Mark, Marks, RowLabel, Thread, tint_of }
 
 const row_height = 14
 const margin = 11
@@ -26,17 +26,19 @@ pub view EchoLane(plan: Plan, scale: Scale) {
     phrase={plan.phrase}
   >
     view figure() { "{plan.covered()} of {plan.phrase.notes.size} covered" }
-    <svg width="100%" height={down(@lowest, @highest) + margin}>
-      for pitch in @lowest..=@highest {
-        <RowLabel y={down(pitch, @highest)} text={scale.name_of(pitch)}/>
-      }
-      for index, flick in plan.flicks key index {
-        <Constellation plan={plan} index={index} flick={flick} highest={@highest}/>
-      }
-      for index, echo in plan.echoes key index {
-        <Orb plan={plan} scale={scale} echo={echo} y={down(echo.note.pitch, @highest)}/>
-      }
-    </svg>
+    <Marks label="Each echo">
+      <svg width="100%" height={down(@lowest, @highest) + margin}>
+        for pitch in @lowest..=@highest {
+          <RowLabel y={down(pitch, @highest)} text={scale.name_of(pitch)}/>
+        }
+        for index, flick in plan.flicks key index {
+          <Constellation plan={plan} index={index} flick={flick} highest={@highest}/>
+        }
+        for index, echo in plan.echoes key index {
+          <Orb plan={plan} scale={scale} echo={echo} y={down(echo.note.pitch, @highest)}/>
+        }
+      </svg>
+    </Marks>
   </Lane>
 }
 

@@ -5,7 +5,7 @@ import ../rules/plan { Plan }
 import ../rules/scale { Scale }
 import ../rules/words
 import ../spotlight
-import ./lane { EmptyLane, Lane, Mark, RowLabel, Thread, sparkle, tint_of }
+import ./lane { EmptyLane, Lane, Mark, Marks, RowLabel, Thread, sparkle, tint_of }
 
 const row_height = 19
 
@@ -26,11 +26,13 @@ pub view FlickLane(plan: Plan, scale: Scale) {
         }
       </EmptyLane>
     } else {
-      <svg width="100%" height={plan.flicks.size * row_height + 4}>
-        for index, flick in plan.flicks key index {
-          <Fuse plan={plan} scale={scale} index={index} flick={flick}/>
-        }
-      </svg>
+      <Marks label="Each flick and its echoes">
+        <svg width="100%" height={plan.flicks.size * row_height + 4}>
+          for index, flick in plan.flicks key index {
+            <Fuse plan={plan} scale={scale} index={index} flick={flick}/>
+          }
+        </svg>
+      </Marks>
     }
   </Lane>
 }

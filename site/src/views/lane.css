@@ -60,6 +60,25 @@ header {
   user-select: none;
 }
 
+.stop { border-radius: 6px }
+.marks :focus { outline: none }
+.marks :is(.stop, svg):focus-visible { outline: 2px solid var(--foreground); outline-offset: 1px }
+.marks .stop:focus-visible { outline-offset: -2px }
+
+/* This covers the lane's hint while the keyboard is on the lane. */
+.keys {
+  position: absolute;
+  right: 0;
+  bottom: 100%;
+  display: none;
+  width: 22rem;
+  margin-bottom: 0.125rem;
+  background: var(--card);
+  text-align: end;
+}
+
+.stop:focus-visible > .keys { display: block }
+
 .row-label {
   fill: var(--tint, var(--muted-foreground));
   font-size: 10px;

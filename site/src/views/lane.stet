@@ -1,5 +1,6 @@
 // What the lanes have in common. Their drawings measure across in percentages and down in pixels,
 // so they stretch to any width while their marks and words keep their size.
+import widgets/list_keys
 import widgets/toasts
 import ../player
 import ../rules/phrase { Phrase }
@@ -39,8 +40,27 @@ pub view Lane(title: Str, hint: Str, phrase: Phrase, figure: view(), children: v
   </section>
 }
 
-// Draws its children with their origin in the middle of a step's column. When it's pointed at, it
-// tells its story and picks out its flick.
+// Holds a lane's marks. It's one stop for Tab, and the arrows go from mark to mark.
+pub view Marks(label: Str, children: view()) {
+  <div class="stop" role="group" aria-label={label} tabindex="0" on.keydown={move_to_mark(event)}>
+    children()
+    <small class="keys">"← and → go from mark to mark"</small>
+  </div>
+}
+
+fn move_to_mark(event: KeyEvent) {
+  move = list_keys.move_for(event.key, :row) else return
+  event.prevent_default()
+  selector = ".stop:focus-within [data-tip]"
+  marks = Window.find(selector, "data-tip")
+  current = marks.find_where(((_, has_focus)) => has_focus)
+  if list_keys.item_after(move, current, marks.size, :wrap, _ => true) is some(next) {
+    Window.focus_match(selector, next)
+  }
+}
+
+// Draws its children with their origin in the middle of a step's column. When it's pointed at or
+// has the focus, it tells its story and picks out its flick.
 pub view Mark(step: Int, steps: Int, y: Int, flick: Int?, story: Str, children: view(), ...svg) {
   <svg
     x={across(step, steps)}
@@ -48,6 +68,9 @@ pub view Mark(step: Int, steps: Int, y: Int, flick: Int?, story: Str, children: 
     role="img"
     aria-label={story}
     data-tip={story}
+    tabindex="-1"
+    on.focus={spotlight.shine_on(flick)}
+    on.blur={spotlight.shine_on(none)}
     on.pointerenter={spotlight.shine_on(flick)}
     on.pointerleave={spotlight.shine_on(none)}
     // A finger can't hover, so it never gets the tooltip.

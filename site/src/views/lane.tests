@@ -1,4 +1,5 @@
 import test_tabs { css, open_tab, role, wait }
+import ../reading { steps_of }
 
 with test_tabs
 
@@ -33,4 +34,12 @@ test "Tab and the arrows bring up every tooltip that a pointer can" {
   }
 
   expect seen.size == tab.count(css("[data-tip]:not(:disabled)"))
+}
+
+test "a mark that has the focus dims the other flicks, until the focus leaves" {
+  tab = open_tab("/")
+  tab.press_in("Each miss", "left")
+  expect steps_of(tab, ".dimmed .flick") == [5, 7, 15]
+  tab.press("tab")
+  expect tab.count(css(".dimmed")) == 0
 }

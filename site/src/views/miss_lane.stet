@@ -3,7 +3,7 @@ import ../rules/phrase { Note }
 import ../rules/plan { Plan }
 import ../rules/scale { Scale }
 import ../rules/words
-import ./lane { Lane, Mark, RowLabel }
+import ./lane { Lane, Mark, Marks, RowLabel }
 
 const row_height = 19
 
@@ -32,8 +32,10 @@ fn hint_for(plan: Plan) -> Str {
 pub view MissLane(plan: Plan, scale: Scale) {
   <Lane id="misses" title="Misses" hint={hint_for(plan)} phrase={plan.phrase}>
     view figure() { {words.misses(plan)} }
-    <Misses kind={:missing} notes={plan.missing} plan={plan} scale={scale}/>
-    <Misses kind={:stray} notes={plan.strays} plan={plan} scale={scale}/>
+    <Marks label="Each miss">
+      <Misses kind={:missing} notes={plan.missing} plan={plan} scale={scale}/>
+      <Misses kind={:stray} notes={plan.strays} plan={plan} scale={scale}/>
+    </Marks>
   </Lane>
 }
 
@@ -43,7 +45,7 @@ view Misses(kind: Miss, notes: Set<Note>, plan: Plan, scale: Scale) {
 
   <svg width="100%" height={rows_for(notes) * row_height + 3}>
     <RowLabel y={11} text={kind.label}/>
-    for note in notes.keys() key (note.step, note.pitch) {
+    for note in notes.keys().sorted_by(it => (it.step, -it.pitch)) key (note.step, note.pitch) {
       <Mark
         class="miss-{kind.name}"
         step={note.step}
