@@ -1,0 +1,53 @@
+// The player's own piece is told from the others by its tempo. All are small, to search quickly.
+import test_tabs { BrowserTab, css, open_tab }
+import ./reading { figures }
+import ./rules/examples { examples }
+
+with test_tabs
+
+const two_notes = "/#1:0,2:0/0,0,.,.,.,.,.,./major/100/every_note/any"
+const own_tempo = "77"
+
+fn make_own_piece() -> BrowserTab {
+  tab = open_tab(two_notes)
+  tab.type("Tempo", own_tempo)
+  tab.click("C4 at step 5")
+  tab
+}
+
+fn shows_own_piece(tab: BrowserTab) -> Bool {
+  tab.value("Tempo") == own_tempo and figures(tab)[0] == "3 notes"
+}
+
+// Whether the tab shows it, or its Spellbook has it after the examples and "Conjure a new one".
+fn find_own_piece(tab: BrowserTab) -> Bool {
+  var item = examples.size + 1
+  while not shows_own_piece(tab) {
+    item += 1
+    tab.click("Spellbook")
+    if item > tab.count(css("[role=menuitem]")) { return false }
+    tab.click(css("[role=menuitem]:nth-of-type({item})"))
+  }
+
+  true
+}
+
+test "trying another aim on a friend's piece doesn't cost the player their own" {
+  make_own_piece().close()
+  open_tab(two_notes).click("No strays")
+  expect find_own_piece(open_tab("/"))
+}
+
+test "listening to an example doesn't cost the player their own piece" {
+  tab = make_own_piece()
+  tab.click("Spellbook")
+  tab.click("Fate at the door")
+  expect find_own_piece(open_tab("/"))
+}
+
+test "a click in a forgotten tab doesn't cost the player the piece that they made in another" {
+  forgotten = open_tab(two_notes)
+  make_own_piece().close()
+  forgotten.click("C4 at step 1")
+  expect find_own_piece(open_tab("/"))
+}
