@@ -1,5 +1,6 @@
 // The player's own piece is told from the others by its tempo. All are small, to search quickly.
-import test_tabs { BrowserTab, css, open_tab }
+import random
+import test_tabs { BrowserTab, css, open_blank_tab, open_tab }
 import ./reading { figures }
 import ./rules/examples { examples }
 
@@ -49,5 +50,43 @@ test "a click in a forgotten tab doesn't cost the player the piece that they mad
   forgotten = open_tab(two_notes)
   make_own_piece().close()
   forgotten.click("C4 at step 1")
+  expect find_own_piece(open_tab("/"))
+}
+
+type Act = open_example | open_link | open_own | change_other | clear_other | undo | redo | reload
+
+fn perform(act: Act, tab: BrowserTab) {
+  match act {
+    :open_example => for label in ["Spellbook", "Fate at the door"] { tab.click(label) }
+    :open_link => tab.visit(two_notes)
+    :open_own => expect find_own_piece(tab)
+    :change_other | :clear_other if shows_own_piece(tab) => {}
+    :change_other => tab.click("C4 at step 2")
+    :clear_other => tab.click("Clear the phrase")
+    :undo => tab.press("ctrl+z")
+    :redo => tab.press("ctrl+shift+z")
+    :reload => tab.reload()
+  }
+}
+
+test "whatever is done to other pieces, in any tab, the player's own can be found again" {
+  set_time_limit(120s)
+  seed = each(0..6)
+  var rng = random.new(seed)
+  first = open_blank_tab()
+  if seed % 2 == 0 {
+    first.visit(two_notes)
+    make_own_piece().close()
+  } else {
+    // A browser may hold just the last piece, with no list of the player's own.
+    first.store(:local, "piece", `"1:0,2:0/0,0,.,.,0,.,.,./major/77/every_note/any"`)
+    first.visit("/")
+  }
+
+  tabs = [first, open_tab("/")]
+  for _ in 0..24 {
+    perform(Act.all[rng.below(Act.all.size)], tabs[rng.below(2)])
+  }
+
   expect find_own_piece(open_tab("/"))
 }
