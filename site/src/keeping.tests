@@ -90,3 +90,32 @@ test "whatever is done to other pieces, in any tab, the player's own can be foun
 
   expect find_own_piece(open_tab("/"))
 }
+
+fn listed(tab: BrowserTab) -> List<Text> {
+  tab.click("Spellbook")
+  items = tab.texts(css("[role=menuitem]"))
+  tab.press("escape")
+  items[examples.size + 1..]
+}
+
+test "the Spellbook lists each edited piece once, as it was left, until its phrase is cleared" {
+  tab = make_own_piece()
+  own = "3 notes at 77: C4 C4 C4"
+  perform(:open_example, tab)
+  expect listed(tab) == [own]
+  tab.click("C4 at step 2")
+  expect listed(tab) == ["9 notes at 170: C4 G4 G4 G4…", own]
+  tab.click("Undo")
+  expect listed(tab) == [own]
+  for label in ["Spellbook", own, "Clear the phrase"] { tab.click(label) }
+  expect listed(tab) == []
+  tab.click("Undo")
+  expect listed(tab) == [own]
+}
+
+test "two tabs that edit one piece each keep their version" {
+  (first, second) = (make_own_piece(), open_tab("/"))
+  first.click("D4 at step 3")
+  second.click("E4 at step 3")
+  expect listed(first) == ["4 notes at 77: C4 C4 E4 C4", "4 notes at 77: C4 C4 D4 C4"]
+}

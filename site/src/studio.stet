@@ -1,25 +1,25 @@
 // The piece that's being worked on, its history, and the plan that follows from it.
-import storage
 import extra/undo { History }
 import widgets/toasts
+import ./keeping
 import ./rules/examples { examples }
-import ./rules/notation
 import ./rules/phrase { LoopLength, Note, Phrase }
 import ./rules/piece { Piece, Tempo }
 import ./rules/scale { Scale }
 import ./rules/search { Aim, FlickLimit, best_within, find_plans }
 import ./rules/wand { Wand }
 
-live saved = storage.slot<Text>("piece", "")
+// `opening` goes up whenever another piece is opened, so versions that share it are of one piece.
+type Version { piece: Piece, opening: Int }
 
-var kept = notation.parse(@saved.value) else examples[0].piece
-var history = History<Piece>.new()
+var kept = Version { piece: keeping.last_piece() else examples[0].piece, opening: 0 }
+var history = History<Version>.new()
 
 // While a gesture such as a drag goes on, this is what the piece will be if it's finished. So a
 // whole gesture is one step to undo, and one that's interrupted leaves nothing behind.
 var draft: Piece? = none
 
-pub live piece = @draft else @kept
+pub live piece = @draft else @kept.piece
 pub live is_in_gesture = @draft is not none
 pub live can_undo = @history.can_undo()
 pub live can_redo = @history.can_redo()
@@ -38,31 +38,43 @@ tested claim @plan.phrase == @piece.phrase and @plan.wand == @piece.wand
 tested claim if @piece.flick_limit is some(limit) { @plan.flicks.size <= limit }
 tested claim if @piece.aim == :no_strays { @plan.strays.is_empty() }
 
-// Makes a change that can be undone, and ends any gesture.
-pub fn change(take next: Piece) {
+// Makes a step that can be undone, and ends any gesture. Returns false if nothing changed.
+fn step_to(take next: Version) -> Bool {
   @draft = none
-  if next == @kept { return }
-  @history.record(@kept)
-  @kept = next
-  save()
+  if next.piece == @kept.piece { return false }
+  @history.record(replace(edit @kept, next))
+  true
 }
 
-fn save() { @saved.set(notation.write(@kept)) }
+fn save(before: Version) {
+  keeping.save(@kept.piece, if before.opening == @kept.opening { copy before.piece } else { none })
+}
 
-// Shows someone else's piece. The player's own stays saved until they change this one.
+fn change(take next: Piece) {
+  before = @kept
+  if step_to(Version { ..before, piece: next }) { save(before) }
+}
+
+pub fn open(take other: Piece) {
+  before = @kept
+  if step_to(Version { piece: other, opening: before.opening + 1 }) { save(before) }
+}
+
+// Shows someone else's piece. Until it's changed, the next visit still opens on the player's.
 pub fn visit(take shared: Piece) {
-  @draft = none
-  if shared != @kept { @history.record(replace(edit @kept, shared)) }
+  _ = step_to(Version { piece: shared, opening: @kept.opening + 1 })
 }
 
 // In the middle of a gesture, this takes back only the gesture.
 pub fn undo() {
-  if @draft.take() is none and @history.undo(edit @kept) { save() }
+  before = @kept
+  if @draft.take() is none and @history.undo(edit @kept) { save(before) }
 }
 
 pub fn redo() {
+  before = @kept
   @draft = none
-  if @history.redo(edit @kept) { save() }
+  if @history.redo(edit @kept) { save(before) }
 }
 
 pub fn begin_gesture() { @draft = @piece }

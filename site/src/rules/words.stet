@@ -1,12 +1,23 @@
 // The sentences that explain a plan. People count steps and flicks from 1.
 import ./echoes { Echo, flicks_reaching, landing }
 import ./phrase { Note }
+import ./piece { Piece }
 import ./plan { Plan }
 import ./scale { Scale }
 import ./wand { Delay }
 
 pub fn note(note: Note, scale: Scale) -> Text {
   "{scale.name_of(note.pitch)} at step {note.step + 1}"
+}
+
+const notes_in_title = 4
+
+// The player's own pieces have no names, so each goes by how it begins.
+pub fn title(piece: Piece) -> Text {
+  notes = piece.phrase.notes_in_order()
+  names = notes[..min(notes.size, notes_in_title)].map(it => piece.scale.name_of(it.pitch))
+  "{notes.size.with_noun("note", "notes")} at {piece.tempo}: {names.join(" ")}"
+    + (if notes.size > names.size { "…" } else { "" })
 }
 
 pub fn delay_name(index: Int) -> Text {

@@ -9,6 +9,12 @@ select { width: auto }
 
 .tools { display: flex }
 
+.own-heading {
+  display: block;
+  padding: 0.25rem 0.5rem;
+  color: var(--muted-foreground);
+}
+
 @media (max-width: 34rem) {
   select { flex: 1 1 6rem; min-width: 0 }
   .tools { justify-content: space-around; width: 100% }

@@ -1,10 +1,12 @@
 // The controls for the piece as a whole.
 import icons { Icon }
 import widgets/menus
+import ../keeping
 import ../rules/conjure { conjure }
 import ../rules/examples { examples }
 import ../rules/piece { loop_lengths }
 import ../rules/scale { Scale }
+import ../rules/words
 import ../sharing
 import ../studio
 import ./help { Help }
@@ -47,12 +49,19 @@ view Spellbook() {
   <menus.Menu>
     view label() { <Icon name={icons.book_open}/>"Spellbook" }
     for example in examples {
-      <menus.MenuItem on.click={studio.change(example.piece)}>{example.title}</menus.MenuItem>
+      <menus.MenuItem on.click={studio.open(example.piece)}>{example.title}</menus.MenuItem>
     }
     <hr/>
-    <menus.MenuItem on.click={studio.change(conjure(Random.below(1_000_000_000)))}>
+    <menus.MenuItem on.click={studio.open(conjure(Random.below(1_000_000_000)))}>
       <Icon name={icons.sparkles}/>"Conjure a new one"
     </menus.MenuItem>
+    if not keeping.own_pieces.is_empty() {
+      <hr/>
+      <small class="own-heading">"Your pieces. Clear one's phrase to remove it."</small>
+      for index, piece in keeping.own_pieces key index {
+        <menus.MenuItem on.click={studio.open(piece)}>{words.title(piece)}</menus.MenuItem>
+      }
+    }
   </menus.Menu>
 }
 
