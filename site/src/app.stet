@@ -12,7 +12,7 @@ import ./views/wand_panel { WandPanel }
 
 with Speaker = WebAudio {}
 
-// All sound comes from the loop's steps, so no handler can play a note that has no flick.
+// Only a step of the loop rings a chime, so no handler can ring one of its own.
 claim never uses Speaker.ring except [player.sound]
 
 view Page() {

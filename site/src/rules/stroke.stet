@@ -5,6 +5,11 @@ pub type Stroke { is_erasing: Bool, last: Note }
 
 pub fn Stroke.begin(edit phrase: Phrase, cell: Note) -> Stroke {
   claim has_same_silences(phrase, old phrase)
+  claim result.is_erasing == (old phrase).notes.has(cell) and result.last == cell
+  claim phrase.notes.has(cell) == (phrase.has_room_for(cell) and not result.is_erasing)
+  claim every other: Note {
+    other == cell or phrase.notes.has(other) == (old phrase).notes.has(other)
+  }
 
   is_erasing = phrase.notes.has(cell)
   phrase.toggle(cell)
@@ -15,6 +20,12 @@ pub fn Stroke.begin(edit phrase: Phrase, cell: Note) -> Stroke {
 // note on each step that it enters, which makes a wobbly drag a melody and not a smear of chords.
 pub fn Stroke.extend(edit self, edit phrase: Phrase, cell: Note) {
   claim has_same_silences(phrase, old phrase)
+
+  // A stroke that draws never costs a note, and one that erases never adds one.
+  claim @is_erasing == old @is_erasing
+  claim every note: Note {
+    phrase.notes.has(note) == (old phrase).notes.has(note) or phrase.notes.has(note) != @is_erasing
+  }
 
   across = cell.step - @last.step
   up = cell.pitch - @last.pitch
