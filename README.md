@@ -10,14 +10,20 @@ It's written in Stet, whose pages are experimental. It has only been tried in Ch
     stet prove           # proves the claims
     stet release         # writes the site to site/dist
 
+## Questions for the owner
+
+- **Should the search go past 16 flicks?** It stops there, and says so. A tune with a note on each of 24 or 32 steps often needs more, so "Every note" leaves some missing. A higher limit would make each edit slower, and the lane of flicks taller.
+- **Should an edit reach sound that's already queued?** A step that's silenced while it sounds, or up to a fifth of a second before, is still heard on that turn of the loop. The alternative is to cancel and queue again at each edit, which risks a stumble in the beat.
+- **Should a shorter loop remember its end?** It cuts it, says how many notes went, and Undo brings them back. Going back to the old length repeats the phrase instead, and the arrow keys cut it at each length that they pass.
+
 ## Using it
 
 - **Press Play.** "Without echoes" leaves only each flick's late release. "As drawn" plays your phrase with no wand, for comparison.
 - **Draw a phrase** by clicking or dragging, or with the arrow keys and Enter. Press a step's number to keep it silent.
 - **Set the wand** by dragging its release and its one to four repeats. "Fit to my phrase" looks for a better wand.
-- **Read the lanes** of flicks, echoes and misses. Point at an echo to trace it, or at a miss to see why it happens.
+- **Read the lanes** of flicks, echoes and misses. Point at an echo to trace it, or at a miss to see why it happens. Or Tab to a lane, and go from mark to mark with ← and →.
 - **Steer the search.** Aim for every note, the fewest misses or no strays, and pick a bar to use fewer flicks.
-- **The Spellbook** has six pieces, and can conjure new ones. The link button shares yours.
+- **The Spellbook** has six pieces, can conjure new ones, and lists each piece that you've edited. The link button shares yours.
 
 ## The rules, and what's proved
 
@@ -29,17 +35,19 @@ These are proved for every phrase and wand, whatever flicks the search proposes.
 4. **Each way of listening is given exactly its own notes, once each.** "With echoes" gets every echo, "Without echoes" gets every release and no repeat, and "As drawn" gets the phrase's notes.
 5. **Each bar has more flicks than those before it, and beats them.** For "Every note" that means fewer missing notes, or as many and fewer strays. For "Fewest misses" it means fewer of the two together. With "No strays", no bar has a stray, and each has fewer missing notes.
 6. **The chosen plan keeps to the flick limit,** and no bar within that limit beats it.
-7. **Marking a step silent makes it silent,** unmarking it frees it, and neither changes another step. Drawing and erasing, by a click or a drag, leave the silent steps alone. A new length keeps the notes and silences that still fit, and repeats them to fill a longer loop.
+7. **Marking a step silent makes it silent,** unmarking it frees it, and neither changes another step. Drawing and erasing, by a click or a drag, leave the silent steps alone. A drag that draws erases nothing, and one that erases draws nothing. A new length keeps the notes and silences that still fit, and repeats them to fill a longer loop.
+8. **A fitted wand is never worse.** By your aim, and within your flick limit, its plan beats your own wand's, or ties with it and has fewer flicks.
+9. **Saving an edit takes no piece off your list but the one that was edited.** Telling an edit from the opening of another piece is only tested.
 
-The claims are in site/src/rules: 1 to 4 in `echoes.stet`, `plan.stet` and `tones.stet`, 5 and 6 in `search.stet`, and 7 in `phrase.stet` and `stroke.stet`. The proofs stop at those functions' answers, and don't cover the handlers, the views or the sound. The compiler also checks that only the function which sounds a step of the loop can ring a chime.
+The claims are in site/src/rules: 1 to 4 in `echoes.stet`, `plan.stet` and `tones.stet`, 5 and 6 in `search.stet`, 7 in `phrase.stet` and `stroke.stet`, 8 in `fitting.stet`, and 9 in `shelf.stet`. The proofs stop at those functions' answers, and don't cover the handlers, the views or the sound. The compiler also checks that only the function which sounds a step of the loop can ring a chime.
 
 These are only tested:
 
-- **That the flicks are good ones.** Rule 5 holds because a proposal that isn't an improvement is dropped, so a search that found nothing would keep it too. The search is a beam search of up to 16 flicks, and can miss the best answer. It's compared with trying every set of up to three flicks on small loops, and it has to cover phrases that were made from known flicks. On generated phrases, "Every note" has to cover all that can be reached, unless it runs out of flicks. Fitting the wand can miss the best answer too.
+- **That the flicks are good ones.** Rule 5 holds because a proposal that isn't an improvement is dropped, so a search that found nothing would keep it too. The search is a beam search of up to 16 flicks, and can miss the best answer. It's compared with trying every set of up to three flicks on small loops, and it has to cover phrases that were made from known flicks. On generated phrases, "Every note" has to cover all that can be reached, unless it runs out of flicks, and each flick has to sound a drawn note that no other does. Fitting the wand can miss the best answer too, and rule 8 would hold if it never found one.
 - **That the page's plan is for your phrase and wand,** and keeps to your flick limit and to "No strays". `studio.stet` has these as claims that are tried after every event of every page test.
 - **That the page draws and prints what the plan says,** and sends its tones to the synthesizer at the right times, lengths and frequencies.
 - **The sound itself.** `test/sound.py` plays a few pieces on the built page in Chromium, and measures the samples. Notes have to be audible, on their steps and at their pitches. Silent steps have to stay 80 dB below full scale, even after an edit during play. Stop has to silence the loop, and thick chords mustn't clip. The samples are rendered offline, and of the browser's live output it only checks that there's sound.
-- **Gestures, keys, undo, saving and links.**
+- **Gestures, keys, undo, saving and links.** That includes which cells a drag reaches, that the keyboard brings up every tooltip, and that nothing done to other pieces, in two tabs, loses your own.
 
 ## Where the brief left a choice
 
@@ -49,15 +57,16 @@ These are only tested:
 - "As drawn" isn't the wand's sound, so rule 1 doesn't cover it. The counts are always for the loop with its echoes.
 - Marking a step silent erases its notes. A longer loop repeats the phrase, and a shorter one cuts it.
 - A beat is two steps. Sound is queued a fifth of a second ahead, and an edit doesn't change a step that's already queued. A note that's still ringing is damped at the next silent step that's queued.
-- The browser remembers the piece that was changed last, in any tab. Opening a link doesn't replace that until you change something.
+- The page opens on the piece that was last changed, picked, undone or redone, in any tab. Just opening a link doesn't count.
+- The Spellbook keeps the latest version of each piece that you edit, unless it has no notes or is just one of the six. So clearing a phrase removes it. If two tabs edit one piece, both versions are kept. Undo doesn't outlast a reload.
 
 ## The code
 
 In site/src, `rules/` has plain functions with no state, `views/` has the markup and its styles, and the files at the top hold the state. `studio.stet` is the place to start.
 
-The page uses Stet's look, icons, dialog, menus, toasts, tooltips, shortcuts and extra/undo. These parts were left:
+The page uses Stet's look, icons, dialog, menus, toasts, tooltips, shortcuts, list_keys and extra/undo. These parts were left:
 
 - extra/data_table, since the phrase is a drawing surface and the wand's rows are a form, with nothing to sort or filter.
 - widgets/tabs, since the rows of choices switch a setting and not a panel.
-- widgets/list_keys, which moves along one axis, where the grid has two.
+- widgets/list_keys for the phrase, since it moves along one axis, where the grid has two.
 - extra/gestures, which is for panning and zooming.
