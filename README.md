@@ -10,12 +10,6 @@ It's written in Stet, whose pages are experimental. It has only been tried in Ch
     stet prove           # proves the claims
     stet release         # writes the site to site/dist
 
-## Questions for the owner
-
-- **Should the search go past 16 flicks?** It stops there, and says so. A tune with a note on each of 24 or 32 steps often needs more, so "Every note" leaves some missing. A higher limit would make each edit slower, and the lane of flicks taller.
-- **Should an edit reach sound that's already queued?** A step that's silenced while it sounds, or up to a fifth of a second before, is still heard on that turn of the loop. The alternative is to cancel and queue again at each edit, which risks a stumble in the beat.
-- **Should a shorter loop remember its end?** It cuts it, says how many notes went, and Undo brings them back. Going back to the old length repeats the phrase instead, and the arrow keys cut it at each length that they pass.
-
 ## Using it
 
 - **Press Play.** "Without echoes" leaves only each flick's late release. "As drawn" plays your phrase with no wand, for comparison.
@@ -55,8 +49,9 @@ These are only tested:
 - A note is a step and a pitch, so an echo at the wrong pitch is a stray and leaves the note missing. Two echoes on one note both sound, and count as one note.
 - Shifts count notes of the scale. An echo that's shifted off the grid still sounds, as a stray.
 - "As drawn" isn't the wand's sound, so rule 1 doesn't cover it. The counts are always for the loop with its echoes.
-- Marking a step silent erases its notes. A longer loop repeats the phrase, and a shorter one cuts it.
-- A beat is two steps. Sound is queued a fifth of a second ahead, and an edit doesn't change a step that's already queued. A note that's still ringing is damped at the next silent step that's queued.
+- The search stops at 16 flicks, since the page is about finding few. So "Every note" can leave notes missing from a long, busy tune.
+- Marking a step silent erases its notes. A longer loop repeats the phrase. A shorter one cuts its end, says how many notes went, and can be undone.
+- A beat is two steps. Sound is queued a fifth of a second ahead, and an edit doesn't reach sound that's already queued. A note that's still ringing is damped at the next silent step that's queued.
 - The page opens on the piece that was last changed, picked, undone or redone, in any tab. Just opening a link doesn't count.
 - The Spellbook keeps the latest version of each piece that you edit, unless it has no notes or is just one of the six. So clearing a phrase removes it. If two tabs edit one piece, both versions are kept. Undo doesn't outlast a reload.
 
