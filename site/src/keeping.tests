@@ -1,7 +1,7 @@
 // The player's own piece is told from the others by its tempo. All are small, to search quickly.
 import random
 import test_tabs { BrowserTab, css, open_blank_tab, open_tab }
-import ./reading { figures }
+import ./reading { figures, mary }
 import ./rules/examples { examples }
 
 with test_tabs
@@ -118,4 +118,26 @@ test "two tabs that edit one piece each keep their version" {
   first.click("D4 at step 3")
   second.click("E4 at step 3")
   expect listed(first) == ["4 notes at 77: C4 C4 E4 C4", "4 notes at 77: C4 C4 D4 C4"]
+}
+
+const mary_listed = "26 notes at 120: E4 D4 C4 D4…"
+
+fn edit_mary() -> BrowserTab {
+  tab = open_tab(mary)
+  tab.type("Tempo", "120")
+  tab
+}
+
+test "a tune that's begun after Clear is listed beside the last one" {
+  first = edit_mary()
+  expect listed(first) == [mary_listed]
+  first.click("Clear the phrase")
+  expect listed(first) == [mary_listed]
+  for cell in ["E4 at step 3", "G4 at step 5"] { first.click(cell) }
+  first.close()
+
+  tab = open_tab("/")
+  expect figures(tab)[0] == "2 notes" and listed(tab) == ["2 notes at 120: E4 G4", mary_listed]
+  for label in ["Spellbook", mary_listed] { tab.click(label) }
+  expect figures(tab)[0] == "26 notes"
 }

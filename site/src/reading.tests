@@ -1,6 +1,10 @@
 // Helpers that read the page's figures and drawings back. Steps count from 1 here, as on the page.
 import test_tabs { BrowserTab, css }
 
+// "Mary Had a Little Lamb", which has 26 notes in 32 steps, and takes all 16 flicks.
+pub const mary = "/#1:0,4:0,9:0,12:0/2,1,0,1,2,2,2,.,1,1,1,.,2,4,4,.,2,1,0,1,2,2,2,2,1,1,2,1,0,.,.,."
+  + "/major/130/every_note/any"
+
 // The figure in each lane's heading.
 pub fn figures(tab: BrowserTab) -> List<Text> { tab.texts(css(".figure")) }
 
