@@ -1,7 +1,7 @@
 // The player's own piece is told from the others by its tempo. All are small, to search quickly.
 import random
 import test_tabs { BrowserTab, css, open_blank_tab, open_tab }
-import ./reading { figures, mary }
+import ./reading { figures, mary, own_pieces }
 import ./rules/examples { examples }
 
 with test_tabs
@@ -91,33 +91,26 @@ test "whatever is done to other pieces, in any tab, the player's own can be foun
   expect find_own_piece(open_tab("/"))
 }
 
-fn listed(tab: BrowserTab) -> List<Text> {
-  tab.click("Spellbook")
-  items = tab.texts(css("[role=menuitem]"))
-  tab.press("escape")
-  items[examples.size + 1..]
-}
-
 test "the Spellbook lists each edited piece once, as it was left, until its phrase is cleared" {
   tab = make_own_piece()
   own = "3 notes at 77: C4 C4 C4"
   perform(:open_example, tab)
-  expect listed(tab) == [own]
+  expect own_pieces(tab) == [own]
   tab.click("C4 at step 2")
-  expect listed(tab) == ["9 notes at 170: C4 G4 G4 G4…", own]
+  expect own_pieces(tab) == ["9 notes at 170: C4 G4 G4 G4…", own]
   tab.click("Undo")
-  expect listed(tab) == [own]
+  expect own_pieces(tab) == [own]
   for label in ["Spellbook", own, "Clear the phrase"] { tab.click(label) }
-  expect listed(tab) == []
+  expect own_pieces(tab) == []
   tab.click("Undo")
-  expect listed(tab) == [own]
+  expect own_pieces(tab) == [own]
 }
 
 test "two tabs that edit one piece each keep their version" {
   (first, second) = (make_own_piece(), open_tab("/"))
   first.click("D4 at step 3")
   second.click("E4 at step 3")
-  expect listed(first) == ["4 notes at 77: C4 C4 E4 C4", "4 notes at 77: C4 C4 D4 C4"]
+  expect own_pieces(first) == ["4 notes at 77: C4 C4 E4 C4", "4 notes at 77: C4 C4 D4 C4"]
 }
 
 const mary_listed = "26 notes at 120: E4 D4 C4 D4…"
@@ -130,14 +123,14 @@ fn edit_mary() -> BrowserTab {
 
 test "a tune that's begun after Clear is listed beside the last one" {
   first = edit_mary()
-  expect listed(first) == [mary_listed]
+  expect own_pieces(first) == [mary_listed]
   first.click("Clear the phrase")
-  expect listed(first) == [mary_listed]
+  expect own_pieces(first) == [mary_listed]
   for cell in ["E4 at step 3", "G4 at step 5"] { first.click(cell) }
   first.close()
 
   tab = open_tab("/")
-  expect figures(tab)[0] == "2 notes" and listed(tab) == ["2 notes at 120: E4 G4", mary_listed]
+  expect figures(tab)[0] == "2 notes" and own_pieces(tab) == ["2 notes at 120: E4 G4", mary_listed]
   for label in ["Spellbook", mary_listed] { tab.click(label) }
   expect figures(tab)[0] == "26 notes"
 }
