@@ -53,7 +53,7 @@ These are only tested:
 - Marking a step silent erases its notes. A longer loop repeats the phrase. A shorter one cuts its end, says how many notes went, and can be undone.
 - A beat is two steps. Sound is queued a fifth of a second ahead, and an edit doesn't reach sound that's already queued. A note that's still ringing is damped at the next silent step that's queued.
 - The page opens on the piece that was last changed, picked, undone or redone, in any tab. Just opening a link doesn't count.
-- The Spellbook keeps the latest version of each piece that you edit, unless it has no notes or is just one of the six. So clearing a phrase removes it. If two tabs edit one piece, both versions are kept. Undo doesn't outlast a reload.
+- The Spellbook keeps the latest version of each piece that you edit, unless it has no notes or is just one of the six. So erasing its last note takes it off the list, but Clear begins a new piece and leaves the list alone. Identical pieces count as one, so a new piece that comes to match a listed one is that piece from then on. If two tabs edit one piece, both versions are kept. Undo doesn't outlast a reload.
 
 ## The code
 

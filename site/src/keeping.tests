@@ -91,7 +91,7 @@ test "whatever is done to other pieces, in any tab, the player's own can be foun
   expect find_own_piece(open_tab("/"))
 }
 
-test "the Spellbook lists each edited piece once, as it was left, until its phrase is cleared" {
+test "the Spellbook lists each edited piece once, as it was left" {
   tab = make_own_piece()
   own = "3 notes at 77: C4 C4 C4"
   perform(:open_example, tab)
@@ -101,7 +101,7 @@ test "the Spellbook lists each edited piece once, as it was left, until its phra
   tab.click("Undo")
   expect own_pieces(tab) == [own]
   for label in ["Spellbook", own, "Clear the phrase"] { tab.click(label) }
-  expect own_pieces(tab) == []
+  expect own_pieces(tab) == [own]
   tab.click("Undo")
   expect own_pieces(tab) == [own]
 }
@@ -133,4 +133,20 @@ test "a tune that's begun after Clear is listed beside the last one" {
   expect figures(tab)[0] == "2 notes" and own_pieces(tab) == ["2 notes at 120: E4 G4", mary_listed]
   for label in ["Spellbook", mary_listed] { tab.click(label) }
   expect figures(tab)[0] == "26 notes"
+}
+
+test "undoing Clear returns to the earlier piece, and an edit then replaces its entry" {
+  tab = edit_mary()
+  for label in ["Clear the phrase", "Undo", "E4 at step 1"] { tab.click(label) }
+  expect own_pieces(tab) == ["25 notes at 120: D4 C4 D4 E4…"]
+}
+
+test "a new piece is listed from its first note until its last is erased" {
+  tab = open_tab("/")
+  tab.click("Clear the phrase")
+  expect own_pieces(tab) == []
+  tab.click("C4 at step 1")
+  expect own_pieces(tab) == ["1 note at 130: C4"]
+  tab.click("C4 at step 1")
+  expect own_pieces(tab) == []
 }

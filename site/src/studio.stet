@@ -114,8 +114,9 @@ pub fn set_aim(next: Aim) { change(Piece { ..@piece, aim: next }) }
 pub fn limit_flicks(limit: FlickLimit?) { change(Piece { ..@piece, flick_limit: limit }) }
 pub fn set_scale(next: Scale) { change(Piece { ..@piece, scale: next }) }
 
+// This begins a new piece, so the one that was on the grid keeps its place in the Spellbook.
 pub fn clear_phrase() {
-  change(Piece { ..@piece, phrase: Phrase(@phrase.steps), flick_limit: none })
+  open(Piece { ..@piece, phrase: Phrase(@phrase.steps), flick_limit: none })
 }
 
 pub fn set_loop_length(steps: LoopLength) {

@@ -57,7 +57,7 @@ view Spellbook() {
     </menus.MenuItem>
     if not keeping.own_pieces.is_empty() {
       <hr/>
-      <small class="own-heading">"Your pieces. Clear one's phrase to remove it."</small>
+      <small class="own-heading">"Your pieces. Clear the phrase to begin another."</small>
       for index, piece in keeping.own_pieces key index {
         <menus.MenuItem on.click={studio.open(piece)}>{words.title(piece)}</menus.MenuItem>
       }
