@@ -17,7 +17,7 @@ It's written in Stet, whose pages are experimental. It has only been tried in Ch
 - **Set the wand** by dragging its release and its one to four repeats. "Fit to my phrase" looks for a better wand.
 - **Read the lanes** of flicks, echoes and misses. Point at an echo to trace it, or at a miss to see why it happens. Or Tab to a lane, and go from mark to mark with ← and →.
 - **Steer the search.** Aim for every note, the fewest misses or no strays, and pick a bar to use fewer flicks.
-- **The Spellbook** has six pieces, can conjure new ones, and lists each piece that you've edited. The link button shares yours.
+- **The Spellbook** has six pieces, can conjure new ones, and lists each piece that you've edited. "Clear the phrase" begins a new one. The × beside a piece removes it, and a notice offers for ten seconds to put it back, which the keyboard reaches by F8. The link button shares the piece that's on the grid.
 
 ## The rules, and what's proved
 
@@ -31,7 +31,7 @@ These are proved for every phrase and wand, whatever flicks the search proposes.
 6. **The chosen plan keeps to the flick limit,** and no bar within that limit beats it.
 7. **Marking a step silent makes it silent,** unmarking it frees it, and neither changes another step. Drawing and erasing, by a click or a drag, leave the silent steps alone. A drag that draws erases nothing, and one that erases draws nothing. A new length keeps the notes and silences that still fit, and repeats them to fill a longer loop.
 8. **A fitted wand is never worse.** By your aim, and within your flick limit, its plan beats your own wand's, or ties with it and has fewer flicks.
-9. **Saving an edit takes no piece off your list but the one that was edited.** Telling an edit from the opening of another piece is only tested.
+9. **Saving an edit takes no piece off your list but the one that was edited.** Removing a piece takes off just that one, and putting it back adds just that one, unless it's there already. Telling an edit from Clear, or from the opening of another piece, is only tested.
 
 The claims are in site/src/rules: 1 to 4 in `echoes.stet`, `plan.stet` and `tones.stet`, 5 and 6 in `search.stet`, 7 in `phrase.stet` and `stroke.stet`, 8 in `fitting.stet`, and 9 in `shelf.stet`. The proofs stop at those functions' answers, and don't cover the handlers, the views or the sound. The compiler also checks that only the function which sounds a step of the loop can ring a chime.
 
@@ -41,7 +41,7 @@ These are only tested:
 - **That the page's plan is for your phrase and wand,** and keeps to your flick limit and to "No strays". `studio.stet` has these as claims that are tried after every event of every page test.
 - **That the page draws and prints what the plan says,** and sends its tones to the synthesizer at the right times, lengths and frequencies.
 - **The sound itself.** `test/sound.py` plays a few pieces on the built page in Chromium, and measures the samples. Notes have to be audible, on their steps and at their pitches. Silent steps have to stay 80 dB below full scale, even after an edit during play. Stop has to silence the loop, and thick chords mustn't clip. The samples are rendered offline, and of the browser's live output it only checks that there's sound.
-- **Gestures, keys, undo, saving and links.** That includes which cells a drag reaches, that the keyboard brings up every tooltip, and that nothing done to other pieces, in two tabs, loses your own.
+- **Gestures, keys, undo, saving and links.** That includes which cells a drag reaches, that the keyboard brings up every tooltip, and that nothing done to other pieces, in two tabs, loses your own. The list of pieces is also compared with a plain model of its rules, over random runs.
 
 ## Where the brief left a choice
 
@@ -54,6 +54,7 @@ These are only tested:
 - A beat is two steps. Sound is queued a fifth of a second ahead, and an edit doesn't reach sound that's already queued. A note that's still ringing is damped at the next silent step that's queued.
 - The page opens on the piece that was last changed, picked, undone or redone, in any tab. Just opening a link doesn't count.
 - The Spellbook keeps the latest version of each piece that you edit, unless it has no notes or is just one of the six. So erasing its last note takes it off the list, but Clear begins a new piece and leaves the list alone. Identical pieces count as one, so a new piece that comes to match a listed one is that piece from then on. If two tabs edit one piece, both versions are kept. Undo doesn't outlast a reload.
+- Removing a piece leaves the grid, the sound and Undo alone. If it's the piece on the grid, it stays off the list until it's edited again, and undoing or redoing an edit counts as editing it. A piece that's put back returns to its old place.
 
 ## The code
 

@@ -1,10 +1,12 @@
 // What the browser remembers: the piece to open next time, and each piece that the player has made.
 import json { Json }
 import storage
+import widgets/toasts
 import ./rules/examples { examples }
 import ./rules/notation
 import ./rules/piece { Piece }
 import ./rules/shelf
+import ./rules/words
 
 data Made { pieces: List<Text> = [] }
 Made is Json
@@ -23,9 +25,13 @@ pub live own_pieces = @texts.filter_map(text => notation.parse(text))
 
 pub fn last_piece() -> Piece? { notation.parse(@last.value) }
 
+fn start_list() {
+  if @made.found is none { @made.set(Made { pieces: @texts }) }
+}
+
 // `edited_from` is none if the piece was only opened.
 pub fn save(piece: Piece, edited_from: Piece?) {
-  if @made.found is none { @made.set(Made { pieces: @texts }) }
+  start_list()
   if edited_from is some(original) {
     before = notation.write(original)
     after: Text? = if is_worth_listing(piece) { notation.write(piece) } else { none }
@@ -33,6 +39,20 @@ pub fn save(piece: Piece, edited_from: Piece?) {
   }
 
   @last.set(notation.write(piece))
+}
+
+// Takes a piece off the list, and offers to put it back.
+pub action remove(piece: Piece) {
+  overlap if running
+
+  text = notation.write(piece)
+  older = @texts.reversed().find(text) else return
+  start_list()
+  @made.change(it => it.pieces = shelf.without(it.pieces, text))
+
+  if await toasts.show_with_button("Removed “{words.title(piece)}”.", "Put it back") {
+    @made.change(it => it.pieces = shelf.restored(it.pieces, text, older))
+  }
 }
 
 fn is_worth_listing(piece: Piece) -> Bool {

@@ -2,7 +2,6 @@
 import random
 import test_tabs { BrowserTab, css, open_blank_tab, open_tab }
 import ./reading { figures, mary, own_pieces }
-import ./rules/examples { examples }
 
 with test_tabs
 
@@ -20,14 +19,14 @@ fn shows_own_piece(tab: BrowserTab) -> Bool {
   tab.value("Tempo") == own_tempo and figures(tab)[0] == "3 notes"
 }
 
-// Whether the tab shows it, or its Spellbook has it after the examples and "Conjure a new one".
+// Whether the tab shows it, or its Spellbook has it.
 fn find_own_piece(tab: BrowserTab) -> Bool {
-  var item = examples.size + 1
+  var row = 0
   while not shows_own_piece(tab) {
-    item += 1
+    row += 1
     tab.click("Spellbook")
-    if item > tab.count(css("[role=menuitem]")) { return false }
-    tab.click(css("[role=menuitem]:nth-of-type({item})"))
+    if row > tab.count(css(".own-piece")) { return false }
+    tab.click(css(".own-piece:nth-of-type({row}) > :first-child"))
   }
 
   true
@@ -149,4 +148,51 @@ test "a new piece is listed from its first note until its last is erased" {
   expect own_pieces(tab) == ["1 note at 130: C4"]
   tab.click("C4 at step 1")
   expect own_pieces(tab) == []
+}
+
+test "a removed piece stays on the grid and off the list until it's edited, or put back" {
+  set_time_limit(120s)
+  tab = edit_mary()
+  for label in ["Clear the phrase", "E4 at step 3", "G4 at step 5", "Spellbook"] {
+    tab.click(label)
+  }
+
+  tab.click("Remove 2 notes at 120: E4 G4")
+  expect figures(tab)[0] == "2 notes" and own_pieces(tab) == [mary_listed]
+  tab.reload()
+  expect figures(tab)[0] == "2 notes" and own_pieces(tab) == [mary_listed]
+  tab.click("C4 at step 1")
+  both: List<Text> = ["3 notes at 120: C4 E4 G4", mary_listed]
+  expect own_pieces(tab) == both
+
+  for key in ["enter", "end", "enter"] { tab.press(key) }
+  expect tab.has_text(css(".toast"), "Removed “{mary_listed}”.")
+  expect own_pieces(tab) == [both[0]]
+  for key in ["f8", "space"] { tab.press(key) }
+  expect own_pieces(tab) == both
+  tab.reload()
+  expect own_pieces(tab) == both
+}
+
+test "a finger removes just one of two pieces with the same title, and puts it back in its place" {
+  tab = open_blank_tab()
+  pieces = ["0,.", ".,0", "1,."].map(it => "\"1:0,2:0/{it},.,.,.,.,.,./major/77/every_note/any\"")
+  all = "\{\"pieces\":[{pieces.join(",")}]}"
+  tab.store(:local, "made", all)
+  tab.visit("/")
+  tab.tap("Spellbook")
+  tab.tap(css(".own-piece:nth-of-type(2) > :last-child"))
+  expect tab.stored(:local, "made") == all.replace("{pieces[1]},", "")
+  expect figures(tab)[0] == "15 notes" and tab.is_disabled("Undo")
+  tab.tap("Put it back")
+  expect tab.stored(:local, "made") == all
+}
+
+test "putting a piece back keeps what another tab has made meanwhile" {
+  (first, second) = (make_own_piece(), open_tab("/"))
+  for label in ["Spellbook", "Remove 3 notes at 77: C4 C4 C4"] { first.click(label) }
+  expect own_pieces(second) == []
+  second.click("D4 at step 3")
+  first.click("Put it back")
+  expect own_pieces(second) == ["4 notes at 77: C4 C4 D4 C4", "3 notes at 77: C4 C4 C4"]
 }

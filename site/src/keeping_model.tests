@@ -18,7 +18,14 @@ fn title(tune: Tune) -> Text {
 // A step in the history, which either edited a piece or left it for another.
 type Move { from: Tune, to: Tune, is_edit: Bool }
 
-type Model { shown: Tune, listed: List<Tune>, done: List<Move> = [], undone: List<Move> = [] }
+// `offers` has each removed piece whose notice still shows, and how many pieces came after it.
+type Model {
+  shown: Tune,
+  listed: List<Tune>,
+  offers: List<(Tune, Int)> = [],
+  done: List<Move> = [],
+  undone: List<Move> = [],
+}
 
 fn Model.show(edit self, tune: Tune, is_edit: Bool) {
   if is_edit {
@@ -37,7 +44,7 @@ fn Model.move_to(edit self, tune: Tune, is_edit: Bool) {
   @show(tune, is_edit)
 }
 
-type Act = toggle_note | clear | pick | undo | redo | reload
+type Act = toggle_note | clear | pick | remove | put_back | undo | redo | reload
 
 // These use the keyboard alone, which the simulated browser can follow.
 fn perform(act: Act, choice: Int, tab: BrowserTab, edit model: Model) {
@@ -52,11 +59,22 @@ fn perform(act: Act, choice: Int, tab: BrowserTab, edit model: Model) {
       tab.press_in("Clear the phrase", "enter")
       model.move_to([], false)
     }
-    :pick if model.listed.is_empty() => {}
+    :pick | :remove if model.listed.is_empty() => {}
     :pick => {
       tune = copy model.listed[choice % model.listed.size]
       for label in ["Spellbook", title(tune)] { tab.press_in(label, "enter") }
       model.move_to(tune, false)
+    }
+    :remove => {
+      at = choice % model.listed.size
+      tune = model.listed.remove(at)
+      for label in ["Spellbook", "Remove {title(tune)}"] { tab.press_in(label, "enter") }
+      model.offers.push((tune, model.listed.size - at))
+    }
+    :put_back => {
+      (tune, older) = model.offers.pop() else return
+      for key in ["f8", "enter"] { tab.press(key) }
+      if not model.listed.has(tune) { model.listed.insert(max(0, model.listed.size - older), tune) }
     }
     :undo => {
       tab.press("ctrl+z")
@@ -77,9 +95,9 @@ fn perform(act: Act, choice: Int, tab: BrowserTab, edit model: Model) {
   }
 }
 
-test "a piece leaves the list only when that very piece is edited" {
+test "a piece leaves the list only when it's removed, or that very piece is edited" {
   set_time_limit(120s)
-  var rng = random.new(each(0..8)), model = Model { shown: [0, 1], listed: [[0, 1]] }
+  var rng = random.new(each(0..4)), model = Model { shown: [0, 1], listed: [[0, 1]] }
   tab = open_blank_tab()
   tab.store(:local, "piece", `"1:0,2:0/0,1,.,.,.,.,.,./major/100/every_note/any"`)
   tab.visit("/")

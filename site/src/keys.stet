@@ -21,9 +21,12 @@ var is_tabbing = false
 
 pub fn notice_pointer() { @is_tabbing = false }
 
+// F8 goes to a notice's button, and this page doesn't hear that key.
+fn is_on_notice() -> Bool { not Window.find(".toast button:focus", "").is_empty() }
+
 pub fn press(event: KeyEvent) {
   if event.key == "Tab" { @is_tabbing = true }
-  if event.key == " " and @is_tabbing { return }
+  if event.key == " " and (@is_tabbing or is_on_notice()) { return }
 
   // A dialog keeps its keys to itself, but a menu doesn't.
   if not Window.find("[role=menu]", "role").is_empty() { return }

@@ -1,10 +1,10 @@
 // Helpers that read the page's figures and drawings back. Steps count from 1 here, as on the page.
 import test_tabs { BrowserTab, css }
-import ./rules/examples { examples }
 
 // "Mary Had a Little Lamb", which has 26 notes in 32 steps, and takes all 16 flicks.
-pub const mary = "/#1:0,4:0,9:0,12:0/2,1,0,1,2,2,2,.,1,1,1,.,2,4,4,.,2,1,0,1,2,2,2,2,1,1,2,1,0,.,.,."
-  + "/major/130/every_note/any"
+pub const mary =
+  "/#1:0,4:0,9:0,12:0/2,1,0,1,2,2,2,.,1,1,1,.,2,4,4,.,2,1,0,1,2,2,2,2,1,1,2,1,0,.,.,."
+    + "/major/130/every_note/any"
 
 // The figure in each lane's heading.
 pub fn figures(tab: BrowserTab) -> List<Text> { tab.texts(css(".figure")) }
@@ -27,10 +27,10 @@ pub fn is_pressed(tab: BrowserTab, label: Str) -> Bool {
 // The release's delay, and then each repeat's delay and shift.
 pub fn wand_settings(tab: BrowserTab) -> Text { tab.texts(css("#wand output")).join(", ") }
 
-// The titles of the player's own pieces, which follow the examples and "Conjure a new one".
+// The titles of the player's own pieces, as the Spellbook lists them.
 pub fn own_pieces(tab: BrowserTab) -> List<Text> {
   tab.press_in("Spellbook", "enter")
-  items = tab.texts(css("[role=menuitem]"))
+  titles = tab.texts(css(".own-piece > :first-child"))
   tab.press("escape")
-  items[examples.size + 1..]
+  titles
 }

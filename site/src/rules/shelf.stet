@@ -14,3 +14,22 @@ pub fn revised(shelf: [Text], before: Text, after: Text?) -> List<Text> {
 }
 
 expect revised(["a", "b", "c"], "b", "c") == ["c", "a"]
+
+pub fn without(shelf: [Text], removed: Text) -> List<Text> {
+  claim every piece: Text { result.has(piece) == (shelf.has(piece) and piece != removed) }
+
+  shelf.filter(piece => piece != removed)
+}
+
+// Puts a removed piece back, ahead of the `older` pieces that came after it.
+pub fn restored(shelf: [Text], removed: Text, older: Size) -> List<Text> {
+  claim every piece: Text { result.has(piece) == (shelf.has(piece) or piece == removed) }
+  claim result.size == shelf.size + (if shelf.has(removed) { 0 } else { 1 })
+
+  var pieces: List<Text> = shelf
+  if not shelf.has(removed) { pieces.insert(max(0, shelf.size - older), removed) }
+  pieces
+}
+
+expect restored(["new", "a", "c"], "b", 1) == ["new", "a", "b", "c"]
+expect restored(["c"], "a", 2) == ["a", "c"]

@@ -15,6 +15,11 @@ select { width: auto }
   color: var(--muted-foreground);
 }
 
+.own-piece {
+  display: grid;
+  grid-template-columns: 1fr auto;
+}
+
 @media (max-width: 34rem) {
   select { flex: 1 1 6rem; min-width: 0 }
   .tools { justify-content: space-around; width: 100% }

@@ -4,7 +4,7 @@ import widgets/menus
 import ../keeping
 import ../rules/conjure { conjure }
 import ../rules/examples { examples }
-import ../rules/piece { loop_lengths }
+import ../rules/piece { Piece, loop_lengths }
 import ../rules/scale { Scale }
 import ../rules/words
 import ../sharing
@@ -57,12 +57,21 @@ view Spellbook() {
     </menus.MenuItem>
     if not keeping.own_pieces.is_empty() {
       <hr/>
-      <small class="own-heading">"Your pieces. Clear the phrase to begin another."</small>
-      for index, piece in keeping.own_pieces key index {
-        <menus.MenuItem on.click={studio.open(piece)}>{words.title(piece)}</menus.MenuItem>
-      }
+      <small class="own-heading">"Your pieces. Clear starts one, × removes one."</small>
+      for index, piece in keeping.own_pieces key index { <OwnPiece piece={piece}/> }
     }
   </menus.Menu>
+}
+
+view OwnPiece(piece: Piece) {
+  live title = words.title(piece)
+
+  <div class="own-piece" role="none">
+    <menus.MenuItem on.click={studio.open(piece)}>{@title}</menus.MenuItem>
+    <menus.MenuItem aria-label="Remove {@title}" on.click={keeping.remove(piece)}>
+      <Icon name={icons.x}/>
+    </menus.MenuItem>
+  </div>
 }
 
 view Tool(label: Str, children: view(), ...button) {
