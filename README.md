@@ -41,7 +41,7 @@ These are only tested:
 - **That the page's plan is for your phrase and wand,** and keeps to your flick limit and to "No strays". `studio.stet` has these as claims that are tried after every event of every page test.
 - **That the page draws and prints what the plan says,** and sends its tones to the synthesizer at the right times, lengths and frequencies.
 - **The sound itself.** `test/sound.py` plays a few pieces on the built page in Chromium, and measures the samples. Notes have to be audible, on their steps and at their pitches. Silent steps have to stay 80 dB below full scale, even after an edit during play. Stop has to silence the loop, and thick chords mustn't clip. The samples are rendered offline, and of the browser's live output it only checks that there's sound.
-- **Gestures, keys, undo, saving and links.** That includes which cells a drag reaches, that the keyboard brings up every tooltip, and that nothing done to other pieces, in two tabs, loses your own. The list of pieces is also compared with a plain model of its rules, over random runs.
+- **Gestures, keys, undo, saving and links.** That includes which cells a drag reaches, that each kind of drag is kept whole or leaves nothing behind, that the keyboard brings up every tooltip, and that nothing done to other pieces, in two tabs, loses your own. The list of pieces is also compared with a plain model of its rules, over random runs.
 
 ## Where the brief left a choice
 
@@ -52,6 +52,7 @@ These are only tested:
 - The search stops at 16 flicks, since the page is about finding few. So "Every note" can leave notes missing from a long, busy tune.
 - Marking a step silent erases its notes. A longer loop repeats the phrase. A shorter one cuts its end, says how many notes went, and can be undone.
 - A beat is two steps. Sound is queued a fifth of a second ahead, and an edit doesn't reach sound that's already queued. A note that's still ringing is damped at the next silent step that's queued.
+- A drag on the grid, the wand or Tempo belongs to the pointer that began it. Until that lets go, Redo, other fingers and other edits do nothing. Undo takes back just the drag, and clearing or opening a piece drops it.
 - The page opens on the piece that was last changed, picked, undone or redone, in any tab. Just opening a link doesn't count.
 - The Spellbook keeps the latest version of each piece that you edit, unless it has no notes or is just one of the six. So erasing its last note takes it off the list, but Clear begins a new piece and leaves the list alone. Identical pieces count as one, so a new piece that comes to match a listed one is that piece from then on. If two tabs edit one piece, both versions are kept. Undo doesn't outlast a reload.
 - Removing a piece leaves the grid, the sound and Undo alone. If it's the piece on the grid, it stays off the list until it's edited again, and undoing or redoing an edit counts as editing it. A piece that's put back returns to its old place.

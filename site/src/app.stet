@@ -28,6 +28,8 @@ view Page() {
       keys.notice_pointer()
       @height_at_press = event.height
     }
+    on.pointerup={studio.end_gesture(event.id, true)}
+    on.pointercancel={studio.end_gesture(event.id, false)}
   >
     <header>
       <hgroup>

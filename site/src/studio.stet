@@ -15,12 +15,17 @@ type Version { piece: Piece, opening: Int }
 var kept = Version { piece: keeping.last_piece() else examples[0].piece, opening: 0 }
 var history = History<Version>.new()
 
-// While a gesture such as a drag goes on, this is what the piece will be if it's finished. So a
-// whole gesture is one step to undo, and one that's interrupted leaves nothing behind.
-var draft: Piece? = none
+pub type Control = grid | wand | tempo
 
-pub live piece = @draft else @kept.piece
-pub live is_in_gesture = @draft is not none
+// One pointer's drag on one control. `draft` is what the piece will be if it's finished. So a whole
+// gesture is one step to undo, and one that's interrupted leaves nothing behind. While it goes on,
+// nothing else edits the piece.
+type Gesture { control: Control, pointer: Int, draft: Piece }
+
+var gesture: Gesture? = none
+
+pub live piece = @gesture?.draft else @kept.piece
+pub live is_in_gesture = @gesture is not none
 pub live can_undo = @history.can_undo()
 pub live can_redo = @history.can_redo()
 
@@ -38,9 +43,9 @@ tested claim @plan.phrase == @piece.phrase and @plan.wand == @piece.wand
 tested claim if @piece.flick_limit is some(limit) { @plan.flicks.size <= limit }
 tested claim if @piece.aim == :no_strays { @plan.strays.is_empty() }
 
-// Makes a step that can be undone, and ends any gesture. Returns false if nothing changed.
+// Makes a step that can be undone, and drops any gesture. Returns false if nothing changed.
 fn step_to(take next: Version) -> Bool {
-  @draft = none
+  @gesture = none
   if next.piece == @kept.piece { return false }
   @history.record(replace(edit @kept, next))
   true
@@ -51,6 +56,7 @@ fn save(before: Version) {
 }
 
 fn change(take next: Piece) {
+  if @is_in_gesture { return }
   before = @kept
   if step_to(Version { ..before, piece: next }) { save(before) }
 }
@@ -68,27 +74,41 @@ pub fn visit(take shared: Piece) {
 // In the middle of a gesture, this takes back only the gesture.
 pub fn undo() {
   before = @kept
-  if @draft.take() is none and @history.undo(edit @kept) { save(before) }
+  if @gesture.take() is none and @history.undo(edit @kept) { save(before) }
 }
 
 pub fn redo() {
   before = @kept
-  @draft = none
-  if @history.redo(edit @kept) { save(before) }
+  if not @is_in_gesture and @history.redo(edit @kept) { save(before) }
 }
 
-pub fn begin_gesture() { @draft = @piece }
+// Returns false if the press isn't the main button's, or another pointer is in a gesture.
+pub fn begin_gesture(control: Control, event: PointerEvent) -> Bool {
+  if event.button != 0 { return false }
 
-// This does nothing if the gesture has been ended by something else, such as Undo.
-pub fn preview(take next: Piece) {
-  if @draft is some(shown) and shown != next { @draft = next }
+  // If this pointer's last gesture is still going on, it was let go where the page couldn't see.
+  end_gesture(event.id, true)
+  if @is_in_gesture { return false }
+  @gesture = Gesture { control, pointer: event.id, draft: @kept.piece }
+  true
+}
+
+// This turns false if the gesture is ended by something else, such as Undo.
+pub fn is_dragging(control: Control, pointer: Int) -> Bool {
+  @gesture is some(held) and held.control == control and held.pointer == pointer
+}
+
+fn preview(take next: Piece) {
+  if @gesture is some(held) and held.draft != next { @gesture = Gesture { ..held, draft: next } }
 }
 
 pub fn preview_phrase(take next: Phrase) { preview(Piece { ..@piece, phrase: next }) }
 pub fn preview_wand(take next: Wand) { preview(Piece { ..@piece, wand: next }) }
+pub fn preview_tempo(tempo: Tempo) { preview(Piece { ..@piece, tempo }) }
 
-pub fn end_gesture(is_kept: Bool) {
-  if @draft.take() is some(next) and is_kept { change(next) }
+pub fn end_gesture(pointer: Int, is_kept: Bool) {
+  if @gesture?.pointer != pointer { return }
+  if @gesture.take() is some(ended) and is_kept { change(ended.draft) }
 }
 
 pub fn toggle_note(note: Note) {
@@ -104,25 +124,20 @@ pub fn toggle_silence(step: Int) {
 }
 
 pub fn set_wand(take next: Wand) { change(Piece { ..@piece, wand: next }) }
-
-pub fn slide_tempo(tempo: Tempo) {
-  begin_gesture()
-  preview(Piece { ..@piece, tempo })
-}
-
+pub fn set_tempo(tempo: Tempo) { change(Piece { ..@piece, tempo }) }
 pub fn set_aim(next: Aim) { change(Piece { ..@piece, aim: next }) }
 pub fn limit_flicks(limit: FlickLimit?) { change(Piece { ..@piece, flick_limit: limit }) }
 pub fn set_scale(next: Scale) { change(Piece { ..@piece, scale: next }) }
 
 // This begins a new piece, so the one that was on the grid keeps its place in the Spellbook.
 pub fn clear_phrase() {
-  open(Piece { ..@piece, phrase: Phrase(@phrase.steps), flick_limit: none })
+  open(Piece { ..@kept.piece, phrase: Phrase(@phrase.steps), flick_limit: none })
 }
 
 pub fn set_loop_length(steps: LoopLength) {
   lost = @phrase.notes.count(note => note.step >= steps)
   change(Piece { ..@piece, phrase: @phrase.resized(steps) })
-  if lost > 0 {
+  if lost > 0 and @phrase.steps == steps {
     toasts.show("That cut off {lost.with_noun("note", "notes")}, which Undo will bring back.")
   }
 }

@@ -60,15 +60,16 @@ type Handle { target: Text, x: F64, y: F64, stride: F64 }
 fn grid(y: F64) -> Handle { Handle { target: css(".grid"), x: 8.0, y, stride: 50.0 } }
 fn repeat(x: F64, y: F64) -> Handle { Handle { target: css("#wand-chart"), x, y, stride: 15.0 } }
 
+// The slider runs from about 50 to 190 in its label.
 fn tempo(x: F64) -> Handle {
-  Handle { target: css("[type=range]"), x, y: 8.0, stride: 25.0 }
+  Handle { target: css(".transport label"), x, y: 10.0, stride: 25.0 }
 }
 
 type Drag { handle: Handle, is_touch: Bool }
 
 fn any_drag(index: Int) -> Drag {
   Drag {
-    handle: [grid(8.0), repeat(125.0, 47.0), tempo(20.0)][index / 2],
+    handle: [grid(8.0), repeat(125.0, 47.0), tempo(65.0)][index / 2],
     is_touch: index % 2 == 0,
   }
 }
@@ -127,7 +128,7 @@ test "whatever else is pressed during a drag, it's kept whole, and is one step t
   expect before != halfway and halfway != whole
 
   var intrusions: List<Intrusion> = [:redo]
-  for at in [grid(30.0), repeat(230.0, 59.0), tempo(100.0)] { intrusions += [:tap(at), :slide(at)] }
+  for at in [grid(30.0), repeat(230.0, 59.0), tempo(150.0)] { intrusions += [:tap(at), :slide(at)] }
   for label in ["C4 at step 2", "Keep step 1 silent", "Release later"] {
     intrusions.push(:enter(label))
   }

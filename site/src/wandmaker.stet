@@ -12,7 +12,7 @@ pub action fit_wand() {
   answer = await worker.run(() => better_wand(piece))
   match answer {
     none => toasts.show("The search for a wand couldn't be run.", kind: :error)
-    _ if studio.piece != piece =>
+    _ if studio.piece != piece or studio.is_in_gesture =>
       toasts.show("The piece changed meanwhile, so the wand was left alone.")
     some(none) => toasts.show("No better wand was found for this phrase.")
     some(some(wand)) => {

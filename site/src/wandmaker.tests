@@ -29,3 +29,14 @@ test "an answer for a phrase that has since changed is thrown away" {
   wait(1s)
   expect wand_settings(tab) == "2 late, 3 late, 5 down" and tab.is_disabled("Fit to my phrase")
 }
+
+test "an answer that comes during a drag is thrown away, and the drag goes on" {
+  tab = start_fitting()
+  tab.point_at(css("#wand-chart"), 95.0, 131.0)
+  tab.pointer_down()
+  wait(1s)
+  tab.point_at(css("#wand-chart"), 110.0, 131.0)
+  tab.pointer_up()
+  expect wand_settings(tab) == "2 late, 4 late, 5 down"
+  expect tab.has_text(css(".toast"), "the wand was left alone")
+}

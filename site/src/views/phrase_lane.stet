@@ -15,30 +15,24 @@ const ruler_row = pitch_count
 var cursor = Note { step: 0, pitch: 0 }
 live tab_stop = Note { ..@cursor, step: min(@cursor.step, studio.phrase.steps - 1) }
 
+// The latest stroke. The studio knows whether it's still going on.
 var stroke: Stroke? = none
-var pointer_id = 0
 
 fn begin_stroke(event: PointerEvent, cell: Note) {
-  if event.button != 0 or (@stroke is not none and event.id != @pointer_id) { return }
+  if not studio.begin_gesture(:grid, event) { return }
   respond_to_press(cell)
   var phrase = studio.phrase
   @stroke = Stroke.begin(edit phrase, cell)
-  @pointer_id = event.id
-  studio.begin_gesture()
   studio.preview_phrase(phrase)
 }
 
 fn extend_stroke(event: PointerEvent) {
-  if event.id != @pointer_id { return }
+  if not studio.is_dragging(:grid, event.id) { return }
   if edit @stroke is some(stroke) {
     var phrase = studio.phrase
     stroke.extend(edit phrase, cell_under(event))
     studio.preview_phrase(phrase)
   }
-}
-
-fn end_stroke(event: PointerEvent, is_kept: Bool) {
-  if event.id == @pointer_id and @stroke.take() is not none { studio.end_gesture(is_kept) }
 }
 
 // A pointer that has left the grid is on a cell just outside it, where nothing can be drawn.
@@ -82,13 +76,7 @@ pub view PhraseLane() {
       for step in 0..studio.phrase.steps { <StepNumber step={step}/> }
     </div>
     // The empty handler makes the grid follow a stroke past its edges.
-    <div
-      class="grid"
-      on.pointerdown={}
-      on.pointermove={extend_stroke(event)}
-      on.pointerup={end_stroke(event, true)}
-      on.pointercancel={end_stroke(event, false)}
-    >
+    <div class="grid" on.pointerdown={} on.pointermove={extend_stroke(event)}>
       for pitch in reverse 0..pitch_count {
         <div class="cells" class.root={pitch % studio.scale.semitones.size == 0}>
           <span aria-hidden="true">{studio.scale.name_of(pitch)}</span>

@@ -32,6 +32,11 @@ label {
 input { flex: 1; width: 0 }
 label span { width: 3ch; color: var(--foreground) }
 
+/* The browser moves a slider by itself, so during a drag no other finger may land on it. Nor may
+   one scroll the page from there, which would interrupt the drag. */
+.busy { touch-action: none }
+.busy input { pointer-events: none }
+
 @media (max-width: 44rem) {
   .segmented { order: 1; width: 100% }
   .segmented button { flex: auto; padding-inline: 0.25rem }

@@ -1,9 +1,23 @@
 // The controls for listening.
 import icons { Icon }
 import ../player
-import ../rules/piece { fastest_tempo, slowest_tempo }
+import ../rules/piece { Tempo, fastest_tempo, slowest_tempo }
 import ../rules/tones { Listening }
 import ../studio
+
+// The pointer that's on the slider. It stays there even if Undo takes its slide back.
+var holder: Int? = none
+
+fn slide(tempo: Tempo) {
+  match @holder {
+    none => studio.set_tempo(tempo)
+    some(pointer) => if studio.is_dragging(:tempo, pointer) { studio.preview_tempo(tempo) }
+  }
+}
+
+fn let_go(event: PointerEvent) {
+  if @holder == event.id { @holder = none }
+}
 
 pub view Transport() {
   <div class="transport">
@@ -25,7 +39,7 @@ pub view Transport() {
         </button>
       }
     </div>
-    <label>
+    <label class.busy={studio.is_in_gesture}>
       "Tempo"
       <input
         type="range"
@@ -33,11 +47,10 @@ pub view Transport() {
         min={slowest_tempo}
         max={fastest_tempo}
         value={studio.piece.tempo}
-        on.input={studio.slide_tempo(value)}
-        on.change={studio.end_gesture(true)}
-        // A slider that's let go where it began reports no change.
-        on.pointerup={studio.end_gesture(true)}
-        on.pointercancel={studio.end_gesture(false)}
+        on.input={slide(value)}
+        on.pointerdown={if studio.begin_gesture(:tempo, event) { @holder = event.id }}
+        on.pointerup={let_go(event)}
+        on.pointercancel={let_go(event)}
       />
       <span>"{studio.piece.tempo}"</span>
     </label>

@@ -11,8 +11,8 @@ const tip_y = 71
 const step_width = 15
 const shift_height = 12
 
-// The delay that's being dragged, as it was when the pointer pressed on it.
-type Grip { index: Int, delay: Delay, pointer_id: Int, client_x: F64, client_y: F64 }
+// The delay that was last grabbed, as it was when the pointer pressed on it.
+type Grip { index: Int, delay: Delay, client_x: F64, client_y: F64 }
 
 var grip: Grip? = none
 
@@ -20,35 +20,26 @@ fn x_of(steps: Int) -> Int { tip_x + steps * step_width }
 fn y_of(shift: Int) -> Int { tip_y - shift * shift_height }
 
 fn grab(event: PointerEvent, index: Int) {
-  if event.button != 0 { return }
+  if not studio.begin_gesture(:wand, event) { return }
   @grip = Grip {
     index,
     delay: studio.wand.delays[index],
-    pointer_id: event.id,
     client_x: event.client_x,
     client_y: event.client_y,
   }
-
-  studio.begin_gesture()
 }
 
 // On a narrow screen, the chart may be pushed about as the lanes above it change. So a drag is
 // measured in the window, from where it began.
 fn drag(event: PointerEvent) {
   held = @grip else return
-  if event.id != held.pointer_id { return }
+  if not studio.is_dragging(:wand, event.id) { return }
   scale = F64(width) / event.width
   across = F64(held.delay.steps) + (event.client_x - held.client_x) * scale / F64(step_width)
   up = F64(held.delay.shift) + (held.client_y - event.client_y) * scale / F64(shift_height)
   steps = across.round().to_int_clamped(1, longest_delay)
   shift = up.round().to_int_clamped(-widest_shift, widest_shift)
   if studio.wand.dragged(held.index, steps, shift) is some(wand) { studio.preview_wand(wand) }
-}
-
-fn let_go(event: PointerEvent, is_kept: Bool) {
-  if @grip?.pointer_id != event.id { return }
-  @grip = none
-  studio.end_gesture(is_kept)
 }
 
 pub view WandChart() {
@@ -58,8 +49,6 @@ pub view WandChart() {
     role="img"
     aria-label="The wand's delays, which are also listed below"
     on.pointermove={drag(event)}
-    on.pointerup={let_go(event, true)}
-    on.pointercancel={let_go(event, false)}
   >
     <Axes/>
     <WandPicture/>
