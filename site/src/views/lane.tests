@@ -1,5 +1,5 @@
 import test_tabs { css, open_tab, role, wait }
-import ../reading { steps_of }
+import ../reading { figures, steps_of }
 
 with test_tabs
 
@@ -42,4 +42,16 @@ test "a mark that has the focus dims the other flicks, until the focus leaves" {
   expect steps_of(tab, ".dimmed .flick") == [5, 7, 15]
   tab.press("tab")
   expect tab.count(css(".dimmed")) == 0
+}
+
+test "a miss doesn't ask for one more flick when the search has used all 16" {
+  tab = open_tab("/#1:0,2:5/{"0,".repeat(17)}{".,".repeat(14)}./major/130/every_note/any")
+  expect figures(tab)[1] == "16 flicks" and figures(tab)[3] == "1 missing, 16 strays"
+  expect tab.attribute(css(".miss-missing"), "data-tip")
+    == "Missing: C4 at step 17. The search stops at 16 flicks. Try “Fit to my phrase”."
+
+  tab.click("15 flicks: 2 missing, 15 strays")
+  expect tab.count(
+    css(".miss-missing[data-tip$='. It would take one more flick, and add 1 stray.']")
+  ) == 2
 }
