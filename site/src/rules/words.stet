@@ -4,6 +4,7 @@ import ./phrase { Note }
 import ./piece { Piece }
 import ./plan { Plan }
 import ./scale { Scale }
+import ./search { max_flicks }
 import ./wand { Delay }
 
 pub fn note(note: Note, scale: Scale) -> Text {
@@ -61,6 +62,12 @@ pub fn missing(missing: Note, plan: Plan, scale: Scale) -> Text {
 }
 
 fn why_missing(missing: Note, plan: Plan) -> Text {
+  // Another flick is suggested just when the search may add one, and the silent steps are blamed
+  // just when they rule out every flick.
+  spec is_in_reach = not flicks_reaching(missing, plan.wand, plan.phrase).is_empty()
+  claim result.starts_with("It would take") == (is_in_reach and plan.flicks.size < max_flicks)
+  claim result.ends_with("silent step.") == not is_in_reach
+
   extra_strays = flicks_reaching(missing, plan.wand, plan.phrase).map(extra => {
     notes = Set.of(plan.wand.delays.map(it => landing(extra, it, plan.phrase.steps)))
     notes.count(it => not plan.phrase.notes.has(it) and not plan.strays.has(it))
