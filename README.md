@@ -32,8 +32,9 @@ These are proved for every phrase and wand, whatever flicks the search proposes.
 7. **Marking a step silent makes it silent,** unmarking it frees it, and neither changes another step. Drawing and erasing, by a click or a drag, leave the silent steps alone. A drag that draws erases nothing, and one that erases draws nothing. A new length keeps the notes and silences that still fit, and repeats them to fill a longer loop.
 8. **A fitted wand is never worse.** By your aim, and within your flick limit, its plan beats your own wand's, or ties with it and has fewer flicks.
 9. **Saving an edit takes no piece off your list but the one that was edited.** Removing a piece takes off just that one, and putting it back adds just that one, unless it's there already. Telling an edit from Clear, or from the opening of another piece, is only tested.
+10. **A missing note suggests one more flick just when the search has room for one,** and some allowed flick reaches the note. It blames the silent steps just when none does. The number of strays that it quotes is only tested.
 
-The claims are in site/src/rules: 1 to 4 in `echoes.stet`, `plan.stet` and `tones.stet`, 5 and 6 in `search.stet`, 7 in `phrase.stet` and `stroke.stet`, 8 in `fitting.stet`, and 9 in `shelf.stet`. The proofs stop at those functions' answers, and don't cover the handlers, the views or the sound. The compiler also checks that only the function which sounds a step of the loop can ring a chime.
+The claims are in site/src/rules: 1 to 4 in `echoes.stet`, `plan.stet` and `tones.stet`, 5 and 6 in `search.stet`, 7 in `phrase.stet` and `stroke.stet`, 8 in `fitting.stet`, 9 in `shelf.stet`, and 10 in `words.stet`. The proofs stop at those functions' answers, and don't cover the handlers, the views or the sound. The compiler also checks that only the function which sounds a step of the loop can ring a chime.
 
 These are only tested:
 
@@ -49,7 +50,7 @@ These are only tested:
 - A note is a step and a pitch, so an echo at the wrong pitch is a stray and leaves the note missing. Two echoes on one note both sound, and count as one note.
 - Shifts count notes of the scale. An echo that's shifted off the grid still sounds, as a stray.
 - "As drawn" isn't the wand's sound, so rule 1 doesn't cover it. The counts are always for the loop with its echoes.
-- The search stops at 16 flicks, since the page is about finding few. So "Every note" can leave notes missing from a long, busy tune.
+- The search stops at 16 flicks, since the page is about finding few. So "Every note" can leave notes missing from a long, busy tune, and each of those then says so, unless silent steps put it out of reach.
 - Marking a step silent erases its notes. A longer loop repeats the phrase. A shorter one cuts its end, says how many notes went, and can be undone.
 - A beat is two steps. Sound is queued a fifth of a second ahead, and an edit doesn't reach sound that's already queued. A note that's still ringing is damped at the next silent step that's queued.
 - A drag on the grid, the wand or Tempo belongs to the pointer that began it. Until that lets go, Redo, other fingers and other edits do nothing. Undo takes back just the drag, and clearing or opening a piece drops it.

@@ -75,6 +75,8 @@ fn why_missing(missing: Note, plan: Plan) -> Text {
 
   match extra_strays.min() {
     none => "Every flick that reaches it would also sound in a silent step."
+    _ if plan.flicks.size >= max_flicks =>
+      "The search stops at {max_flicks} flicks. Try “Fit to my phrase”."
     some(0) => "It would take one more flick."
     some(count) => "It would take one more flick, and add {count.with_noun("stray", "strays")}."
   }

@@ -19,3 +19,13 @@ test "a missing note says what it would take" {
     "Missing: C4 at step 10. It would take one more flick, and add 1 stray.",
   ]
 }
+
+test "with 16 flicks, a note that silent steps put out of reach keeps its own reason" {
+  phrase = phrase_of(32, [(1, 0), (5, 0)], silent_steps: [0, 2])
+  flicks = List.filled_by(16, index => Flick { step: 8 + index, pitch: 3 })
+  plan = Plan(phrase, wand_of([(1, 0), (2, 0)]), flicks)
+  expect [1, 5].map(step => missing(Note { step, pitch: 0 }, plan, :major)) == [
+    "Missing: C4 at step 2. Every flick that reaches it would also sound in a silent step.",
+    "Missing: C4 at step 6. The search stops at 16 flicks. Try “Fit to my phrase”.",
+  ]
+}
