@@ -1,5 +1,11 @@
+import random
 import test_tabs { BoundingBox, BrowserTab, css, open_tab, role, wait }
 import ../reading { mary }
+import ../rules/echoes { echoes_of, flicks_reaching }
+import ../rules/examples { wand_of }
+import ../rules/notation
+import ../rules/phrase { Note, Phrase }
+import ../rules/piece { Piece }
 
 with test_tabs
 
@@ -64,4 +70,50 @@ test "echoes that share a note keep to its column, and each can be traced in eve
   }
 
   expect marys_echoes.all(((_, story)) => told.has(story))
+}
+
+// Every delay of the wand lands on one note, which is as many echoes as can share one.
+fn thickest_piece() -> Piece {
+  wand = wand_of([(1, 0), (2, 1), (5, -2), (10, 2), (16, -1)])
+  flicks = flicks_reaching(Note { step: 31, pitch: 5 }, wand, Phrase(32))
+  Piece { wand, phrase: Phrase.from(32, echoes_of(flicks, wand.delays, 32).map(echo => echo.note)) }
+}
+
+// Its notes are on a few pitches next to each other, so that the echoes crowd together.
+fn crowded_piece(seed: Int) -> Piece {
+  var rng = random.new(u64(seed))
+  steps = [32, 32, 24, 8][seed % 4]
+  notes = List.filled_by(steps, _ => Note { step: rng.below(steps), pitch: rng.below(3) })
+  repeats = List.filled_by(4, at => (2 + 4 * at + rng.below(3), rng.below(3) - 1))
+  Piece { wand: wand_of([(1, 0)] + repeats), phrase: Phrase.from(steps, notes) }
+}
+
+fn expect_legible(tab: BrowserTab) {
+  all_columns = columns(tab)
+  for step, column in all_columns {
+    middle = (F64(2 * step + 1) * 50.0 / F64(all_columns.size)).to_fixed(3)
+    marks = "#echoes svg[x='{middle}%']"
+    if tab.count(css(marks)) == 0 { continue }
+    for box in tab.bounding_boxes(css("{marks} :is(circle, rect, text)")) {
+      expect is_inside(with_outline(box), column)
+    }
+  }
+
+  orbs = tab.bounding_boxes(css(".echo circle")).map(with_outline)
+  for index, orb in orbs { expect not orbs[..index].any(other => other.overlaps(orb)) }
+}
+
+test "whatever is drawn for a note keeps to its column, and no echo touches another" {
+  set_time_limit(120s)
+  seed = each(0..5)
+  piece = if seed == 0 { thickest_piece() } else { crowded_piece(seed) }
+  tab = open_tab("/#{notation.write(piece)}")
+  if seed == 0 {
+    expect tab.count(css(".echo[data-tip*='= C5 at step 32']")) == 5
+  }
+
+  for width in widths {
+    tab.resize(width, 800)
+    expect_legible(tab)
+  }
 }
