@@ -15,7 +15,7 @@ It's written in Stet, whose pages are experimental. It has only been tried in Ch
 - **Press Play.** "Without echoes" leaves only each flick's late release. "As drawn" plays your phrase with no wand, for comparison.
 - **Draw a phrase** by clicking or dragging, or with the arrow keys and Enter. Press a step's number to keep it silent.
 - **Set the wand** by dragging its release and its one to four repeats. "Fit to my phrase" looks for a better wand.
-- **Read the lanes** of flicks, echoes and misses. Point at an echo to trace it, or at a miss to see why it happens. Or Tab to a lane, and go from mark to mark with ← and →.
+- **Read the lanes** of flicks, echoes and misses. Echoes that share a note are stacked in a capsule. Point at or tap an echo to trace it, or a miss to see why it happens. Or Tab to a lane, and go from mark to mark with ← and →.
 - **Steer the search.** Aim for every note, the fewest misses or no strays, and pick a bar to use fewer flicks.
 - **The Spellbook** has six pieces, can conjure new ones, and lists each piece that you've edited. "Clear the phrase" begins a new one. The × beside a piece removes it, and a notice offers for ten seconds to put it back, which the keyboard reaches by F8. The link button shares the piece that's on the grid.
 
@@ -40,7 +40,7 @@ These are only tested:
 
 - **That the flicks are good ones.** Rule 5 holds because a proposal that isn't an improvement is dropped, so a search that found nothing would keep it too. The search is a beam search of up to 16 flicks, and can miss the best answer. It's compared with trying every set of up to three flicks on small loops, and it has to cover phrases that were made from known flicks. On generated phrases, "Every note" has to cover all that can be reached, unless it runs out of flicks, and each flick has to sound a drawn note that no other does. Fitting the wand can miss the best answer too, and rule 8 would hold if it never found one.
 - **That the page's plan is for your phrase and wand,** and keeps to your flick limit and to "No strays". `studio.stet` has these as claims that are tried after every event of every page test.
-- **That the page draws and prints what the plan says,** and sends its tones to the synthesizer at the right times, lengths and frequencies.
+- **That the page draws and prints what the plan says,** and sends its tones to the synthesizer at the right times, lengths and frequencies. The echoes are measured in windows 1280 and 390 pixels wide, where each has to keep to its step's column and touch no other.
 - **The sound itself.** `test/sound.py` plays a few pieces on the built page in Chromium, and measures the samples. Notes have to be audible, on their steps and at their pitches. Silent steps have to stay 80 dB below full scale, even after an edit during play. Stop has to silence the loop, and thick chords mustn't clip. The samples are rendered offline, and of the browser's live output it only checks that there's sound.
 - **Gestures, keys, undo, saving and links.** That includes which cells a drag reaches, that each kind of drag is kept whole or leaves nothing behind, that the keyboard brings up every tooltip, and that nothing done to other pieces, in two tabs, loses your own. The list of pieces is also compared with a plain model of its rules, over random runs.
 

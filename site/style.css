@@ -59,6 +59,9 @@ h2 {
 
 .dimmed { opacity: 0.22 }
 
+/* An echo's tooltip lies over the echoes below it, so it lets the pointer through to them. */
+:root:has(#echoes:hover) .tip { pointer-events: none }
+
 .panel {
   display: grid;
   grid-template-columns: minmax(0, 1fr);

@@ -50,7 +50,7 @@ view Page() {
         <section id="search" class="panel" aria-label="The search"><SearchPanel/></section>
       </aside>
     </main>
-    <tooltips.Tooltips delay={150ms}/>
+    <tooltips.Tooltips delay={150ms} popup_class="tip"/>
     <toasts.ToastList/>
   </div>
 }

@@ -46,11 +46,13 @@ test "a flick's notes are joined in order, and have its tint in the phrase too" 
   }
 }
 
-test "echoes on one note stand side by side, and misses on one step are stacked" {
+test "echoes on one note are stacked in a capsule, and misses on one step are stacked" {
   tab = open_tab("/#1:0,2:0/0,0,0,_,24,_,.,./major/100/every_note/any")
   expect figures(tab) == ["5 notes", "2 flicks", "3 of 5 covered", "2 missing, 0 strays"]
-  for x in [-6, 6] {
-    expect steps_of(tab, ".echo:has([cx='{x}'])", steps: 8) == [2]
+  expect row_of(tab, "C4") == "190" and steps_of(tab, ".capsule", steps: 8) == [2]
+  for y in [181, 198] {
+    expect steps_of(tab, ".echo[y='{y}']", steps: 8) == [2]
+    expect tab.count(css("#echoes :is(line[y1='{y}'], line[y2='{y}'])")) > 0
   }
 
   expect tab.texts(css(".miss-missing[y='11']")) == ["G4"]

@@ -47,6 +47,10 @@ test "echoes that share a note keep to its column, and each can be traced in eve
   set_time_limit(120s)
   tab = open_tab(mary)
   tab.resize(widths[each(0..widths.size)], 800)
+
+  // A scroll hides a tooltip, so the whole lane is brought into view first.
+  tab.hover(css("#misses h2"))
+  wait(1s)
   for (step, story) in marys_echoes {
     echo = ".echo[data-tip='{story}']"
     expect is_inside(with_outline(tab.bounding_box(css("{echo} circle"))), columns(tab)[step - 1])
@@ -115,5 +119,15 @@ test "whatever is drawn for a note keeps to its column, and no echo touches anot
   for width in widths {
     tab.resize(width, 800)
     expect_legible(tab)
+  }
+}
+
+test "an echo's tooltip doesn't keep the pointer from the echo below it" {
+  tab = open_tab(mary)
+  tab.resize(1280, 1300)
+  for (_, story) in marys_echoes {
+    tab.hover(css(".echo[data-tip='{story}']"))
+    wait(1s)
+    expect tab.texts(role(:tooltip)) == [story]
   }
 }

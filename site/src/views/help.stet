@@ -21,7 +21,8 @@ pub view Help(on.close) {
         </li>
         <li>
           <strong>"Read the lanes. "</strong>
-          "A flick and its notes share a color. Point at any echo to trace it, or Tab to its lane and use the arrows."
+          "A flick and its notes share a color, and echoes that share a note are stacked in a capsule. "
+          "Point at any echo to trace it, or Tab to its lane and use the arrows."
         </li>
         <li>
           <strong>"Chase a perfect spell, "</strong>

@@ -63,6 +63,7 @@ header {
 .stop { border-radius: 6px }
 .marks :focus { outline: none }
 .marks :is(.stop, svg):focus-visible { outline: 2px solid var(--foreground); outline-offset: 1px }
+.marks svg.echo:focus-visible { outline: none }
 .marks .stop:focus-visible { outline-offset: -2px }
 
 /* This covers the lane's hint while the keyboard is on the lane. */

@@ -14,7 +14,7 @@ pub const sparkle = "M 0 -9 Q 1.5 -1.5 9 0 Q 1.5 1.5 0 9 Q -1.5 1.5 -9 0 Q -1.5 
 pub fn tint_of(flick: Int) -> Int { flick % tint_count }
 
 // The middle of a step's column.
-fn across(step: Int, steps: Int) -> Text {
+pub fn across(step: Int, steps: Int) -> Text {
   "{((F64(step) + 0.5) * 100.0 / F64(steps)).to_fixed(3)}%"
 }
 

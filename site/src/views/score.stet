@@ -1,12 +1,12 @@
 // The lanes, one above another, with a column for each step of the loop.
 import ../studio
-import ./echo_lane { EchoLane }
+import ./echo_lane { EchoLane, echo_size }
 import ./flick_lane { FlickLane }
 import ./miss_lane { MissLane }
 import ./phrase_lane { PhraseLane }
 
 // These are in pixels, and score.css has to agree with them.
-const narrowest_step = 17
+const narrowest_step = echo_size
 const gutter = 44
 
 pub view Score() {
