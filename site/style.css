@@ -60,7 +60,7 @@ h2 {
 .dimmed { opacity: 0.22 }
 
 /* An echo's tooltip lies over the echoes below it, so it lets the pointer through to them. */
-:root:has(#echoes:hover) .tip { pointer-events: none }
+.tip:has(~ main #echoes:hover) { pointer-events: none }
 
 .panel {
   display: grid;

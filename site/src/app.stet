@@ -40,6 +40,7 @@ view Page() {
       </hgroup>
       <Toolbar/>
     </header>
+    <tooltips.Tooltips delay={150ms} popup_class="tip"/>
     <main>
       <div class="panel">
         <Transport/>
@@ -50,7 +51,6 @@ view Page() {
         <section id="search" class="panel" aria-label="The search"><SearchPanel/></section>
       </aside>
     </main>
-    <tooltips.Tooltips delay={150ms} popup_class="tip"/>
     <toasts.ToastList/>
   </div>
 }
