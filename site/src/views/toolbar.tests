@@ -32,7 +32,7 @@ test "a cleared phrase invites a note, and one note costs a flick and three stra
 
   // The strays are above the grid, so the lane of echoes grows to show them.
   expect tab.texts(css(".miss-stray")) == ["E6", "A6", "D6"]
-  expect tab.texts(css("#echoes .row-label")).last() == "A6"
+  expect tab.texts(css("#echoes .row-label")).first() == "A6"
   tab.click("No strays")
   expect tab.has_text(css("#flicks"), "No flick helps.")
 }
