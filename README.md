@@ -19,6 +19,15 @@ It's written in Stet, whose pages are experimental. It has only been tried in Ch
 - **Steer the search.** Aim for every note, the fewest misses or no strays, and pick a bar to use fewer flicks.
 - **The Spellbook** has six pieces, can conjure new ones, and lists each piece that you've edited. "Clear the phrase" begins a new one. The × beside a piece removes it, and a notice offers for ten seconds to put it back, which the keyboard reaches by F8. The link button shares the piece that's on the grid.
 
+## Bans and pins
+
+- **A ban** is on a note: any cell of the grid, or a stray beyond it. No flick in any plan or bar sounds it. Banning a drawn note erases it, drawing on a banned cell lifts its ban, and erasing leaves bans alone.
+- **A pin** is a flick of your own: any cell of the grid, or a flick of the plan beyond it. It may sit on a silent step or a banned cell, and keeps its place whatever happens to the wand or the notes. A 17th is refused.
+- **A pin rests** while it would sound in a silent step, sound a banned note or, under "No strays", sound a stray. It stays visible and says why, isn't heard or counted, and wakes when the cause goes.
+- **Every other pin is awake,** and is in every plan and bar. The first bar is the awake pins alone, and the search adds to them, up to 16 flicks in all. They count toward your flick limit, and if they outnumber it, the plan is just the pins.
+- **"Fit to my phrase"** judges wands with your pins and bans, and never puts an awake pin to rest.
+- **Both belong to the piece,** so they're saved, shared and undone with it. Clear removes them, and silencing a step doesn't. A shorter loop cuts them and says so. A longer one repeats them, and keeps the first 16 pins by step and then from low to high.
+
 ## The rules, and what's proved
 
 These are proved for every phrase and wand, whatever flicks the search proposes. Like any of Stet's claims, they say nothing of a call that panics.
@@ -55,7 +64,7 @@ These are only tested:
 - A beat is two steps. Sound is queued a fifth of a second ahead, and an edit doesn't reach sound that's already queued. A note that's still ringing is damped at the next silent step that's queued.
 - A drag on the grid, the wand or Tempo belongs to the pointer that began it. Until that lets go, Redo, other fingers and other edits do nothing. Undo takes back just the drag, and clearing or opening a piece drops it.
 - The page opens on the piece that was last changed, picked, undone or redone, in any tab. Just opening a link doesn't count.
-- The Spellbook keeps the latest version of each piece that you edit, unless it has no notes or is just one of the six. So erasing its last note takes it off the list, but Clear begins a new piece and leaves the list alone. Identical pieces count as one, so a new piece that comes to match a listed one is that piece from then on. If two tabs edit one piece, both versions are kept. Undo doesn't outlast a reload.
+- The Spellbook keeps the latest version of each piece that you edit, unless it has neither notes nor pins, or is just one of the six. So removing the last of those takes it off the list, but Clear begins a new piece and leaves the list alone. Identical pieces count as one, so a new piece that comes to match a listed one is that piece from then on. If two tabs edit one piece, both versions are kept. Undo doesn't outlast a reload.
 - Removing a piece leaves the grid, the sound and Undo alone. If it's the piece on the grid, it stays off the list until it's edited again, and undoing or redoing an edit counts as editing it. A piece that's put back returns to its old place.
 
 ## The code
