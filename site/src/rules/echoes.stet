@@ -26,39 +26,68 @@ pub fn source(note: Note, delay: Delay, steps: LoopLength) -> Flick {
   Flick { step: (note.step - delay.steps).floor_mod(steps), pitch: note.pitch - delay.shift }
 }
 
-// What `is_allowed` has to mean, in terms that share no code with it.
-spec fn keeps_silences(flick: Flick, wand: Wand, phrase: Phrase) -> Bool {
+// These two say what `is_allowed` has to mean, in terms that share no code with it.
+pub spec fn keeps_silences(flick: Flick, wand: Wand, phrase: Phrase) -> Bool {
   0 <= flick.step < phrase.steps and every delay in wand.delays {
     not phrase.silent_steps.has((flick.step + delay.steps) % phrase.steps)
   }
 }
 
-// Whether the flick is in the loop, and none of its echoes lands on a silent step.
+pub spec fn keeps_bans(flick: Flick, wand: Wand, phrase: Phrase) -> Bool {
+  every delay in wand.delays {
+    not phrase.bans.has(Note {
+      step: (flick.step + delay.steps) % phrase.steps,
+      pitch: flick.pitch + delay.shift,
+    })
+  }
+}
+
+spec fn reaches(flick: Flick, note: Note, wand: Wand, steps: LoopLength) -> Bool {
+  any delay in wand.delays {
+    (flick.step + delay.steps) % steps == note.step and flick.pitch + delay.shift == note.pitch
+  }
+}
+
+fn breaks_silence(flick: Flick, wand: Wand, phrase: Phrase) -> Bool {
+  wand.delays.any(delay => phrase.silent_steps.has(landing(flick, delay, phrase.steps).step))
+}
+
+// Whether the flick is in the loop, and none of its echoes lands on a silent step or a ban.
 pub fn is_allowed(flick: Flick, wand: Wand, phrase: Phrase) -> Bool {
   // Plan's own claims would all hold if every flick were refused, so this says that no others are.
-  claim result == keeps_silences(flick, wand, phrase)
+  claim result == (keeps_silences(flick, wand, phrase) and keeps_bans(flick, wand, phrase))
 
   0 <= flick.step < phrase.steps
-    and wand.delays.all(
-      delay => not phrase.silent_steps.has(landing(flick, delay, phrase.steps).step)
-    )
+    and not breaks_silence(flick, wand, phrase)
+    and wand.delays.all(delay => not phrase.bans.has(landing(flick, delay, phrase.steps)))
 }
 
 // The allowed flicks that would sound this note.
 pub fn flicks_reaching(note: Note, wand: Wand, phrase: Phrase) -> List<Flick> {
-  // The search tries no others, and if there are none, the page blames the silent steps.
+  // The search tries no others, and if there are none, the page blames the silent steps or the
+  // bans.
   claim if 0 <= note.step < phrase.steps {
     every flick: Flick {
       result.has(flick)
-        == (keeps_silences(flick, wand, phrase) and any delay in wand.delays {
-          (flick.step + delay.steps) % phrase.steps == note.step
-            and flick.pitch + delay.shift == note.pitch
-        })
+        == (keeps_silences(flick, wand, phrase)
+          and keeps_bans(flick, wand, phrase)
+          and reaches(flick, note, wand, phrase.steps))
     }
   }
 
   sources = wand.delays.map(delay => source(note, delay, phrase.steps))
   sources.filter(flick => is_allowed(flick, wand, phrase))
+}
+
+// Whether the silent steps alone rule out every flick that would sound this note.
+pub fn is_walled_off(note: Note, wand: Wand, phrase: Phrase) -> Bool {
+  claim if 0 <= note.step < phrase.steps {
+    result == every flick: Flick {
+      not (reaches(flick, note, wand, phrase.steps) and keeps_silences(flick, wand, phrase))
+    }
+  }
+
+  wand.delays.all(delay => breaks_silence(source(note, delay, phrase.steps), wand, phrase))
 }
 
 spec fn is_traced(echo: Echo, flicks: [Flick], delays: [Delay], steps: LoopLength) -> Bool {

@@ -10,6 +10,11 @@ pub fn phrase_of(steps: LoopLength, pairs: [(Int, Int)], silent_steps: [Int] = [
   Phrase.from(steps, notes_of(pairs), silent_steps)
 }
 
+pub fn with_bans(take phrase: Phrase, pairs: [(Int, Int)]) -> Phrase {
+  for note in Set.of(notes_of(pairs)) { phrase.toggle_ban(note) }
+  phrase
+}
+
 type GridStep = Int where 0 <= it < max_steps
 type GridPitch = Int where 0 <= it < pitch_count
 type Lateness = Int where 1 <= it < longest_delay

@@ -3,6 +3,7 @@
 //     2:0,5:-1/35,.,2,_,4,.,a,./major/130/every_note/any
 //
 // That's the wand's delays, the phrase's steps, the scale, the tempo, the aim and the flick limit.
+// Bans are written in their steps, so a link that's cut short can't pass for one with fewer.
 import ./phrase { LoopLength, Note, Phrase }
 import ./piece { Piece, Tempo, loop_lengths }
 import ./scale { Scale }
@@ -16,8 +17,19 @@ pub fn write(piece: Piece) -> Text {
   "{delays}/{steps}/{piece.scale.name}/{piece.tempo}/{piece.aim.name}/{limit}"
 }
 
-// A step is its pitches as hexadecimal digits, or "." if it's empty, or "_" if it's silent.
+// A step is its pitches as hexadecimal digits, or "." if it's empty, or "_" if it's silent. Then
+// comes an "x" and a pitch for each ban. That's in decimal, since it may be beyond the grid, as in
+// "35x-2x11".
 fn write_step(step: Int, phrase: Phrase) -> Text {
+  write_notes(step, phrase) + write_marks("x", phrase.bans, step)
+}
+
+fn write_marks(letter: Str, cells: Set<Note>, step: Int) -> Text {
+  pitches = cells.keys().filter(cell => cell.step == step).map(cell => cell.pitch)
+  pitches.sorted().map(pitch => "{letter}{pitch}").join("")
+}
+
+fn write_notes(step: Int, phrase: Phrase) -> Text {
   if phrase.silent_steps.has(step) { return "_" }
   notes = phrase.notes_in_order().filter(note => note.step == step)
   if notes.is_empty() { "." } else { notes.map(note => note.pitch.hex(1)).join("") }
@@ -46,10 +58,14 @@ fn parse_delay(text: Str) -> Delay? {
 pub fn parse_steps(words: [Str]) -> Phrase? {
   var phrase = Phrase(try LoopLength.of(words.size))
   for step, word in words {
-    if word == "_" { phrase.silence(step) }
-    for digit in word.bytes {
+    bans = word.split('x').list()
+    notes = bans[0]
+    if notes == "_" { phrase.silence(step) }
+    for digit in notes.bytes {
       if digit.to_digit(16) is some(pitch) { phrase.draw(Note { step, pitch }) }
     }
+
+    for pitch in bans[1..] { phrase.toggle_ban(Note { step, pitch: try pitch.to_int() }) }
   }
 
   phrase

@@ -1,12 +1,18 @@
 import ./conjure { conjure }
 import ./examples { examples, wand_of }
-import ./helpers { Sketch, phrase_of }
+import ./helpers { Sketch, phrase_of, with_bans }
 
 const sample = "2:0,5:-1/35,.,2,_,4,.,a,./major/130/every_note/any"
 
 test "the sample means what it says" {
   phrase = phrase_of(8, [(0, 3), (0, 5), (2, 2), (4, 4), (6, 10)], silent_steps: [3])
   expect parse(sample) == Piece { wand: wand_of([(2, 0), (5, -1)]), phrase, scale: :major }
+}
+
+test "bans are written in their steps" {
+  text = "2:0,5:-1/35x-10x4x20,.x0,.,_x10,.,.,.,./major/130/every_note/any"
+  drawn = phrase_of(8, [(0, 3), (0, 5)], silent_steps: [3])
+  expect parse(text)?.phrase == with_bans(drawn, [(0, 20), (0, 4), (0, -10), (1, 0), (3, 10)])
 }
 
 expect examples.all(example => parse(write(example.piece)) == example.piece)
@@ -34,6 +40,11 @@ test "text that breaks a limit is refused" {
     (",a,", ",b,"),
     (",a,", ","),
     (",_,", ",_1,"),
+    (",a,", ",ax10,"),
+    (",a,", ",ax21,"),
+    (",a,", ",ax-11,"),
+    (",a,", ",ax1x1,"),
+    (",a,", ",ax,"),
     ("130", "0"),
     ("any", "17"),
   )

@@ -1,3 +1,5 @@
+import ./helpers { with_bans }
+
 fn at(step: Int, pitch: Int) -> Note { Note { step, pitch } }
 
 test "a note that's drawn twice is there once" {
@@ -21,4 +23,22 @@ test "a longer loop repeats the phrase, and a shorter one cuts it" {
   phrase = Phrase.from(8, [at(1, 1), at(6, 4)], silent_steps: [2, 7])
   expect phrase.resized(12) == Phrase.from(12, [at(1, 1), at(6, 4), at(9, 1)], [2, 7, 10])
   expect phrase.resized(4) == Phrase.from(4, [at(1, 1)], [2])
+}
+
+test "banning erases a note, drawing lifts a ban, and erasing and silencing leave bans alone" {
+  var phrase = with_bans(Phrase.from(8, [at(2, 1), at(3, 1)]), [(2, 1), (2, -2)])
+  expect phrase.notes == Set.of([at(3, 1)])
+  phrase.erase(at(2, 1))
+  phrase.toggle_silence(2)
+  phrase.draw(at(2, 1))
+  phrase.toggle_silence(2)
+  expect phrase.bans == Set.of([at(2, 1), at(2, -2)])
+  phrase.draw(at(2, 1))
+  expect phrase.bans == Set.of([at(2, -2)]) and phrase.notes.has(at(2, 1))
+}
+
+test "bans are repeated and cut with the phrase, even beyond the grid" {
+  phrase = with_bans(Phrase(8), [(1, -10), (6, 20)])
+  expect phrase.resized(12).bans == Set.of([at(1, -10), at(6, 20), at(9, -10)])
+  expect phrase.resized(4).bans == Set.of([at(1, -10)])
 }

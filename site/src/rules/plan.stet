@@ -1,5 +1,5 @@
 // A set of flicks, and how what they sound compares with the phrase.
-import ./echoes { Echo, Flick, are_traced, echoes_of, is_allowed }
+import ./echoes { Echo, Flick, are_traced, echoes_of, is_allowed, keeps_bans }
 import ./phrase { Note, Phrase }
 import ./wand { Wand }
 
@@ -16,12 +16,14 @@ pub type Plan {
   claim are_traced(@echoes, @flicks, @wand.delays, @phrase.steps)
   claim @echoes.size == @flicks.size * @wand.delays.size
   claim every echo in @echoes { not @phrase.silent_steps.has(echo.note.step) }
+  claim every echo in @echoes { not @phrase.bans.has(echo.note) }
   // The same is said again from the flicks' side, in terms that share no code with the echoes.
   claim every flick in @flicks {
     every delay in @wand.delays {
       not @phrase.silent_steps.has((flick.step + delay.steps) % @phrase.steps)
     }
   }
+  claim every flick in @flicks { keeps_bans(flick, @wand, @phrase) }
   claim every flick in @flicks { 0 <= flick.step < @phrase.steps }
   claim every note: Note {
     @missing.has(note) == (@phrase.notes.has(note) and not is_sounded(note, @echoes))
@@ -34,7 +36,8 @@ spec fn is_sounded(note: Note, echoes: [Echo]) -> Bool {
   any echo in echoes { echo.note == note }
 }
 
-// A search may propose any flicks at all. Those that would break a silence are dropped here.
+// A search may propose any flicks at all. Those that would break a silence or a ban are dropped
+// here.
 pub fn Plan.new(phrase: Phrase, wand: Wand, proposed: [Flick]) -> Plan {
   claim identical(result.phrase, phrase) and identical(result.wand, wand)
   claim result.flicks == proposed.filter(flick => is_allowed(flick, wand, phrase))

@@ -1,5 +1,5 @@
 import ./examples { wand_of }
-import ./helpers { notes_of, phrase_of }
+import ./helpers { notes_of, phrase_of, with_bans }
 
 fn flick(step: Int, pitch: Int) -> Flick { Flick { step, pitch } }
 
@@ -25,4 +25,11 @@ test "a flick may be made in a silence, but may not echo into one" {
   phrase = phrase_of(8, [], silent_steps: [1])
   plan = Plan(phrase, wand_of([(1, 0), (3, 2)]), [flick(0, 0), flick(1, 0), flick(6, 0)])
   expect plan.flicks == [flick(1, 0)]
+}
+
+test "a flick may be made on a banned cell, but may not sound one" {
+  phrase = with_bans(Phrase(8), [(1, 2)])
+  plan =
+    Plan(phrase, wand_of([(1, 0), (3, 2)]), [flick(0, 2), flick(1, 2), flick(6, 0), flick(0, 0)])
+  expect plan.flicks == [flick(1, 2), flick(0, 0)]
 }

@@ -1,6 +1,6 @@
 import random
 import ./examples { wand_of }
-import ./helpers { Sketch, phrase_of }
+import ./helpers { Sketch, phrase_of, with_bans }
 import ./notation
 import ./phrase { LoopLength, pitch_count }
 
@@ -25,6 +25,13 @@ test "the aim decides whether a note is worth its strays" {
 test "a note is left missing if reaching it would break a silence" {
   phrase = phrase_of(8, [(3, 0)], silent_steps: [2, 4])
   expect tallies(phrase, wand_of([(1, 0), (2, 0)]), :every_note) == [(0, 1, 0)]
+}
+
+test "a ban sends the search to another flick, until none is left" {
+  (phrase, wand) = (phrase_of(8, [(1, 0)]), wand_of([(1, 0), (3, 2)]))
+  plans = find_plans(with_bans(phrase, [(3, 2)]), wand, :every_note)
+  expect plans.last()?.flicks == [Flick { step: 6, pitch: -2 }]
+  expect tallies(with_bans(phrase, [(3, 2), (7, -2)]), wand, :every_note) == [(0, 1, 0)]
 }
 
 test "a limit is used in full, unless fewer flicks do as well" {
@@ -56,7 +63,7 @@ fn model_cost(
       pitch: cell / 6 - 1 + delay.shift,
     })
 
-    if notes.any(note => phrase.silent_steps.has(note.step)) { continue }
+    if notes.any(note => phrase.silent_steps.has(note.step) or phrase.bans.has(note)) { continue }
     best =
       min(best, model_cost(phrase, wand, aim, Set.of(notes).union(sounded), cell + 1, left - 1))
   }
@@ -67,11 +74,13 @@ fn model_cost(
 test "on small phrases, the search does as well as trying every set of up to three flicks" (
   notes: [(SmallStep, SmallPitch)],
   silent: SmallStep?,
+  ban: (SmallStep, SmallPitch)?,
   gaps: (SmallGap, SmallGap),
   shifts: (SmallPitch, SmallPitch),
   aim: Aim,
 ) {
-  phrase = phrase_of(6, notes.map(((step, pitch)) => (Int(step), Int(pitch))), [silent else -1])
+  var phrase = phrase_of(6, notes.map(((step, pitch)) => (Int(step), Int(pitch))), [silent else -1])
+  if ban is some((step, pitch)) { phrase.toggle_ban(Note { step, pitch }) }
   wand = wand_of([(1, 0), (1 + gaps.0, shifts.0), (1 + gaps.0 + gaps.1, -shifts.1)])
   plans = find_plans(phrase, wand, aim)
   for limit in 0..=3 {

@@ -52,8 +52,9 @@ pub fn tones_at(step: Int, plan: Plan, listening: Listening) -> List<Tone> {
     result.count(struck => struck == tone) == strikes_due(tone, step, plan, listening)
   }
 
-  // However the player listens, nothing is struck in a silence.
+  // However the player listens, nothing is struck in a silence, and no banned note is struck.
   claim if plan.phrase.silent_steps.has(step) { result.is_empty() }
+  claim every tone in result { not plan.phrase.bans.has(Note { step, pitch: tone.pitch }) }
 
   if listening == :as_drawn {
     notes = plan.phrase.notes.keys().filter(note => note.step == step)

@@ -1,5 +1,5 @@
 // The sentences that explain a plan. People count steps and flicks from 1.
-import ./echoes { Echo, flicks_reaching, landing }
+import ./echoes { Echo, flicks_reaching, is_walled_off, landing }
 import ./phrase { Note }
 import ./piece { Piece }
 import ./plan { Plan }
@@ -62,11 +62,13 @@ pub fn missing(missing: Note, plan: Plan, scale: Scale) -> Text {
 }
 
 fn why_missing(missing: Note, plan: Plan) -> Text {
-  // Another flick is suggested just when the search may add one, and the silent steps are blamed
-  // just when they rule out every flick.
+  // Another flick is suggested just when the search may add one. The silent steps are blamed
+  // just when they rule out every flick, and the bans when they rule out all that are left.
+  spec is_silenced = is_walled_off(missing, plan.wand, plan.phrase)
   spec is_in_reach = not flicks_reaching(missing, plan.wand, plan.phrase).is_empty()
   claim result.starts_with("It would take") == (is_in_reach and plan.flicks.size < max_flicks)
-  claim result.ends_with("silent step.") == not is_in_reach
+  claim result.ends_with("silent step.") == (is_silenced and not is_in_reach)
+  claim result.starts_with("Your bans") == not (is_silenced or is_in_reach)
 
   extra_strays = flicks_reaching(missing, plan.wand, plan.phrase).map(extra => {
     notes = Set.of(plan.wand.delays.map(it => landing(extra, it, plan.phrase.steps)))
@@ -74,7 +76,9 @@ fn why_missing(missing: Note, plan: Plan) -> Text {
   })
 
   match extra_strays.min() {
-    none => "Every flick that reaches it would also sound in a silent step."
+    none if is_walled_off(missing, plan.wand, plan.phrase) =>
+      "Every flick that reaches it would also sound in a silent step."
+    none => "Your bans rule out the flicks that could reach it."
     _ if plan.flicks.size >= max_flicks =>
       "The search stops at {max_flicks} flicks. Try “Fit to my phrase”."
     some(0) => "It would take one more flick."

@@ -1,6 +1,6 @@
 import ./echoes { Flick }
 import ./examples { wand_of }
-import ./helpers { phrase_of }
+import ./helpers { phrase_of, with_bans }
 
 test "an echo is traced to its flick and its delay" {
   plan = Plan(phrase_of(8, []), wand_of([(1, 0), (2, -2)]), [Flick { step: 6, pitch: 4 }])
@@ -27,5 +27,18 @@ test "with 16 flicks, a note that silent steps put out of reach keeps its own re
   expect [1, 5].map(step => missing(Note { step, pitch: 0 }, plan, :major)) == [
     "Missing: C4 at step 2. Every flick that reaches it would also sound in a silent step.",
     "Missing: C4 at step 6. The search stops at 16 flicks. Try “Fit to my phrase”.",
+  ]
+}
+
+test "bans are blamed only for the flicks that silent steps leave, and advice respects them" {
+  // Each note can be reached along with the step before it, or the step after it.
+  drawn = phrase_of(24, [(1, 0), (5, 0), (9, 0), (13, 0), (14, 0)], silent_steps: [0, 2, 4])
+  phrase = with_bans(drawn, [(0, 0), (2, 0), (6, 0), (8, 0), (10, 0), (14, 0)])
+  plan = Plan(phrase, wand_of([(1, 0), (2, 0)]), [])
+  expect [1, 5, 9, 13].map(step => missing(Note { step, pitch: 0 }, plan, :major)) == [
+    "Missing: C4 at step 2. Every flick that reaches it would also sound in a silent step.",
+    "Missing: C4 at step 6. Your bans rule out the flicks that could reach it.",
+    "Missing: C4 at step 10. Your bans rule out the flicks that could reach it.",
+    "Missing: C4 at step 14. It would take one more flick, and add 1 stray.",
   ]
 }
