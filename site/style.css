@@ -27,6 +27,7 @@
   --sky: #0f0e26;
   --missing: #ff7d92;
   --stray: #ffab5c;
+  --ban: #a3243b;
   --radius: 8px;
   --font-heading: "Iowan Old Style", "Palatino Linotype", Palatino, Georgia, "Liberation Serif", serif;
 }
@@ -56,6 +57,14 @@ h2 {
 .tint-5 { --tint: #8fa9ff }
 .tint-6 { --tint: #bfe86e }
 .tint-7 { --tint: #d5f3f2 }
+
+/* A ban looks the same on the grid and in its key. */
+.ban-sign {
+  border-radius: 3px;
+  background: var(--ban);
+  color: white;
+  stroke-width: 3;
+}
 
 .dimmed { opacity: 0.22 }
 

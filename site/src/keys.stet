@@ -1,14 +1,17 @@
 // The keyboard's shortcuts.
 import widgets/shortcuts { Command }
+import ./brushes { Brush }
 import ./player
 import ./studio
 
-pub type Shortcut = play | toggle_echoes | undo | redo
+pub type Shortcut = play | toggle_echoes | pick(Brush) | undo | redo
 
 pub const commands: List<Command<Shortcut>> = [
   Command { id: :play, label: "Play or stop", keys: "space" },
   Command { id: :play, label: "Play or stop, while tabbing", keys: "p" },
   Command { id: :toggle_echoes, label: "Echoes on or off", keys: "e" },
+  Command { id: :pick(:draw), label: "Draw", keys: "d" },
+  Command { id: :pick(:ban), label: "Ban a note", keys: "b" },
   Command { id: :undo, label: "Undo", keys: "mod+z" },
   Command { id: :redo, label: "Redo", keys: "mod+shift+z" },
 ]
@@ -35,6 +38,7 @@ pub fn press(event: KeyEvent) {
     :play | :toggle_echoes if event.repeat => {}
     :play => player.play_or_stop()
     :toggle_echoes => player.toggle_echoes()
+    :pick(brush) => brushes.pick(brush)
     :undo => studio.undo()
     :redo => studio.redo()
   }

@@ -34,3 +34,18 @@ pub fn own_pieces(tab: BrowserTab) -> List<Text> {
   tab.press("escape")
   titles
 }
+
+// The ticket for bans and pins calls this "Three". It has C4 at step 2, E4 at 4 and G4 at 6.
+pub const three = "/#1:0,3:2/.,0,.,2,.,4,.,./major/130/every_note/any"
+
+pub fn tally(tab: BrowserTab) -> Text { tab.texts(css("#search [role='status']")).join("") }
+
+// Picks a brush, and presses cells of the grid. The simulated browser can follow the keyboard.
+pub fn press_with(tab: BrowserTab, brush: Str, cells: [Str]) {
+  tab.press_in(brush, "enter")
+  for cell in cells { tab.press_in(cell, "enter") }
+}
+
+pub fn shows_ban(tab: BrowserTab, cell: Str) -> Bool {
+  tab.is_visible(css(".cell[aria-label='{cell}'] .ban-sign"))
+}

@@ -3,7 +3,7 @@ import extra/undo { History }
 import widgets/toasts
 import ./keeping
 import ./rules/examples { examples }
-import ./rules/phrase { LoopLength, Note, Phrase }
+import ./rules/phrase { LoopLength, Phrase }
 import ./rules/piece { Piece, Tempo }
 import ./rules/scale { Scale }
 import ./rules/search { Aim, FlickLimit, best_within, find_plans }
@@ -25,6 +25,7 @@ type Gesture { control: Control, pointer: Int, draft: Piece }
 var gesture: Gesture? = none
 
 pub live piece = @gesture?.draft else @kept.piece
+pub live opening = @kept.opening
 pub live is_in_gesture = @gesture is not none
 pub live can_undo = @history.can_undo()
 pub live can_redo = @history.can_redo()
@@ -111,18 +112,13 @@ pub fn end_gesture(pointer: Int, is_kept: Bool) {
   if @gesture.take() is some(ended) and is_kept { change(ended.draft) }
 }
 
-pub fn toggle_note(note: Note) {
-  var next = @piece
-  next.phrase.toggle(note)
-  change(next)
-}
-
 pub fn toggle_silence(step: Int) {
   var next = @piece
   next.phrase.toggle_silence(step)
   change(next)
 }
 
+pub fn set_phrase(take next: Phrase) { change(Piece { ..@piece, phrase: next }) }
 pub fn set_wand(take next: Wand) { change(Piece { ..@piece, wand: next }) }
 pub fn set_tempo(tempo: Tempo) { change(Piece { ..@piece, tempo }) }
 pub fn set_aim(next: Aim) { change(Piece { ..@piece, aim: next }) }

@@ -21,8 +21,10 @@ pub view FlickLane(plan: Plan, scale: Scale) {
       <EmptyLane>
         if plan.phrase.notes.is_empty() {
           "Draw a note above, and its flick will appear here."
-        } else {
+        } else if plan.phrase.bans.is_empty() {
           "No flick helps. Try another aim or wand, or fewer silent steps."
+        } else {
+          "No flick helps. Try another aim or wand, or fewer bans or silent steps."
         }
       </EmptyLane>
     } else {

@@ -18,13 +18,22 @@ pub fn across(step: Int, steps: Int) -> Text {
   "{((F64(step) + 0.5) * 100.0 / F64(steps)).to_fixed(3)}%"
 }
 
-pub view Lane(title: Str, hint: Str, phrase: Phrase, figure: view(), children: view(), ...section) {
+pub view Lane(
+  title: Str,
+  hint: Str,
+  phrase: Phrase,
+  figure: view(),
+  controls: view(),
+  children: view(),
+  ...section,
+) {
   <section aria-label={title} ...>
     <header>
       <h2>{title}</h2>
       <span class="figure">figure()</span>
       <span class="hint">{hint}</span>
     </header>
+    controls()
     <div class="track">
       <div class="backdrop">
         for step in 0..phrase.steps {

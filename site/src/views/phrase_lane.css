@@ -90,3 +90,15 @@ button:focus-visible {
   border: 1.5px solid var(--stray);
   border-radius: 50%;
 }
+
+/* A sign may come or go under a finger, which would then lose its stroke. */
+.cell :global(svg) {
+  position: absolute;
+  pointer-events: none;
+}
+
+.cell :global(.ban-sign) {
+  inset: 2px;
+  width: calc(100% - 4px);
+  height: calc(100% - 4px);
+}

@@ -1,11 +1,14 @@
 // The grid on which the phrase is drawn, under a row of step numbers that mark silences.
+import icons { Icon }
 import widgets/toasts
+import ../brushes
 import ../player
-import ../rules/phrase { Note, pitch_count }
+import ../rules/phrase { Note, Phrase, pitch_count }
 import ../rules/stroke { Stroke }
 import ../rules/words
 import ../spotlight
 import ../studio
+import ./brush_bar { BrushBar }
 import ./lane { Lane, tint_of }
 
 // To the arrow keys, the step numbers are one more row above the highest pitch.
@@ -15,15 +18,32 @@ const ruler_row = pitch_count
 var cursor = Note { step: 0, pitch: 0 }
 live tab_stop = Note { ..@cursor, step: min(@cursor.step, studio.phrase.steps - 1) }
 
-// The latest stroke. The studio knows whether it's still going on.
+// The latest stroke, which only drawing has. The studio knows whether it's still going on.
 var stroke: Stroke? = none
 
 fn begin_stroke(event: PointerEvent, cell: Note) {
   if not studio.begin_gesture(:grid, event) { return }
-  respond_to_press(cell)
   var phrase = studio.phrase
-  @stroke = Stroke.begin(edit phrase, cell)
+  @stroke = press(cell, edit phrase)
   studio.preview_phrase(phrase)
+}
+
+fn press_by_key(cell: Note) {
+  var phrase = studio.phrase
+  _ = press(cell, edit phrase)
+  studio.set_phrase(phrase)
+}
+
+fn press(cell: Note, edit phrase: Phrase) -> Stroke? {
+  match brushes.brush {
+    :draw => {
+      respond_to_press(cell)
+      return Stroke.begin(edit phrase, cell)
+    }
+    :ban => phrase.toggle_ban(cell)
+  }
+
+  none
 }
 
 fn extend_stroke(event: PointerEvent) {
@@ -64,19 +84,19 @@ fn move_cursor(event: KeyEvent) {
 }
 
 pub view PhraseLane() {
-  <Lane
-    id="phrase"
-    title="Your phrase"
-    hint="Click or drag to draw. Press a step's number to keep it silent."
-    phrase={studio.phrase}
-    on.keydown={move_cursor(event)}
-  >
+  <Lane id="phrase" title="Your phrase" hint={brushes.brush.hint} phrase={studio.phrase}>
     view figure() { {studio.phrase.notes.size.with_noun("note", "notes")} }
-    <div class="cells ruler">
+    view controls() { <BrushBar/> }
+    <div class="cells ruler" on.keydown={move_cursor(event)}>
       for step in 0..studio.phrase.steps { <StepNumber step={step}/> }
     </div>
     // The empty handler makes the grid follow a stroke past its edges.
-    <div class="grid" on.pointerdown={} on.pointermove={extend_stroke(event)}>
+    <div
+      class="grid"
+      on.pointerdown={}
+      on.pointermove={extend_stroke(event)}
+      on.keydown={move_cursor(event)}
+    >
       for pitch in reverse 0..pitch_count {
         <div class="cells" class.root={pitch % studio.scale.semitones.size == 0}>
           <span aria-hidden="true">{studio.scale.name_of(pitch)}</span>
@@ -101,6 +121,7 @@ view StepNumber(step: Int) {
 view Cell(cell: Note) {
   live echoes = studio.plan.echoes_on(cell)
   live flick = @echoes.first()?.flick
+  live is_banned = studio.phrase.bans.has(cell)
   live is_heard = if player.listening == :as_drawn {
     studio.phrase.notes.has(cell)
   } else {
@@ -115,16 +136,16 @@ view Cell(cell: Note) {
     class.dimmed={@flick is not none and @echoes.all(echo => spotlight.is_dimmed(echo.flick))}
     class.ringing={@is_heard and player.step == cell.step}
     aria-label={words.note(cell, studio.scale)}
+    aria-description={if @is_banned { "Banned" } else { none }}
     aria-pressed={studio.phrase.notes.has(cell)}
     on.pointerdown={begin_stroke(event, cell)}
     on.click={
       // A pointer's click has already been handled as a stroke, so this is only for a key's.
       if event.click_count > 0 { return }
-      respond_to_press(cell)
-      studio.toggle_note(cell)
+      press_by_key(cell)
     }
   >
-    ""
+    if @is_banned { <Icon class="ban-sign" name={icons.x}/> }
   </GridButton>
 }
 

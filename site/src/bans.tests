@@ -1,0 +1,72 @@
+import test_tabs { BrowserTab, css, open_tab }
+import ./reading { figures, is_pressed, press_with, shows_ban, tally, three }
+
+with test_tabs
+
+const ode_to_joy =
+  "/#1:0,7:-1,8:-2,9:-2,16:0/2,2,3,4,4,3,2,1,0,0,1,2,2,1,1,.,2,2,3,4,4,3,2,1,0,0,1,2,1,0,0,."
+    + "/major/130/every_note/any"
+
+fn sounds(tab: BrowserTab, note: Str) -> Bool {
+  tab.count(css(".echo[data-tip*='= {note},'], .echo[data-tip$='= {note}']")) > 0
+}
+
+test "banning a stray that clashes finds another plan as good, and one Undo brings it back" {
+  tab = open_tab(ode_to_joy)
+  expect tally(tab) == "9 flicks: 0 missing, 14 strays" and sounds(tab, "F4 at step 2")
+  press_with(tab, "Ban a note", ["F4 at step 2"])
+  expect tally(tab) == "9 flicks: 0 missing, 14 strays" and not sounds(tab, "F4 at step 2")
+  expect shows_ban(tab, "F4 at step 2")
+  tab.click("Undo")
+  expect sounds(tab, "F4 at step 2") and not shows_ban(tab, "F4 at step 2")
+}
+
+test "a click, a tap or a key bans a drawn note, which erases it, and another lifts the ban" {
+  tab = open_tab(three)
+  way = each("click", "tap", "key")
+  tab.press("b")
+  for is_banned in [true, false] {
+    match way {
+      "click" => tab.click("E4 at step 4")
+      "tap" => tab.tap("E4 at step 4")
+      else => tab.press_in("E4 at step 4", "enter")
+    }
+
+    expect shows_ban(tab, "E4 at step 4") == is_banned and figures(tab)[0] == "2 notes"
+    expect (tab.attribute("E4 at step 4", "aria-description") == "Banned") == is_banned
+  }
+}
+
+test "a stroke that erases leaves a ban alone, and one that draws lifts it" {
+  tab = open_tab(three)
+  press_with(tab, "Ban a note", ["D4 at step 3"])
+  tab.click("Draw")
+  for is_erasing in [true, false] {
+    tab.hover("C4 at step 2")
+    tab.pointer_down()
+    tab.point_at("E4 at step 4", 8.0, 8.0)
+    tab.pointer_up()
+    expect shows_ban(tab, "D4 at step 3") == is_erasing
+    expect figures(tab)[0] == (if is_erasing { "1 note" } else { "4 notes" })
+  }
+}
+
+test "a press that bans doesn't carry on the last stroke, and leaves nothing if it's interrupted" {
+  tab = open_tab(three)
+  tab.click("F5 at step 1")
+  tab.click("Ban a note")
+  tab.finger_down("C5 at step 1", 8.0, 8.0)
+  tab.finger_move("C5 at step 4", 8.0, 8.0)
+  expect shows_ban(tab, "C5 at step 1") and figures(tab)[0] == "4 notes"
+  tab.cancel_touch()
+  expect tab.count(css(".cell .ban-sign")) == 0
+}
+
+test "a ban outlasts a silence, and Clear removes it and goes back to drawing" {
+  tab = open_tab(three)
+  press_with(tab, "Ban a note", ["C5 at step 1", "Keep step 1 silent", "D5 at step 1"])
+  expect shows_ban(tab, "C5 at step 1") and shows_ban(tab, "D5 at step 1")
+  expect tab.count(css(".toast")) == 0
+  tab.click("Clear the phrase")
+  expect tab.count(css(".cell .ban-sign")) == 0 and is_pressed(tab, "Draw")
+}
