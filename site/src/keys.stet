@@ -20,7 +20,7 @@ var listener = shortcuts.Listener()
 
 // Someone who has clicked a note expects Space to play, but someone who has tabbed to a button
 // expects Space to press it.
-var is_tabbing = false
+pub var is_tabbing = false
 
 pub fn notice_pointer() { @is_tabbing = false }
 

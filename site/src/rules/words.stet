@@ -57,6 +57,8 @@ pub fn stray(stray: Note, plan: Plan, scale: Scale) -> Text {
   "Stray: {plan.echoes_on(stray).map(it => echo(it, plan, scale)).join(". Also ")}"
 }
 
+pub fn ban(banned: Note, scale: Scale) -> Text { "Banned: {note(banned, scale)}" }
+
 pub fn missing(missing: Note, plan: Plan, scale: Scale) -> Text {
   "Missing: {note(missing, scale)}. {why_missing(missing, plan)}"
 }

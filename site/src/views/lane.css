@@ -60,6 +60,8 @@ header {
   user-select: none;
 }
 
+.marks [role="button"] { cursor: pointer }
+
 .stop { border-radius: 6px }
 .marks :focus { outline: none }
 .marks :is(.stop, svg):focus-visible { outline: 2px solid var(--foreground); outline-offset: 1px }
@@ -72,7 +74,7 @@ header {
   right: 0;
   bottom: 100%;
   display: none;
-  width: 22rem;
+  width: min(32rem, 100%);
   margin-bottom: 0.125rem;
   background: var(--card);
   text-align: end;

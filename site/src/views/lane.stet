@@ -2,6 +2,8 @@
 // so they stretch to any width while their marks and words keep their size.
 import widgets/list_keys
 import widgets/toasts
+import ../keys
+import ../overruling { Act }
 import ../player
 import ../rules/phrase { Phrase }
 import ../spotlight
@@ -50,10 +52,10 @@ pub view Lane(
 }
 
 // Holds a lane's marks. It's one stop for Tab, and the arrows go from mark to mark.
-pub view Marks(label: Str, children: view()) {
+pub view Marks(label: Str, enter_hint: Str = "", children: view()) {
   <div class="stop" role="group" aria-label={label} tabindex="0" on.keydown={move_to_mark(event)}>
     children()
-    <small class="keys">"← and → go from mark to mark"</small>
+    <small class="keys">"← and → go from mark to mark. {enter_hint}"</small>
   </div>
 }
 
@@ -69,21 +71,53 @@ fn move_to_mark(event: KeyEvent) {
 }
 
 // Draws its children with their origin in the middle of a step's column. When it's pointed at or
-// has the focus, it tells its story and picks out its flick.
-pub view Mark(step: Int, steps: Int, y: Int, flick: Int?, story: Str, children: view(), ...svg) {
+// has the focus, it tells its story and picks out its flick. If it has an act, it's also a button.
+pub view Mark(
+  step: Int,
+  steps: Int,
+  y: Int,
+  flick: Int?,
+  story: Str,
+  act: Act? = none,
+  children: view(),
+  ...svg,
+) {
+  // Not every browser says that a click came from a finger.
+  var is_touched = false
+
+  fn press() {
+    if act is some(it) { overruling.perform(it) }
+  }
+
+  // A finger can't hover, so it never gets the tooltip.
+  fn tap() {
+    if act is some(it) { overruling.offer(story, it) } else { toasts.show(story) }
+  }
+
   <svg
     x={across(step, steps)}
     y={y}
-    role="img"
+    role={if act is none { "img" } else { "button" }}
     aria-label={story}
+    aria-description={act.map(it => overruling.label(it))}
     data-tip={story}
     tabindex="-1"
     on.focus={spotlight.shine_on(flick)}
     on.blur={spotlight.shine_on(none)}
     on.pointerenter={spotlight.shine_on(flick)}
     on.pointerleave={spotlight.shine_on(none)}
-    // A finger can't hover, so it never gets the tooltip.
-    on.pointerup={if event.touch { toasts.show(story) }}
+    on.pointerup={
+      @is_touched = event.touch
+      if event.touch { tap() }
+    }
+    // The second click of a double one could land on a mark of the next plan.
+    on.click={if not (event.touch or @is_touched) and event.click_count <= 1 { press() }}
+    on.keydown={
+      if act is not none and (event.key == "Enter" or (event.key == " " and keys.is_tabbing)) {
+        event.prevent_default()
+        if not event.repeat { press() }
+      }
+    }
     ...
   >
     children()

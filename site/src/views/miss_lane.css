@@ -12,3 +12,7 @@ text {
   font-weight: 700;
   text-anchor: middle;
 }
+
+.miss-banned { color: white }
+.miss-banned rect { fill: var(--ban); stroke: none }
+.miss-banned text { text-decoration: line-through }

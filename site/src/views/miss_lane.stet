@@ -1,4 +1,6 @@
-// Where the echoes and the phrase disagree, with the missing notes above the strays.
+// Where the echoes and the phrase disagree, with the missing notes above the strays. Any
+// bans come last, since some may be beyond the grid.
+import ../overruling { Act }
 import ../rules/phrase { Note }
 import ../rules/plan { Plan }
 import ../rules/scale { Scale }
@@ -10,6 +12,7 @@ const row_height = 19
 table Miss | label: Str {
   missing  | "Missing"
   stray    | "Stray"
+  banned   | "Banned"
 }
 
 // Misses on the same step are stacked, with the highest on top.
@@ -20,7 +23,9 @@ fn row_of(note: Note, notes: Set<Note>) -> Int {
 fn rows_for(notes: Set<Note>) -> Int { (notes.map(note => row_of(note, notes)).max() else 0) + 1 }
 
 fn hint_for(plan: Plan) -> Str {
-  if plan.missing.size + plan.strays.size > 0 {
+  if not plan.strays.is_empty() {
+    "Point at a miss to see why it happens. Press a stray to ban it."
+  } else if not plan.missing.is_empty() {
     "Point at a miss to see why it happens."
   } else if plan.flicks.is_empty() {
     "There's nothing to miss yet."
@@ -32,9 +37,12 @@ fn hint_for(plan: Plan) -> Str {
 pub view MissLane(plan: Plan, scale: Scale) {
   <Lane id="misses" title="Misses" hint={hint_for(plan)} phrase={plan.phrase}>
     view figure() { {words.misses(plan)} }
-    <Marks label="Each miss">
+    <Marks label="Each miss" enter_hint="Enter bans a stray, or lifts a ban.">
       <Misses kind={:missing} notes={plan.missing} plan={plan} scale={scale}/>
       <Misses kind={:stray} notes={plan.strays} plan={plan} scale={scale}/>
+      if not plan.phrase.bans.is_empty() {
+        <Misses kind={:banned} notes={plan.phrase.bans} plan={plan} scale={scale}/>
+      }
     </Marks>
   </Lane>
 }
@@ -55,7 +63,9 @@ view Misses(kind: Miss, notes: Set<Note>, plan: Plan, scale: Scale) {
         story={match kind {
           :missing => words.missing(note, plan, scale)
           :stray => words.stray(note, plan, scale)
+          :banned => words.ban(note, scale)
         }}
+        act={if kind == :missing { none } else { Act.toggle_ban(note) }}
       >
         <rect
           x="{-@width / 2.0}%"
