@@ -5,6 +5,10 @@ import ./wand { Delay, Wand }
 // A flick makes no sound at its own step, so it may be made during a silence.
 pub data Flick { step: Int, pitch: Int }
 
+// Where a flick is on the grid, or beyond it.
+pub fn Flick.cell(self) -> Note { Note { step: @step, pitch: @pitch } }
+pub fn Flick.at(cell: Note) -> Flick { Flick { step: cell.step, pitch: cell.pitch } }
+
 // A sounded note, with the positions of the one flick and the one delay that it came from.
 pub data Echo { note: Note, flick: Int, delay: Int }
 

@@ -3,7 +3,9 @@
 //     2:0,5:-1/35,.,2,_,4,.,a,./major/130/every_note/any
 //
 // That's the wand's delays, the phrase's steps, the scale, the tempo, the aim and the flick limit.
-// Bans are written in their steps, so a link that's cut short can't pass for one with fewer.
+// Pins and bans are written in their steps, so a link that's cut short can't pass for one with
+// fewer.
+import ./echoes { Flick }
 import ./phrase { LoopLength, Note, Phrase }
 import ./piece { Piece, Tempo, loop_lengths }
 import ./scale { Scale }
@@ -18,14 +20,16 @@ pub fn write(piece: Piece) -> Text {
 }
 
 // A step is its pitches as hexadecimal digits, or "." if it's empty, or "_" if it's silent. Then
-// comes an "x" and a pitch for each ban. That's in decimal, since it may be beyond the grid, as in
-// "35x-2x11".
+// come "p" and a pitch for each pin, and "x" and a pitch for each ban, as in "35p4x-2x11". Those
+// pitches are in decimal, since they may be beyond the grid.
 fn write_step(step: Int, phrase: Phrase) -> Text {
-  write_notes(step, phrase) + write_marks("x", phrase.bans, step)
+  write_notes(step, phrase)
+    + write_marks("p", phrase.pins.map(pin => pin.cell()), step)
+    + write_marks("x", phrase.bans.keys(), step)
 }
 
-fn write_marks(letter: Str, cells: Set<Note>, step: Int) -> Text {
-  pitches = cells.keys().filter(cell => cell.step == step).map(cell => cell.pitch)
+fn write_marks(letter: Str, cells: [Note], step: Int) -> Text {
+  pitches = cells.filter(cell => cell.step == step).map(cell => cell.pitch)
   pitches.sorted().map(pitch => "{letter}{pitch}").join("")
 }
 
@@ -59,10 +63,15 @@ pub fn parse_steps(words: [Str]) -> Phrase? {
   var phrase = Phrase(try LoopLength.of(words.size))
   for step, word in words {
     bans = word.split('x').list()
-    notes = bans[0]
+    pins = bans[0].split('p').list()
+    notes = pins[0]
     if notes == "_" { phrase.silence(step) }
     for digit in notes.bytes {
       if digit.to_digit(16) is some(pitch) { phrase.draw(Note { step, pitch }) }
+    }
+
+    for pitch in pins[1..] {
+      if not phrase.toggle_pin(Flick { step, pitch: try pitch.to_int() }) { return none }
     }
 
     for pitch in bans[1..] { phrase.toggle_ban(Note { step, pitch: try pitch.to_int() }) }

@@ -1,8 +1,11 @@
-// The phrase that the player wants to hear, and the notes that they don't.
+// The phrase that the player wants to hear, with the notes that they ban and the flicks that they
+// pin.
+import ./echoes { Flick }
 import ./wand { widest_shift }
 
 pub const max_steps = 32
 pub const pitch_count = 11
+pub const max_pins = 16
 
 pub type LoopLength = Int where 1 <= it <= max_steps
 
@@ -15,22 +18,32 @@ pub type Phrase {
   pub readonly notes: Set<Note>,
   pub readonly silent_steps: Set<Int>,
   pub readonly bans: Set<Note>,
+  pub readonly pins: Set<Flick>,
 }
   claim every note in @notes { 0 <= note.step < @steps and 0 <= note.pitch < pitch_count }
   claim every step in @silent_steps { 0 <= step < @steps }
   claim every ban in @bans {
     0 <= ban.step < @steps and is_near_grid(ban.pitch, ban_reach)
   }
+  claim every pin in @pins {
+    0 <= pin.step < @steps and is_near_grid(pin.pitch, pin_reach)
+  }
+  claim @pins.size <= max_pins
   // A phrase never asks for a note and also forbids it.
   claim every note in @notes { not @silent_steps.has(note.step) and not @bans.has(note) }
 
 // A flick may be one shift beyond the grid, and its stray one more.
-pub const ban_reach = 2 * widest_shift
+const pin_reach = widest_shift
+const ban_reach = 2 * widest_shift
 
 fn is_near_grid(pitch: Int, reach: Int) -> Bool { -reach <= pitch < pitch_count + reach }
 
 pub spec fn has_same_silences(a: Phrase, b: Phrase) -> Bool {
   a.steps == b.steps and identical(a.silent_steps, b.silent_steps)
+}
+
+spec fn has_same_overrules(a: Phrase, b: Phrase) -> Bool {
+  identical(a.bans, b.bans) and identical(a.pins, b.pins)
 }
 
 // Whether the bans are as they were, but for those that have been drawn over.
@@ -51,9 +64,9 @@ spec fn has_same_other_steps(a: Phrase, b: Phrase, step: Int) -> Bool {
 
 pub fn Phrase.new(steps: LoopLength) -> Phrase {
   claim result.steps == steps and result.notes.is_empty() and result.silent_steps.is_empty()
-  claim result.bans.is_empty()
+  claim result.bans.is_empty() and result.pins.is_empty()
 
-  Phrase { steps, notes: Set(), silent_steps: Set(), bans: Set() }
+  Phrase { steps, notes: Set(), silent_steps: Set(), bans: Set(), pins: Set() }
 }
 
 // Leaves out whatever doesn't fit, such as a note on a silent step.
@@ -69,7 +82,8 @@ pub fn Phrase.has_room_for(self, note: Note) -> Bool {
 }
 
 pub fn Phrase.draw(edit self, note: Note) {
-  claim has_same_silences(self, old self) and keeps_undrawn_bans(self, old self)
+  claim has_same_silences(self, old self) and identical(@pins, old @pins)
+  claim keeps_undrawn_bans(self, old self)
   claim @notes.has(note)
     == (0 <= note.step < @steps
       and 0 <= note.pitch < pitch_count
@@ -84,7 +98,7 @@ pub fn Phrase.draw(edit self, note: Note) {
 }
 
 pub fn Phrase.erase(edit self, note: Note) {
-  claim has_same_silences(self, old self) and identical(@bans, old @bans)
+  claim has_same_silences(self, old self) and has_same_overrules(self, old self)
   claim every other: Note {
     @notes.has(other) == (other != note and (old @notes).has(other))
   }
@@ -93,7 +107,8 @@ pub fn Phrase.erase(edit self, note: Note) {
 }
 
 pub fn Phrase.toggle(edit self, note: Note) {
-  claim has_same_silences(self, old self) and keeps_undrawn_bans(self, old self)
+  claim has_same_silences(self, old self) and identical(@pins, old @pins)
+  claim keeps_undrawn_bans(self, old self)
   claim @notes.has(note) == (@has_room_for(note) and not (old @notes).has(note))
   claim every other: Note {
     other == note or @notes.has(other) == (old @notes).has(other)
@@ -104,7 +119,7 @@ pub fn Phrase.toggle(edit self, note: Note) {
 
 // Bans a note, which erases it, or lifts its ban.
 pub fn Phrase.toggle_ban(edit self, note: Note) {
-  claim has_same_silences(self, old self)
+  claim has_same_silences(self, old self) and identical(@pins, old @pins)
   claim @bans.has(note)
     == (0 <= note.step < @steps
       and is_near_grid(note.pitch, ban_reach)
@@ -121,10 +136,28 @@ pub fn Phrase.toggle_ban(edit self, note: Note) {
   }
 }
 
+// Pins a flick, or unpins it. Returns false if there's no room for it.
+pub fn Phrase.toggle_pin(edit self, pin: Flick) -> Bool {
+  claim identical(self, Phrase { ..old self, pins: @pins })
+  claim result
+    == ((old @pins).has(pin)
+      or ((old @pins).size < max_pins
+        and 0 <= pin.step < @steps
+        and is_near_grid(pin.pitch, pin_reach)))
+  claim every other: Flick {
+    @pins.has(other) == ((old @pins).has(other) != (result and other == pin))
+  }
+
+  if @pins.swap_remove(pin) { return true }
+  has_room = @pins.size < max_pins and 0 <= pin.step < @steps and is_near_grid(pin.pitch, pin_reach)
+  if has_room { @pins.add(pin) }
+  has_room
+}
+
 // Marks a step as silent, which erases its notes.
 pub fn Phrase.silence(edit self, step: Int) {
   claim @silent_steps.has(step) == (0 <= step < @steps)
-  claim has_same_other_steps(self, old self, step) and identical(@bans, old @bans)
+  claim has_same_other_steps(self, old self, step) and has_same_overrules(self, old self)
 
   if step < 0 or step >= @steps { return }
   @notes.retain(note => note.step != step)
@@ -133,7 +166,7 @@ pub fn Phrase.silence(edit self, step: Int) {
 
 pub fn Phrase.toggle_silence(edit self, step: Int) {
   claim @silent_steps.has(step) == (0 <= step < @steps and not (old @silent_steps).has(step))
-  claim has_same_other_steps(self, old self, step) and identical(@bans, old @bans)
+  claim has_same_other_steps(self, old self, step) and has_same_overrules(self, old self)
 
   if @silent_steps.has(step) { @silent_steps.swap_remove(step) } else { @silence(step) }
 }
@@ -150,6 +183,8 @@ pub fn Phrase.resized(self, steps: LoopLength) -> Phrase {
     result.bans.has(note)
       == (0 <= note.step < steps and @bans.has(Note { ..note, step: note.step % @steps }))
   }
+
+  claim repeats_pins(result.pins, self, steps)
 
   var resized = Phrase(steps)
   for step in 0..steps {
@@ -168,19 +203,59 @@ pub fn Phrase.resized(self, steps: LoopLength) -> Phrase {
     }
   }
 
-  Phrase { ..resized, bans: Set.of(repeated(@bans, @steps, steps)) }
+  Phrase { ..resized, bans: @repeated_bans(steps), pins: @repeated_pins(steps) }
 }
 
-// The cells of one loop, round and round to fill another, by step and then from low to high.
-fn repeated(cells: Set<Note>, period: LoopLength, steps: LoopLength) -> List<Note> {
-  var all = List<Note>()
+fn Phrase.repeated_bans(self, steps: LoopLength) -> Set<Note> {
+  claim every note: Note {
+    result.has(note)
+      == (0 <= note.step < steps and @bans.has(Note { ..note, step: note.step % @steps }))
+  }
+
+  var bans = Set<Note>()
   for step in 0..steps {
     for pitch in -ban_reach..pitch_count + ban_reach {
-      if cells.has(Note { step: step % period, pitch }) { all.push(Note { step, pitch }) }
+      if @bans.has(Note { step: step % @steps, pitch }) { bans.add(Note { step, pitch }) }
     }
   }
 
-  all
+  bans
+}
+
+fn Phrase.repeated_pins(self, steps: LoopLength) -> Set<Flick> {
+  claim result.size <= max_pins and repeats_pins(result, self, steps)
+
+  var pins = @pins.filter(pin => pin.step < steps)
+  for step in @steps..steps {
+    for pitch in -pin_reach..pitch_count + pin_reach {
+      if pins.size < max_pins and @pins.has(Flick { step: step % @steps, pitch }) {
+        pins.add(Flick { step, pitch })
+      }
+    }
+  }
+
+  pins
+}
+
+// Whether these are the original's pins, round and round for `steps`. A repeat is left out only
+// when there's no room, and all that are kept come before it, by step and then from low to high.
+spec fn repeats_pins(pins: Set<Flick>, original: Phrase, steps: Int) -> Bool {
+  every pin: Flick {
+    is_due =
+      0 <= pin.step < steps and original.pins.has(Flick { ..pin, step: pin.step % original.steps })
+    if pins.has(pin) {
+      is_due
+    } else {
+      not is_due
+        or (pin.step >= original.steps
+          and pins.size == max_pins
+          and every kept in pins { comes_before(kept, pin.step, pin.pitch) })
+    }
+  }
+}
+
+spec fn comes_before(pin: Flick, step: Int, pitch: Int) -> Bool {
+  pin.step < step or (pin.step == step and pin.pitch < pitch)
 }
 
 // Whether a phrase has the original's silences and notes, round and round until `end`, and no more.

@@ -1,4 +1,4 @@
-import ./helpers { with_bans }
+import ./helpers { with_bans, with_pins }
 
 fn at(step: Int, pitch: Int) -> Note { Note { step, pitch } }
 
@@ -41,4 +41,18 @@ test "bans are repeated and cut with the phrase, even beyond the grid" {
   phrase = with_bans(Phrase(8), [(1, -10), (6, 20)])
   expect phrase.resized(12).bans == Set.of([at(1, -10), at(6, 20), at(9, -10)])
   expect phrase.resized(4).bans == Set.of([at(1, -10)])
+}
+
+test "a longer loop keeps the first 16 pins, by step and then from low to high" {
+  phrase = with_pins(Phrase(8), [(7, 0), (2, 15), (2, 3), (2, -5), (0, 9), (0, 1), (0, 4)])
+  pins = phrase.resized(32).pins.map(pin => (pin.step, pin.pitch)).sorted()
+  expect pins.size == 16 and pins[12..] == [(10, 15), (15, 0), (16, 1), (16, 4)]
+  expect phrase.resized(32).resized(8) == phrase and phrase.resized(2).pins.size == 3
+}
+
+test "a 17th pin is refused, but one of the 16 can still be unpinned" {
+  full = with_pins(Phrase(16), List.filled_by(16, step => (step, 0)))
+  var phrase = copy full
+  expect not phrase.toggle_pin(Flick { step: 0, pitch: 1 }) and phrase == full
+  expect phrase.toggle_pin(Flick { step: 0, pitch: 0 }) and phrase.pins.size == 15
 }

@@ -4,7 +4,8 @@ import ./phrase { Note, Phrase, has_same_silences, keeps_undrawn_bans }
 pub type Stroke { is_erasing: Bool, last: Note }
 
 pub fn Stroke.begin(edit phrase: Phrase, cell: Note) -> Stroke {
-  claim has_same_silences(phrase, old phrase) and keeps_undrawn_bans(phrase, old phrase)
+  claim has_same_silences(phrase, old phrase) and identical(phrase.pins, (old phrase).pins)
+  claim keeps_undrawn_bans(phrase, old phrase)
   claim result.is_erasing == (old phrase).notes.has(cell) and result.last == cell
   claim phrase.notes.has(cell) == (phrase.has_room_for(cell) and not result.is_erasing)
   claim every other: Note {
@@ -19,7 +20,8 @@ pub fn Stroke.begin(edit phrase: Phrase, cell: Note) -> Stroke {
 // A quick pointer skips cells, so this follows the line from where it last was. Drawing leaves one
 // note on each step that it enters, which makes a wobbly drag a melody and not a smear of chords.
 pub fn Stroke.extend(edit self, edit phrase: Phrase, cell: Note) {
-  claim has_same_silences(phrase, old phrase) and keeps_undrawn_bans(phrase, old phrase)
+  claim has_same_silences(phrase, old phrase) and identical(phrase.pins, (old phrase).pins)
+  claim keeps_undrawn_bans(phrase, old phrase)
 
   // A stroke that draws never costs a note, and one that erases never adds one.
   claim @is_erasing == old @is_erasing

@@ -34,8 +34,7 @@ pub fn delay(delay: Delay) -> Text {
 }
 
 pub fn flick(index: Int, plan: Plan, scale: Scale) -> Text {
-  made = plan.flicks[index]
-  "Flick {index + 1} ({note(Note { step: made.step, pitch: made.pitch }, scale)})"
+  "Flick {index + 1} ({note(plan.flicks[index].cell(), scale)})"
 }
 
 pub fn echo(echo: Echo, plan: Plan, scale: Scale) -> Text {
