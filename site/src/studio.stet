@@ -41,7 +41,7 @@ pub live plan = best_within(@plans, @piece.flick_limit)
 
 // The proofs are about a plan's own phrase and wand, so these check that it's the player's plan.
 tested claim @plan.phrase == @piece.phrase and @plan.wand == @piece.wand
-tested claim if @piece.flick_limit is some(limit) { @plan.flicks.size <= limit }
+tested claim if @piece.flick_limit is some(limit) { @plan.flicks.size <= limit or @plan.flicks.all(flick => @phrase.pins.has(flick)) }
 tested claim if @piece.aim == :no_strays { @plan.strays.is_empty() }
 
 // Makes a step that can be undone, and drops any gesture. Returns false if nothing changed.

@@ -2,9 +2,11 @@
 //
 // Choosing the best flicks is a set cover problem, so this is a beam search. Each round adds one
 // flick to each of the best drafts so far, in every useful way, and keeps the best results. An
-// earlier flick that this leaves with nothing to do is dropped.
+// earlier flick that this leaves with nothing to do is dropped. The awake pins are no part of a
+// draft, which only has to complete them.
 import ./echoes { Flick, flicks_reaching, landing }
 import ./phrase { Note, Phrase, max_steps, pitch_count }
+import ./pins { awake_pins, is_awake }
 import ./plan { Plan }
 import ./wand { Wand, max_delays }
 
@@ -55,8 +57,9 @@ pub proof fn misses_are_few(plan: Plan) {
 // A flick that's worth trying. Its notes are positions in `Puzzle.costs`.
 type Candidate { flick: Flick, notes: List<Int> }
 
-// `costs` says what sounding each note adds to a draft's cost, which is negative if it's wanted.
-type Puzzle { candidates: List<Candidate>, costs: List<Int> }
+// `costs` says what sounding each note adds to a draft's cost, which is negative if it's wanted,
+// and nothing if a pin sounds it already. `room` is how many flicks the pins leave for a draft.
+type Puzzle { candidates: List<Candidate>, costs: List<Int>, room: Int }
 
 // `chosen` holds positions in `Puzzle.candidates`, in order. `soundings` says how many of those
 // flicks sound each note.
@@ -64,10 +67,11 @@ type Draft { chosen: List<Int>, soundings: List<Int>, cost: Int }
 
 type Addition { draft: Int, candidate: Int, cost: Int }
 
-// Returns the best plan that was found for each number of flicks, starting with none at all. A plan
-// is only listed if it beats all those with fewer flicks, so the last is the best.
+// Returns the best plan that was found for each number of flicks, starting with the awake pins
+// alone. A plan is only listed if it beats all those with fewer flicks, so the last is the best.
 pub fn find_plans(phrase: Phrase, wand: Wand, aim: Aim, effort: Int = usual_effort) -> List<Plan> {
-  claim result.size >= 1 and result[0].flicks.is_empty()
+  claim result.size >= 1 and are_just_pins(result[0], aim)
+  claim every plan in result { has_awake_pins(plan, aim) }
   claim every plan in result {
     identical(plan.phrase, phrase) and identical(plan.wand, wand)
   }
@@ -79,14 +83,15 @@ pub fn find_plans(phrase: Phrase, wand: Wand, aim: Aim, effort: Int = usual_effo
 
   claim are_improving(result, aim)
 
-  puzzle = Puzzle(phrase, wand, aim)
-  var plans: List<Plan> = [Plan(phrase, wand, [])]
+  awake = awake_pins(phrase, wand, aim)
+  var plans: List<Plan> = [Plan(phrase, wand, in_order(awake, []))]
+  puzzle = Puzzle(plans[0], aim)
   for draft in puzzle.best_drafts(width: max(1, effort / max(1, puzzle.candidates.size))) {
-    invariant plans.size >= 1 and plans[0].flicks.is_empty()
+    invariant plans.size >= 1 and are_just_pins(plans[0], aim)
     invariant are_improving(plans, aim)  // So a plan that beats the last one beats them all.
 
     // A plan is judged by its own misses, so the claims don't depend on the drafts' running costs.
-    plan = Plan(phrase, wand, puzzle.flicks_of(draft))
+    plan = Plan(phrase, wand, in_order(awake, puzzle.flicks_of(draft)))
     best = plans[plans.size - 1]
     proof misses_are_few(best)
     if best.flicks.size < plan.flicks.size <= max_flicks and aim.cost_of(plan) < aim.cost_of(best) {
@@ -95,6 +100,23 @@ pub fn find_plans(phrase: Phrase, wand: Wand, aim: Aim, effort: Int = usual_effo
   }
 
   plans
+}
+
+fn in_order(pins: [Flick], added: [Flick]) -> List<Flick> {
+  (pins + added).sorted_by(flick => (flick.step, flick.pitch))
+}
+
+spec fn are_just_pins(plan: Plan, aim: Aim) -> Bool {
+  every flick: Flick {
+    plan.flicks.has(flick) == is_awake(flick, plan.wand, plan.phrase, aim)
+  }
+}
+
+// Whether the plan has every pin that's awake, and none that rests.
+pub spec fn has_awake_pins(plan: Plan, aim: Aim) -> Bool {
+  every pin in plan.phrase.pins {
+    plan.flicks.has(pin) == is_awake(pin, plan.wand, plan.phrase, aim)
+  }
 }
 
 // Whether each plan has more flicks than all those before it, and beats them.
@@ -111,13 +133,14 @@ spec fn is_within(plan: Plan, limit: FlickLimit?) -> Bool {
   if limit is some(most) { plan.flicks.size <= most } else { true }
 }
 
-// Chooses among the plans that `find_plans` returned.
+// Chooses among the plans that `find_plans` returned. If even the first is over the limit, its pins
+// outrank that.
 pub fn best_within(plans: [Plan], limit: FlickLimit?) -> Plan {
   claim is_within(result, limit)
+    or (identical(result, plans[0]) and every plan in plans { not is_within(plan, limit) })
   claim any plan in plans { identical(plan, result) }
 
-  plans.last_where(plan => plan.flicks.size <= (limit else max_flicks))
-    else panic("the first plan has no flicks")
+  plans.last_where(plan => plan.flicks.size <= (limit else max_flicks)) else plans[0]
 }
 
 // What the player gets from the two together.
@@ -129,14 +152,20 @@ pub proof fn chosen_plan_suits(phrase: Phrase, wand: Wand, aim: Aim, limit: Flic
       and every plan in plans { not (is_within(plan, limit) and beats(plan, chosen, aim)) }
   }
 
+  claim if best_within(plans, limit) returns chosen {
+    has_awake_pins(chosen, aim) and (is_within(chosen, limit) or are_just_pins(chosen, aim))
+  }
+
   // Someone who asks for no strays never hears a note that they didn't draw.
   claim if best_within(plans, limit) returns chosen {
     aim != :no_strays or every echo in chosen.echoes { phrase.notes.has(echo.note) }
   }
 }
 
-fn Puzzle.new(phrase: Phrase, wand: Wand, aim: Aim) -> Puzzle {
-  flicks = Set.of(phrase.notes_in_order().flat_map(note => flicks_reaching(note, wand, phrase)))
+fn Puzzle.new(pinned: Plan, aim: Aim) -> Puzzle {
+  (phrase, wand) = (pinned.phrase, pinned.wand)
+  wanted = phrase.notes_in_order().filter(note => pinned.missing.has(note))
+  flicks = Set.of(wanted.flat_map(note => flicks_reaching(note, wand, phrase)))
   var positions = Map<Note, Int>(), candidates = List<Candidate>()
   for flick in flicks {
     // Two delays can land on the same note, if they're a whole loop apart.
@@ -149,13 +178,15 @@ fn Puzzle.new(phrase: Phrase, wand: Wand, aim: Aim) -> Puzzle {
     candidates.push(Candidate { flick, notes: notes.keys() })
   }
 
-  costs = positions.map((note, _) => if phrase.notes.has(note) {
+  costs = positions.map((note, _) => if pinned.missing.has(note) {
     -aim.missing_cost
+  } else if phrase.notes.has(note) or pinned.strays.has(note) {
+    0
   } else {
     aim.stray_cost
   })
 
-  Puzzle { candidates, costs }
+  Puzzle { candidates, costs, room: max_flicks - pinned.flicks.size }
 }
 
 // The best draft for each number of flicks, with the fewest first.
@@ -214,7 +245,7 @@ fn Puzzle.without_idle_flicks(self, take draft: Draft) -> Draft {
 fn Puzzle.additions_to(self, beam: [Draft]) -> List<Addition> {
   var additions = List<Addition>()
   for draft_index, draft in beam {
-    if draft.chosen.size == max_flicks { continue }
+    if draft.chosen.size == @room { continue }
     for candidate_index, candidate in @candidates {
       var cost = draft.cost, is_useful = false
       for note in candidate.notes {
@@ -233,5 +264,5 @@ fn Puzzle.additions_to(self, beam: [Draft]) -> List<Addition> {
 }
 
 fn Puzzle.flicks_of(self, draft: Draft) -> List<Flick> {
-  draft.chosen.map(index => @candidates[index].flick).sorted_by(flick => (flick.step, flick.pitch))
+  draft.chosen.map(index => @candidates[index].flick)
 }

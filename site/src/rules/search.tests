@@ -1,6 +1,6 @@
 import random
 import ./examples { wand_of }
-import ./helpers { Sketch, phrase_of, with_bans }
+import ./helpers { Sketch, phrase_of, with_bans, with_pins }
 import ./notation
 import ./phrase { LoopLength, pitch_count }
 
@@ -32,6 +32,26 @@ test "a ban sends the search to another flick, until none is left" {
   plans = find_plans(with_bans(phrase, [(3, 2)]), wand, :every_note)
   expect plans.last()?.flicks == [Flick { step: 6, pitch: -2 }]
   expect tallies(with_bans(phrase, [(3, 2), (7, -2)]), wand, :every_note) == [(0, 1, 0)]
+}
+
+test "the first plan is the pins alone, and they outrank a limit that they outnumber" {
+  phrase = with_pins(phrase_of(8, [(1, 0), (3, 2), (5, 4)]), [(6, 7), (4, 4)])
+  plans = find_plans(phrase, wand_of([(1, 0), (3, 2)]), :every_note)
+  pins = [Flick { step: 4, pitch: 4 }, Flick { step: 6, pitch: 7 }]
+  limits: List<FlickLimit> = [1, 2, 3]
+  expect plans.size == 2
+  expect limits.map(limit => best_within(plans, limit).flicks)
+    == [pins, pins, [Flick { step: 0, pitch: 0 }] + pins]
+}
+
+test "the search has 16 flicks less the awake pins, and a resting pin takes none" {
+  count = each(14, 15, 16)
+  drawn = phrase_of(32, [(20, 0), (24, 0), (28, 0)])
+  phrase = with_pins(drawn, List.filled_by(count, step => (step, 9)))
+  wand = wand_of([(1, 0), (2, 5)])
+  expect tallies(phrase, wand, :every_note).last() == (16, count - 13, 16 + count)
+  expect tallies(with_bans(phrase, [(1, 9)]), wand, :every_note).last()
+    == (16, count - 14, 15 + count)
 }
 
 test "a limit is used in full, unless fewer flicks do as well" {
@@ -71,10 +91,27 @@ fn model_cost(
   best
 }
 
-test "on small phrases, the search does as well as trying every set of up to three flicks" (
+// The notes of each pin that's awake.
+fn model_awake_spells(phrase: Phrase, wand: Wand, aim: Aim) -> List<List<Note>> {
+  var spells = phrase.pins.map(pin => wand.delays.map(delay => Note {
+    step: (pin.step + delay.steps) % 6,
+    pitch: pin.pitch + delay.shift,
+  }))
+
+  spells.retain(spell => not spell.any(note => phrase.silent_steps.has(note.step)))
+  spells.retain(spell => not spell.any(note => phrase.bans.has(note)))
+  if aim == :no_strays {
+    spells.retain(spell => spell.all(note => phrase.notes.has(note)))
+  }
+
+  spells
+}
+
+test "on small phrases, the search does as well as adding every set of up to three flicks to the pins" (
   notes: [(SmallStep, SmallPitch)],
   silent: SmallStep?,
   ban: (SmallStep, SmallPitch)?,
+  pins: ((SmallStep, SmallPitch)?, (SmallStep, SmallPitch)?),
   gaps: (SmallGap, SmallGap),
   shifts: (SmallPitch, SmallPitch),
   aim: Aim,
@@ -82,10 +119,16 @@ test "on small phrases, the search does as well as trying every set of up to thr
   var phrase = phrase_of(6, notes.map(((step, pitch)) => (Int(step), Int(pitch))), [silent else -1])
   if ban is some((step, pitch)) { phrase.toggle_ban(Note { step, pitch }) }
   wand = wand_of([(1, 0), (1 + gaps.0, shifts.0), (1 + gaps.0 + gaps.1, -shifts.1)])
+  for pin in [pins.0, pins.1] {
+    if pin is some((step, pitch)) { _ = phrase.toggle_pin(Flick { step, pitch }) }
+  }
+
+  spells = model_awake_spells(phrase, wand, aim)
   plans = find_plans(phrase, wand, aim)
   for limit in 0..=3 {
-    found = plans.last_where(plan => plan.flicks.size <= limit) else panic("no plan")
-    expect aim.cost_of(found) == model_cost(phrase, wand, aim, Set(), 0, limit)
+    found = plans.last_where(plan => plan.flicks.size <= spells.size + limit) else panic("no plan")
+    expect aim.cost_of(found)
+      == model_cost(phrase, wand, aim, Set.of(spells.flat_map(spell => spell)), 0, limit)
   }
 }
 
