@@ -4,6 +4,7 @@
 // wands a repeat at a time out of the commonest hops, and tries each with a hasty search.
 import ./phrase { Phrase }
 import ./piece { Piece }
+import ./pins { awake_pins, is_awake, why_resting }
 import ./plan { Plan }
 import ./search { Aim, beats, best_within, find_plans, misses_are_few, usual_effort }
 import ./wand { Delay, Wand, longest_delay, max_delays, widest_shift }
@@ -23,6 +24,13 @@ spec fn shown_with(piece: Piece, wand: Wand) -> Plan {
   best_within(find_plans(piece.phrase, wand, piece.aim), piece.flick_limit)
 }
 
+spec fn keeps_pins_awake(piece: Piece, wand: Wand) -> Bool {
+  every pin in piece.phrase.pins {
+    not is_awake(pin, piece.wand, piece.phrase, piece.aim)
+      or is_awake(pin, wand, piece.phrase, piece.aim)
+  }
+}
+
 // Returns a wand that suits the piece better than its own does, if one is found.
 pub fn better_wand(piece: Piece) -> Wand? {
   // By the player's own aim, the new wand misses less, or as much with fewer flicks.
@@ -31,6 +39,8 @@ pub fn better_wand(piece: Piece) -> Wand? {
     beats(after, before, piece.aim)
       or (not beats(before, after, piece.aim) and after.flicks.size < before.flicks.size)
   }
+
+  claim if result is some(wand) { keeps_pins_awake(piece, wand) }
 
   hops = common_hops(piece.phrase)
   own = plan_with(piece, piece.wand, usual_effort)
@@ -79,14 +89,19 @@ fn common_hops(phrase: Phrase) -> List<Hop> {
   hops
 }
 
-// The best wands that add one hop to one of the stems, with the best of all first.
+// The best wands that add one hop to one of the stems, with the best of all first. None puts an
+// awake pin to rest.
 fn grow(stems: [List<Int>], hops: [Hop], piece: Piece) -> List<Trial> {
+  claim every trial in result { keeps_pins_awake(piece, trial.wand) }
+
+  awake = awake_pins(piece.phrase, piece.wand, piece.aim)
   var trials = List<Trial>(), seen = Set<List<Int>>()
   for stem in stems {
     for added in 0..hops.size {
       chosen = (stem + [added]).sorted()
       if stem.has(added) or not seen.add(chosen) { continue }
       wand = wand_with(chosen.map(index => hops[index]), piece.wand.delays[0].steps)
+      if awake.any(pin => why_resting(pin, wand, piece.phrase, piece.aim) is not none) { continue }
       plan = plan_with(piece, wand, hasty_effort)
       trials.push(Trial { hops: chosen, wand, burden: burden(plan, piece.aim) })
     }

@@ -1,7 +1,8 @@
 import random
 import ./conjure { conjure }
 import ./examples { wand_of }
-import ./helpers { phrase_of }
+import ./helpers { phrase_of, with_bans, with_pins }
+import ./notation
 
 test "given only a conjured phrase, it finds a wand as good as the one that made it" {
   conjured = conjure(each(0..12))
@@ -32,4 +33,25 @@ test "a perfect spell isn't given up to save flicks" {
   fitted = better_wand(Piece { phrase, wand }) else wand
   plan = best_within(find_plans(phrase, fitted, :every_note), none)
   expect (plan.missing.size, plan.strays.size) == (0, 0)
+}
+
+test "a wand that would send a pin into a silence or a ban is passed over for one that's still better" {
+  twinkle = notation.parse(
+    "2:0,5:2,8:4,12:1/0,0,4,4,5,5,4,.,3,3,2,2,1,1,0,_/major/130/every_note/any"
+  ) else panic("not a piece")
+  unpinned = better_wand(twinkle) else panic("no wand")
+  late = unpinned.delays.first_where(delay => delay.steps == 3) else panic("no such repeat")
+
+  var phrase = with_pins(twinkle.phrase, [(12, 0)])
+  if each(false, true) {
+    phrase.toggle_silence(15)
+    phrase = with_bans(phrase, [(15, late.shift)])
+  }
+
+  piece = Piece { ..twinkle, phrase }
+  (before, after) = (piece.wand, better_wand(piece) else panic("no wand"))
+  expect awake_pins(phrase, unpinned, piece.aim).is_empty()
+  expect awake_pins(phrase, after, piece.aim).size == 1
+  plans = [before, after].map(wand => plan_with(piece, wand, usual_effort))
+  expect plans[1].missing.is_empty() and plans[1].strays.size < plans[0].strays.size
 }
