@@ -58,7 +58,11 @@ h2 {
 .tint-6 { --tint: #bfe86e }
 .tint-7 { --tint: #d5f3f2 }
 
-/* A ban looks the same on the grid and in its key. */
+/* These signs look the same on the grid, in its key and in the lanes. */
+.pin-sign, .rest-sign { filter: drop-shadow(0 0 1px black) drop-shadow(0 0 1px black) }
+.pin-sign { color: var(--primary); fill: currentColor }
+.rest-sign { color: var(--muted-foreground); fill: var(--sky) }
+
 .ban-sign {
   border-radius: 3px;
   background: var(--ban);

@@ -1,5 +1,5 @@
 import test_tabs { BrowserTab, css, open_tab, wait }
-import ./reading { figures, is_pressed, press_with, shows_ban, steps_of, tally, three }
+import ./reading { bans, figures, is_pressed, press_with, shows_ban, strays, tally, three }
 
 with test_tabs
 
@@ -73,18 +73,12 @@ test "a ban outlasts a silence, and Clear removes it and goes back to drawing" {
 
 const one_note = "/#1:0,3:2/.,0,.,.,.,.,.,./major/130/every_note/any"
 
-fn bans(tab: BrowserTab) -> List<(Text, Int)> {
-  steps = steps_of(tab, ".miss-banned", steps: 8)
-  names = tab.texts(css(".miss-banned"))
-  List.filled_by(names.size, at => (names[at], steps[at]))
-}
-
 test "strays on and beyond the grid can be banned, until the bans rule out every flick" {
   tab = open_tab(one_note)
   expect sounds(tab, "E4 at step 4")
   tab.click(css(".miss-stray text"))
   expect tab.attribute(css(".flick"), "data-tip") == "Flick 1 (A3 at step 7)"
-  expect tab.texts(css(".miss-stray")) == ["A3"] and steps_of(tab, ".miss-stray", steps: 8) == [8]
+  expect strays(tab) == ["A3 at step 8"]
   tab.click(css(".miss-stray text"))
   expect tally(tab) == "0 flicks: 1 missing, 0 strays"
   expect tab.attribute(css(".miss-missing"), "data-tip")
@@ -95,11 +89,11 @@ test "strays on and beyond the grid can be banned, until the bans rule out every
   link = tab.copied() else panic("nothing was copied")
   friend = open_tab("/#{link.cut('#').1 else ""}", browser: "friend")
   for shown in [tab, friend] {
-    expect bans(shown) == [("E4", 4), ("A3", 8)] and shows_ban(shown, "E4 at step 4")
+    expect bans(shown) == ["E4 at step 4", "A3 at step 8"] and shows_ban(shown, "E4 at step 4")
   }
 
   tab.click("E4 at step 4")
-  expect bans(tab) == [("A3", 8)] and tally(tab) == "1 flick: 0 missing, 0 strays"
+  expect bans(tab) == ["A3 at step 8"] and tally(tab) == "1 flick: 0 missing, 0 strays"
 }
 
 // Its one stray is A3 at step 8.
@@ -110,21 +104,21 @@ test "the keyboard bans a stray beyond the grid, and lifts that ban" {
   press = each("enter", "space")
   tab.focus("C4 at step 1")
   for key in ["tab", "tab", "tab", "right", press] { tab.press(key) }
-  expect bans(tab) == [("E4", 4), ("A3", 8)] and tab.is_visible("Play")
+  expect bans(tab) == ["E4 at step 4", "A3 at step 8"] and tab.is_visible("Play")
   for key in ["left", press] { tab.press(key) }
-  expect bans(tab) == [("E4", 4)]
+  expect bans(tab) == ["E4 at step 4"]
 }
 
 test "a tap on a stray or a ban only offers to change it" {
   tab = open_tab(stray_below)
   tab.resize(390, 1200)
   tab.tap(css(".miss-stray text"))
-  expect bans(tab) == [("E4", 4)] and tab.has_text(css(".toast"), "= A3 at step 8")
+  expect bans(tab) == ["E4 at step 4"] and tab.has_text(css(".toast"), "= A3 at step 8")
   tab.tap("Ban it")
-  expect bans(tab) == [("E4", 4), ("A3", 8)]
+  expect bans(tab) == ["E4 at step 4", "A3 at step 8"]
   tab.tap(css(".miss-banned text", text: "A3"))
   tab.tap("Lift the ban")
-  expect bans(tab) == [("E4", 4)]
+  expect bans(tab) == ["E4 at step 4"]
 }
 
 test "an offer goes when the piece changes" {
@@ -139,5 +133,5 @@ test "an offer goes when the piece changes" {
 test "a double click bans one stray, and not the next plan's too" {
   tab = open_tab("/#1:0,5:2/.,0,.,.,.,.,.,./major/130/every_note/any")
   tab.double_click(css(".miss-stray text"))
-  expect bans(tab) == [("E4", 6)] and steps_of(tab, ".miss-stray", steps: 8) == [6]
+  expect bans(tab) == ["E4 at step 6"] and strays(tab) == ["A3 at step 6"]
 }

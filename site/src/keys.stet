@@ -11,6 +11,7 @@ pub const commands: List<Command<Shortcut>> = [
   Command { id: :play, label: "Play or stop, while tabbing", keys: "p" },
   Command { id: :toggle_echoes, label: "Echoes on or off", keys: "e" },
   Command { id: :pick(:draw), label: "Draw", keys: "d" },
+  Command { id: :pick(:pin), label: "Pin a flick", keys: "f" },
   Command { id: :pick(:ban), label: "Ban a note", keys: "b" },
   Command { id: :undo, label: "Undo", keys: "mod+z" },
   Command { id: :redo, label: "Redo", keys: "mod+shift+z" },

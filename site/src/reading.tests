@@ -49,3 +49,14 @@ pub fn press_with(tab: BrowserTab, brush: Str, cells: [Str]) {
 pub fn shows_ban(tab: BrowserTab, cell: Str) -> Bool {
   tab.is_visible(css(".cell[aria-label='{cell}'] .ban-sign"))
 }
+
+pub fn flicks(tab: BrowserTab) -> List<Text> { named_marks(tab, ".flick", "#flicks .row-label") }
+pub fn strays(tab: BrowserTab) -> List<Text> { named_marks(tab, ".miss-stray", ".miss-stray") }
+pub fn bans(tab: BrowserTab) -> List<Text> { named_marks(tab, ".miss-banned", ".miss-banned") }
+
+// The label and the step of each mark, in a loop of 8 steps.
+fn named_marks(tab: BrowserTab, marks: Str, labels: Str) -> List<Text> {
+  steps = steps_of(tab, marks, steps: 8)
+  names = tab.texts(css(labels))
+  List.filled_by(names.size, at => "{names[at]} at step {steps[at]}")
+}

@@ -5,6 +5,7 @@ import ./keeping
 import ./rules/examples { examples }
 import ./rules/phrase { LoopLength, Phrase }
 import ./rules/piece { Piece, Tempo }
+import ./rules/pins { resting_pins }
 import ./rules/scale { Scale }
 import ./rules/search { Aim, FlickLimit, best_within, find_plans }
 import ./rules/wand { Wand }
@@ -38,11 +39,13 @@ pub live scale = @piece.scale
 // The plans are derived and never stored, so they can't be for an older phrase or wand.
 pub live plans = find_plans(@phrase, @wand, @aim)
 pub live plan = best_within(@plans, @piece.flick_limit)
+pub live resting = resting_pins(@phrase, @wand, @aim)
 
 // The proofs are about a plan's own phrase and wand, so these check that it's the player's plan.
 tested claim @plan.phrase == @piece.phrase and @plan.wand == @piece.wand
 tested claim if @piece.flick_limit is some(limit) { @plan.flicks.size <= limit or @plan.flicks.all(flick => @phrase.pins.has(flick)) }
 tested claim if @piece.aim == :no_strays { @plan.strays.is_empty() }
+tested claim @phrase.pins.all(pin => @plan.flicks.has(pin) != @resting.any(it => it.pin == pin))
 
 // Makes a step that can be undone, and drops any gesture. Returns false if nothing changed.
 fn step_to(take next: Version) -> Bool {

@@ -52,3 +52,14 @@ pub fn awake_pins(phrase: Phrase, wand: Wand, aim: Aim) -> List<Flick> {
 
   phrase.pins.keys().filter(pin => why_resting(pin, wand, phrase, aim) is none)
 }
+
+pub data Resting { key pin: Flick, reason: Rest }
+
+// By step, and then from low to high.
+pub fn resting_pins(phrase: Phrase, wand: Wand, aim: Aim) -> List<Resting> {
+  claim every pin in phrase.pins { is_awake(pin, wand, phrase, aim) or any it in result { it.pin == pin } }
+  claim every it in result { phrase.pins.has(it.pin) and why_resting(it.pin, wand, phrase, aim) == it.reason }
+
+  pins = phrase.pins.keys().sorted_by(pin => (pin.step, pin.pitch))
+  pins.filter_map(pin => Resting { pin, reason: try why_resting(pin, wand, phrase, aim) })
+}

@@ -2,6 +2,7 @@
 import ./echoes { Echo, flicks_reaching, is_walled_off, landing }
 import ./phrase { Note }
 import ./piece { Piece }
+import ./pins { Resting }
 import ./plan { Plan }
 import ./scale { Scale }
 import ./search { max_flicks }
@@ -35,6 +36,16 @@ pub fn delay(delay: Delay) -> Text {
 
 pub fn flick(index: Int, plan: Plan, scale: Scale) -> Text {
   "Flick {index + 1} ({note(plan.flicks[index].cell(), scale)})"
+}
+
+pub fn resting(resting: Resting, scale: Scale) -> Text {
+  cause = match resting.reason {
+    :silent(it) => "in step {it.step + 1}, which is silent"
+    :banned(it) => "{note(it, scale)}, which is banned"
+    :stray(it) => "{note(it, scale)}, which is a stray"
+  }
+
+  "The pin on {note(resting.pin.cell(), scale)} rests. It would sound {cause}."
 }
 
 pub fn echo(echo: Echo, plan: Plan, scale: Scale) -> Text {

@@ -4,6 +4,7 @@ import ../brushes { Brush }
 
 table icon_of(brush: Brush) -> icons.Drawing {
   :draw => icons.pencil
+  :pin => icons.pin
   :ban  => icons.x
 }
 
@@ -17,6 +18,8 @@ pub view BrushBar() {
       }
     </div>
     <small class="key">
+      <span><Icon class="pin-sign" name={icons.pin}/>"Pin"</span>
+      <span><Icon class="rest-sign" name={icons.pin_off}/>"Resting pin"</span>
       <span><Icon class="ban-sign" name={icons.x}/>"Ban"</span>
       <span><i></i>"Stray"</span>
     </small>

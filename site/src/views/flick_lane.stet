@@ -1,6 +1,9 @@
 // A row for each flick, with a fuse that runs from the flick to the steps where it sounds.
+import icons { Icon }
+import ../overruling { Act }
 import ../player
 import ../rules/echoes { Flick }
+import ../rules/pins { Resting }
 import ../rules/plan { Plan }
 import ../rules/scale { Scale }
 import ../rules/words
@@ -9,7 +12,7 @@ import ./lane { EmptyLane, Lane, Mark, Marks, RowLabel, Thread, sparkle, tint_of
 
 const row_height = 19
 
-pub view FlickLane(plan: Plan, scale: Scale) {
+pub view FlickLane(plan: Plan, resting: [Resting], scale: Scale) {
   <Lane
     id="flicks"
     title="Flicks"
@@ -17,6 +20,7 @@ pub view FlickLane(plan: Plan, scale: Scale) {
     phrase={plan.phrase}
   >
     view figure() { {plan.flicks.size.with_noun("flick", "flicks")} }
+    view footer() { <RestingPins resting={resting} scale={scale}/> }
     if plan.flicks.is_empty() {
       <EmptyLane>
         if plan.phrase.notes.is_empty() {
@@ -37,6 +41,18 @@ pub view FlickLane(plan: Plan, scale: Scale) {
       </Marks>
     }
   </Lane>
+}
+
+view RestingPins(resting: [Resting], scale: Scale) {
+  <ul tabindex="-1" aria-label="Resting pins" aria-live="polite">
+    for it in resting {
+      <li>
+        <Icon class="rest-sign" name={icons.pin_off}/>
+        <span>{words.resting(it, scale)}</span>
+        <button class="link" aria-label="Unpin {words.note(it.pin.cell(), scale)}" on.click={overruling.perform(:toggle_pin(it.pin))}>"Unpin"</button>
+      </li>
+    }
+  </ul>
 }
 
 view Fuse(plan: Plan, scale: Scale, index: Int, flick: Flick) {

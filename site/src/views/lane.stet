@@ -26,6 +26,7 @@ pub view Lane(
   phrase: Phrase,
   figure: view(),
   controls: view(),
+  footer: view(),
   children: view(),
   ...section,
 ) {
@@ -48,6 +49,7 @@ pub view Lane(
       </div>
       <div class="marks">children()</div>
     </div>
+    footer()
   </section>
 }
 

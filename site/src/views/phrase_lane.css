@@ -102,3 +102,18 @@ button:focus-visible {
   width: calc(100% - 4px);
   height: calc(100% - 4px);
 }
+
+.cell :global(:is(.pin-sign, .rest-sign)) {
+  inset: 0;
+  width: 15px;
+  height: 15px;
+  margin: auto;
+}
+
+/* A pin moves to the corner where it would hide a ban or a stray. */
+.cell:is(.stray, .banned) :global(:is(.pin-sign, .rest-sign)) {
+  z-index: 1;
+  inset: -4px calc(50% - 13px) auto auto;
+  width: 13px;
+  height: 13px;
+}

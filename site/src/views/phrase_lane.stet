@@ -2,7 +2,9 @@
 import icons { Icon }
 import widgets/toasts
 import ../brushes
+import ../overruling
 import ../player
+import ../rules/echoes { Flick }
 import ../rules/phrase { Note, Phrase, pitch_count }
 import ../rules/stroke { Stroke }
 import ../rules/words
@@ -40,6 +42,7 @@ fn press(cell: Note, edit phrase: Phrase) -> Stroke? {
       respond_to_press(cell)
       return Stroke.begin(edit phrase, cell)
     }
+    :pin => overruling.toggle_pin(Flick.at(cell), edit phrase)
     :ban => phrase.toggle_ban(cell)
   }
 
@@ -118,10 +121,21 @@ view StepNumber(step: Int) {
   </GridButton>
 }
 
+table describe(is_banned: Bool, is_pinned: Bool, is_resting: Bool) -> Str? {
+  false | false | _     => none
+  false | true  | false => "Pin"
+  false | true  | true  => "Resting pin"
+  true  | false | _     => "Banned"
+  true  | true  | false => "Banned, with a pin"
+  true  | true  | true  => "Banned, with a resting pin"
+}
+
 view Cell(cell: Note) {
   live echoes = studio.plan.echoes_on(cell)
   live flick = @echoes.first()?.flick
   live is_banned = studio.phrase.bans.has(cell)
+  live is_pinned = studio.phrase.pins.has(Flick.at(cell))
+  live is_resting = studio.resting.any(it => it.pin.cell() == cell)
   live is_heard = if player.listening == :as_drawn {
     studio.phrase.notes.has(cell)
   } else {
@@ -133,10 +147,11 @@ view Cell(cell: Note) {
     class="cell tint-{tint_of(@flick else 0)}"
     class.missing={studio.plan.missing.has(cell)}
     class.stray={studio.plan.strays.has(cell)}
+    class.banned={@is_banned}
     class.dimmed={@flick is not none and @echoes.all(echo => spotlight.is_dimmed(echo.flick))}
     class.ringing={@is_heard and player.step == cell.step}
     aria-label={words.note(cell, studio.scale)}
-    aria-description={if @is_banned { "Banned" } else { none }}
+    aria-description={describe(@is_banned, @is_pinned, @is_resting)}
     aria-pressed={studio.phrase.notes.has(cell)}
     on.pointerdown={begin_stroke(event, cell)}
     on.click={
@@ -146,6 +161,11 @@ view Cell(cell: Note) {
     }
   >
     if @is_banned { <Icon class="ban-sign" name={icons.x}/> }
+    if @is_resting {
+      <Icon class="rest-sign" name={icons.pin_off}/>
+    } else if @is_pinned {
+      <Icon class="pin-sign" name={icons.pin}/>
+    }
   </GridButton>
 }
 

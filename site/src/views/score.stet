@@ -16,7 +16,7 @@ pub view Score() {
     </small>
     <div class="lanes" style.min-width="{studio.phrase.steps * narrowest_step + gutter}px">
       <PhraseLane/>
-      <FlickLane plan={studio.plan} scale={studio.scale}/>
+      <FlickLane plan={studio.plan} resting={studio.resting} scale={studio.scale}/>
       <EchoLane plan={studio.plan} scale={studio.scale}/>
       <MissLane plan={studio.plan} scale={studio.scale}/>
     </div>

@@ -7,6 +7,10 @@ import ../studio
 pub view SearchPanel() {
   live tallest = studio.plans.map(plan => plan.phrase.notes.size + plan.strays.size).max() else 0
 
+  // The first plan is the awake pins alone, and has no bar if there are none.
+  live pin_count = studio.plans[0].flicks.size
+  live bars = studio.plans.filter(plan => not plan.flicks.is_empty())
+
   <header>
     <h2>"The search"</h2>
     <small role="status">{words.tally(studio.plan)}</small>
@@ -17,10 +21,10 @@ pub view SearchPanel() {
     }
   </div>
   <small>{explain(studio.aim)}</small>
-  if studio.plans.size > 1 {
+  if not @bars.is_empty() {
     <div class="bars" role="group" aria-label="The best plan for each number of flicks">
       <small>"Flicks"</small>
-      for plan in studio.plans[1..] key plan.flicks.size { <Bar plan={plan} tallest={@tallest}/> }
+      for plan in @bars key plan.flicks.size { <Bar plan={plan} tallest={@tallest}/> }
     </div>
     <small class="legend">
       <span class="covered">"Covered"</span>
@@ -31,11 +35,17 @@ pub view SearchPanel() {
   if studio.piece.flick_limit is some(limit) {
     <small>
       "Held to {limit.with_noun("flick", "flicks")}. "
+      if @pin_count > limit {
+        "Your {@pin_count} awake pins outnumber the limit, so the plan is just the pins. "
+      }
       <button class="link" on.click={studio.limit_flicks(none)}>"Lift the limit"</button>
     </small>
   } else if studio.plan.flicks.size == max_flicks {
-    <small>"The search stops at {max_flicks} flicks. Pick a bar to use fewer."</small>
-  } else if studio.plans.size > 2 {
+    <small>
+      "The search stops at {max_flicks} flicks."
+      if @bars.size > 1 { " Pick a bar to use fewer." }
+    </small>
+  } else if @bars.size > 1 {
     <small>"Pick a bar to make do with fewer flicks."</small>
   }
 }

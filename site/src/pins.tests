@@ -1,0 +1,97 @@
+import test_tabs { BrowserTab, css, open_tab }
+import ./reading { flicks, press_with, strays, tally, three }
+
+with test_tabs
+
+fn three_with_pins(cells: [Str]) -> BrowserTab {
+  tab = open_tab(three)
+  expect tally(tab) == "2 flicks: 0 missing, 0 strays"
+  press_with(tab, "Pin a flick", cells)
+  tab
+}
+
+fn reasons(tab: BrowserTab) -> List<Text> { tab.texts(css("#flicks li span")) }
+
+// How many pins the grid shows awake, and how many resting.
+fn signs(tab: BrowserTab) -> (Int, Int) {
+  (tab.count(css(".cell .pin-sign")), tab.count(css(".cell .rest-sign")))
+}
+
+const unpinned: List<Text> = ["1·C4 at step 1", "2·E4 at step 3"]
+const pinned: List<Text> = ["1·C4 at step 1", "2·G4 at step 5"]
+
+test "a pin is in every bar, even if it covers nothing" {
+  tab = three_with_pins(["G4 at step 5"])
+  expect flicks(tab) == pinned and strays(tab) == ["B4 at step 8"] and signs(tab) == (1, 0)
+  expect [1, 2].map(bar => tab.name_of(css("#search .bar:nth-of-type({bar})")))
+    == ["1 flick: 2 missing, 1 stray", "2 flicks: 0 missing, 1 stray"]
+  expect tab.count(css("#search .bar")) == 2
+
+  tab.click("C5 at step 7")
+  expect tally(tab) == "3 flicks: 0 missing, 3 strays"
+  tab.tap("C5 at step 7")
+  tab.click("G4 at step 5")
+  expect flicks(tab) == unpinned and signs(tab) == (0, 0)
+}
+
+test "a pin rests for a silent step or a ban, and wakes when the cause goes" {
+  tab = three_with_pins(["G4 at step 5"])
+  tab.click("Keep step 8 silent")
+  expect reasons(tab)
+    == ["The pin on G4 at step 5 rests. It would sound in step 8, which is silent."]
+  expect tally(tab) == "2 flicks: 0 missing, 0 strays" and signs(tab) == (0, 1)
+  tab.click("Keep step 8 silent")
+  expect reasons(tab).is_empty() and strays(tab) == ["B4 at step 8"] and signs(tab) == (1, 0)
+
+  press_with(tab, "Ban a note", ["B4 at step 8"])
+  expect reasons(tab)
+    == ["The pin on G4 at step 5 rests. It would sound B4 at step 8, which is banned."]
+  tab.click("Repeat 1 later")
+  expect reasons(tab).is_empty() and tally(tab) == "3 flicks: 0 missing, 3 strays"
+  expect strays(tab) == ["B4 at step 1", "E4 at step 5", "G4 at step 7"]
+}
+
+test "with No strays, a pin rests until its stray is drawn" {
+  tab = three_with_pins(["G4 at step 5"])
+  tab.click("No strays")
+  expect reasons(tab)
+    == ["The pin on G4 at step 5 rests. It would sound B4 at step 8, which is a stray."]
+  expect flicks(tab) == unpinned
+    and tab.attribute("G4 at step 5", "aria-description") == "Resting pin"
+  press_with(tab, "Draw", ["B4 at step 8"])
+  expect flicks(tab) == pinned and tally(tab) == "2 flicks: 0 missing, 0 strays"
+}
+
+test "pins that outnumber the limit are the whole plan, and the page says so" {
+  tab = open_tab(three)
+  tab.click("1 flick: 1 missing, 0 strays")
+  press_with(tab, "Pin a flick", ["G4 at step 5"])
+  expect tally(tab) == "1 flick: 2 missing, 1 stray"
+    and not tab.has_text(css("#search"), "outnumber")
+  tab.press_in("C5 at step 7", "enter")
+  expect tally(tab) == "2 flicks: 2 missing, 3 strays"
+  expect tab.has_text(css("#search"), "Your 2 awake pins outnumber the limit")
+  tab.click("Lift the limit")
+  expect tally(tab) == "3 flicks: 0 missing, 3 strays"
+}
+
+test "a pin may sit on a silent step and a banned cell, and outlasts a reload" {
+  tab = open_tab(three)
+  press_with(tab, "Ban a note", ["G4 at step 5", "Keep step 5 silent"])
+  tab.press("f")
+  tab.press_in("G4 at step 5", "enter")
+  expect tab.count(css(".toast")) == 0
+  tab.reload()
+  expect flicks(tab) == pinned
+    and tab.attribute("G4 at step 5", "aria-description") == "Banned, with a pin"
+}
+
+test "a resting pin beyond the grid is shown, and can be unpinned" {
+  tab = open_tab("/#1:0,3:2/.,0,.,.,.,.,.p-2,_/major/130/every_note/any")
+  expect reasons(tab)
+    == ["The pin on A3 at step 7 rests. It would sound in step 8, which is silent."]
+  tab.click("Unpin A3 at step 7")
+  expect reasons(tab).is_empty()
+  tab.click("Undo")
+  expect reasons(tab).size == 1
+}
