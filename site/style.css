@@ -61,7 +61,7 @@ h2 {
 /* These signs look the same on the grid, in its key and in the lanes. */
 .pin-sign, .rest-sign { filter: drop-shadow(0 0 1px black) drop-shadow(0 0 1px black) }
 .pin-sign { color: var(--primary); fill: currentColor }
-.rest-sign { color: var(--muted-foreground); fill: var(--sky) }
+.rest-sign { color: #cfcbee; fill: var(--sky) }
 
 .ban-sign {
   border-radius: 3px;

@@ -95,3 +95,35 @@ test "a resting pin beyond the grid is shown, and can be unpinned" {
   tab.click("Undo")
   expect reasons(tab).size == 1
 }
+
+// Its one flick is A3 at step 7, below the grid.
+const flick_below = "/#1:0,3:2/.,0,.,.x2,.,.,.,./major/130/every_note/any"
+
+test "a flick beyond the grid is pinned and unpinned at its star, by a click, a tap or a key" {
+  tab = open_tab(flick_below)
+  tab.resize(390, 1200)
+  way = each("click", "tap", "key")
+  for (label, story) in [
+    ("Pin it", "Flick 1 (A3 at step 7), pinned"),
+    ("Unpin it", "Flick 1 (A3 at step 7)"),
+  ] {
+    match way {
+      "click" => tab.click(css(".flick > path"))
+      "tap" => for target in [css(".flick > path"), label] { tab.tap(target) }
+      else => for key in ["left", "enter"] {
+        if key == "left" { tab.focus("Each flick and its echoes") }
+        tab.press(key)
+      }
+    }
+
+    expect tab.name_of(css(".flick")) == story
+    expect tab.is_visible(css(".flick .pin-sign")) == (label == "Pin it")
+  }
+}
+
+test "a star keeps the focus when its flick is renumbered, so Enter pins that same flick" {
+  tab = three_with_pins(["C5 at step 2"])
+  tab.focus("Flick 3 (E4 at step 3)")
+  for key in ["ctrl+z", "enter"] { tab.press(key) }
+  expect tab.is_focused("Flick 2 (E4 at step 3), pinned") and signs(tab) == (1, 0)
+}

@@ -1,5 +1,6 @@
 circle, path { fill: var(--tint) }
 path { filter: drop-shadow(0 0 4px var(--tint)) }
+rect { fill: transparent }
 
 /* Like the lane's heading, this stays in view while a long loop is scrolled sideways. */
 ul {

@@ -16,7 +16,7 @@ pub view FlickLane(plan: Plan, resting: [Resting], scale: Scale) {
   <Lane
     id="flicks"
     title="Flicks"
-    hint="Flick at each star. The wand sounds later, at the dots."
+    hint="Flick at each star, and hear the dots. Press a star to pin it."
     phrase={plan.phrase}
   >
     view figure() { {plan.flicks.size.with_noun("flick", "flicks")} }
@@ -32,9 +32,10 @@ pub view FlickLane(plan: Plan, resting: [Resting], scale: Scale) {
         }
       </EmptyLane>
     } else {
-      <Marks label="Each flick and its echoes">
+      <Marks label="Each flick and its echoes" enter_hint="Enter on a star pins or unpins it.">
         <svg width="100%" height={plan.flicks.size * row_height + 4}>
-          for index, flick in plan.flicks key index {
+          // A new plan may renumber a flick, and its star has to keep the focus.
+          for index, flick in plan.flicks key (flick.step, flick.pitch) {
             <Fuse plan={plan} scale={scale} index={index} flick={flick}/>
           }
         </svg>
@@ -59,6 +60,7 @@ view Fuse(plan: Plan, scale: Scale, index: Int, flick: Flick) {
   live steps = plan.phrase.steps
   live y = index * row_height + 11
   live length = plan.wand.last_delay()
+  live is_pinned = plan.phrase.pins.has(flick)
 
   <g class="tint-{tint_of(index)}" class.dimmed={spotlight.is_dimmed(index)}>
     <RowLabel y={@y} text="{index + 1}·{scale.name_of(flick.pitch)}"/>
@@ -85,12 +87,16 @@ view Fuse(plan: Plan, scale: Scale, index: Int, flick: Flick) {
       steps={@steps}
       y={@y}
       flick={index}
-      story={words.flick(index, plan, scale)}
+      story={words.flick(index, plan, scale) + (if @is_pinned { ", pinned" } else { "" })}
+      act={Act.toggle_pin(flick)}
     >
+      // A star's points are too thin to press.
+      <rect x="-8.5" y="-9" width="17" height="18"/>
       <path
         class.ringing={player.step == flick.step and player.listening != :as_drawn}
         d={sparkle}
       />
+      if @is_pinned { <Icon class="pin-sign" name={icons.pin} x="0" y="-12" width="13" height="13"/> }
     </Mark>
   </g>
 }

@@ -15,4 +15,3 @@ text {
 
 .miss-banned { color: white }
 .miss-banned rect { fill: var(--ban); stroke: none }
-.miss-banned text { text-decoration: line-through }

@@ -101,6 +101,7 @@ button:focus-visible {
   inset: 2px;
   width: calc(100% - 4px);
   height: calc(100% - 4px);
+  margin: 0;
 }
 
 .cell :global(:is(.pin-sign, .rest-sign)) {
