@@ -56,5 +56,6 @@ pub action remove(piece: Piece) {
 }
 
 fn is_worth_listing(piece: Piece) -> Bool {
-  not piece.phrase.notes.is_empty() and examples.all(example => example.piece != piece)
+  is_blank = piece.phrase.notes.is_empty() and piece.phrase.pins.is_empty()
+  not is_blank and examples.all(example => example.piece != piece)
 }

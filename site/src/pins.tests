@@ -1,5 +1,5 @@
-import test_tabs { BrowserTab, css, open_tab }
-import ./reading { flicks, press_with, strays, tally, three }
+import test_tabs { BrowserTab, css, open_tab, wait }
+import ./reading { flicks, own_pieces, press_with, steps_of, strays, tally, three }
 
 with test_tabs
 
@@ -62,7 +62,7 @@ test "with No strays, a pin rests until its stray is drawn" {
   expect flicks(tab) == pinned and tally(tab) == "2 flicks: 0 missing, 0 strays"
 }
 
-test "pins that outnumber the limit are the whole plan, and the page says so" {
+test "pins that outnumber the limit are the whole plan, and a piece with only pins is listed" {
   tab = open_tab(three)
   tab.click("1 flick: 1 missing, 0 strays")
   press_with(tab, "Pin a flick", ["G4 at step 5"])
@@ -73,6 +73,51 @@ test "pins that outnumber the limit are the whole plan, and the page says so" {
   expect tab.has_text(css("#search"), "Your 2 awake pins outnumber the limit")
   tab.click("Lift the limit")
   expect tally(tab) == "3 flicks: 0 missing, 3 strays"
+
+  press_with(tab, "Draw", ["C4 at step 2", "E4 at step 4", "G4 at step 6"])
+  expect tally(tab) == "2 flicks: 0 missing, 4 strays" and own_pieces(tab) == ["2 pins at 130"]
+  tab.click("Clear the phrase")
+  expect signs(tab) == (0, 0) and own_pieces(tab) == ["2 pins at 130"]
+  for label in ["Spellbook", "2 pins at 130"] { tab.press_in(label, "enter") }
+  expect signs(tab) == (2, 0)
+}
+
+test "a longer loop repeats bans and 16 pins, a 17th is refused, and a shorter loop says what it cut" {
+  tab = three_with_pins([
+    "C5 at step 1", "C5 at step 2", "C5 at step 3", "C5 at step 4", "C5 at step 5",
+  ])
+  press_with(tab, "Ban a note", ["F5 at step 2"])
+  tab.type("Loop length", "32 steps")
+  expect steps_of(tab, ".miss-banned", steps: 32) == [2, 10, 18, 26]
+  expect steps_of(tab, ".flick:has(.pin-sign)", steps: 32)
+    == [1, 2, 3, 4, 5, 9, 10, 11, 12, 13, 17, 18, 19, 20, 21, 25]
+
+  tab.click("Pin a flick")
+  if each(true, false) {
+    tab.click("C5 at step 26")
+  } else {
+    tab.press_in("C5 at step 26", "enter")
+  }
+
+  expect signs(tab) == (16, 0) and tab.has_text(css(".toast"), "A piece can have 16 pins.")
+  tab.click("Undo")
+  expect tab.value("Loop length") == "8"
+  tab.click("Redo")
+
+  tab.type("Loop length", "8 steps")
+  expect signs(tab) == (5, 0) and steps_of(tab, ".miss-banned", steps: 8) == [2]
+  expect tab.is_visible("That cut off 9 notes, 11 pins and 3 bans, which Undo will bring back.")
+}
+
+test "a fitted wand keeps a pin awake, and is still better" {
+  set_time_limit(120s)
+  tab = open_tab("/#2:0,5:2,8:4,12:1/0,0,4,4,5,5,4,.,3,3,2,2,1,1,0,_/major/130/every_note/any")
+  press_with(tab, "Pin a flick", ["C4 at step 13"])
+  expect tally(tab) == "12 flicks: 0 missing, 30 strays"
+  tab.click("Fit to my phrase")
+  wait(1s)
+  expect signs(tab) == (1, 0) and steps_of(tab, ".flick:has(.pin-sign)") == [13]
+  expect tab.count(css(".miss-missing")) == 0 and tab.count(css(".miss-stray")) < 30
 }
 
 test "a pin may sit on a silent step and a banned cell, and outlasts a reload" {

@@ -1,5 +1,5 @@
 import test_tabs { css, open_tab, wait }
-import ./reading { steps_of }
+import ./reading { press_with, steps_of, three }
 
 type FakeSpeaker {}
 
@@ -74,6 +74,30 @@ test "a step that's silenced while the loop plays isn't sounded" {
   listen_for(7s)
   expect chimes().size > 8
   expect chimes().all(chime => (chime.start - start - 2.0).abs() > 0.1)
+}
+
+// The steps and frequencies of one turn of "Three", with a pin on G4 at step 5.
+fn turn_with_pin(listening: Str, bans: [Str]) -> List<Text> {
+  tab = open_tab(three)
+  press_with(tab, "Pin a flick", ["G4 at step 5"])
+  press_with(tab, "Ban a note", bans)
+  tab.click(listening)
+  tab.click("Play")
+  listen_for(1600ms)
+  first = chimes()[0].start
+  chimes().map(
+    chime => "{((chime.start - first) * 130.0 / 30.0 + 2.0).to_fixed(0)}:{chime.hertz.to_fixed(0)}"
+  )
+}
+
+test "a pin is heard like any flick, unless it rests" {
+  (way, is_banned, heard) = each(
+    ("Without echoes", false, "2:262 6:392"),
+    ("With echoes", false, "2:262 4:330 6:392 8:494"),
+    ("With echoes", true, "2:262 4:330 4:330 6:392"),
+  )
+  bans: List<Str> = if is_banned { ["B4 at step 8"] } else { [] }
+  expect turn_with_pin(way, bans).join(" ") == heard
 }
 
 test "after a stall, the loop carries on and doesn't rush to catch up" {

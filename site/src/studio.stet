@@ -9,6 +9,7 @@ import ./rules/pins { resting_pins }
 import ./rules/scale { Scale }
 import ./rules/search { Aim, FlickLimit, best_within, find_plans }
 import ./rules/wand { Wand }
+import ./rules/words
 
 // `opening` goes up whenever another piece is opened, so versions that share it are of one piece.
 type Version { piece: Piece, opening: Int }
@@ -134,9 +135,9 @@ pub fn clear_phrase() {
 }
 
 pub fn set_loop_length(steps: LoopLength) {
-  lost = @phrase.notes.count(note => note.step >= steps)
+  lost = words.cut_off(@phrase, steps)
   change(Piece { ..@piece, phrase: @phrase.resized(steps) })
-  if lost > 0 and @phrase.steps == steps {
-    toasts.show("That cut off {lost.with_noun("note", "notes")}, which Undo will bring back.")
+  if lost is some(things) and @phrase.steps == steps {
+    toasts.show("That cut off {things}, which Undo will bring back.")
   }
 }

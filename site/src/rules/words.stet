@@ -1,6 +1,6 @@
 // The sentences that explain a plan. People count steps and flicks from 1.
 import ./echoes { Echo, flicks_reaching, is_walled_off, landing }
-import ./phrase { Note }
+import ./phrase { Note, Phrase }
 import ./piece { Piece }
 import ./pins { Resting }
 import ./plan { Plan }
@@ -17,9 +17,28 @@ const notes_in_title = 4
 // The player's own pieces have no names, so each goes by how it begins.
 pub fn title(piece: Piece) -> Text {
   notes = piece.phrase.notes_in_order()
+  if notes.is_empty() {
+    return "{piece.phrase.pins.size.with_noun("pin", "pins")} at {piece.tempo}"
+  }
+
   names = notes[..min(notes.size, notes_in_title)].map(it => piece.scale.name_of(it.pitch))
   "{notes.size.with_noun("note", "notes")} at {piece.tempo}: {names.join(" ")}"
     + (if notes.size > names.size { "…" } else { "" })
+}
+
+// What a loop of this many steps would cut from the phrase, if anything.
+pub fn cut_off(phrase: Phrase, steps: Int) -> Text? {
+  counts = [
+    (phrase.notes.count(it => it.step >= steps), "note"),
+    (phrase.pins.count(it => it.step >= steps), "pin"),
+    (phrase.bans.count(it => it.step >= steps), "ban"),
+  ]
+
+  var parts = counts
+    .filter(((count, _)) => count > 0)
+    .map(((count, noun)) => count.with_noun(noun, "{noun}s"))
+  last = try parts.pop()
+  if parts.is_empty() { last } else { "{parts.join(", ")} and {last}" }
 }
 
 pub fn delay_name(index: Int) -> Text {

@@ -1,6 +1,6 @@
 import ./echoes { Flick }
 import ./examples { wand_of }
-import ./helpers { phrase_of, with_bans }
+import ./helpers { phrase_of, with_bans, with_pins }
 
 test "an echo is traced to its flick and its delay" {
   plan = Plan(phrase_of(8, []), wand_of([(1, 0), (2, -2)]), [Flick { step: 6, pitch: 4 }])
@@ -41,4 +41,10 @@ test "bans are blamed only for the flicks that silent steps leave, and advice re
     "Missing: C4 at step 10. Your bans rule out the flicks that could reach it.",
     "Missing: C4 at step 14. It would take one more flick, and add 1 stray.",
   ]
+}
+
+test "a cut names just the kinds of thing that it loses" {
+  phrase = with_pins(with_bans(phrase_of(16, [(4, 0)]), [(12, -3)]), [(8, 0), (8, 12)])
+  expect [4, 8, 12, 13].map(steps => cut_off(phrase, steps) else "nothing")
+    == ["1 note, 2 pins and 1 ban", "2 pins and 1 ban", "1 ban", "nothing"]
 }
