@@ -1,10 +1,10 @@
 // What a press on the grid does.
 import ./studio
 
-pub table Brush | label: Str   | hint: Str {
-  draw          | "Draw"       | "Click or drag to draw. Press a step's number to keep it silent."
-  pin | "Pin a flick" | "Press a cell to pin a flick there, or to unpin it."
-  ban           | "Ban a note" | "Press a cell to ban its note, or to lift its ban."
+pub table Brush | label: Str    | hint: Str {
+  draw          | "Draw"        | "Click or drag to draw. Press a step's number to keep it silent."
+  pin           | "Pin a flick" | "Press a cell to pin a flick there, or to unpin it."
+  ban           | "Ban a note"  | "Press a cell to ban its note, or to lift its ban."
 }
 
 pub var brush = Brush.draw

@@ -44,7 +44,11 @@ pub live resting = resting_pins(@phrase, @wand, @aim)
 
 // The proofs are about a plan's own phrase and wand, so these check that it's the player's plan.
 tested claim @plan.phrase == @piece.phrase and @plan.wand == @piece.wand
-tested claim if @piece.flick_limit is some(limit) { @plan.flicks.size <= limit or @plan.flicks.all(flick => @phrase.pins.has(flick)) }
+
+tested claim if @piece.flick_limit is some(limit) {
+  @plan.flicks.size <= limit or @plan.flicks.all(flick => @phrase.pins.has(flick))
+}
+
 tested claim if @piece.aim == :no_strays { @plan.strays.is_empty() }
 tested claim @phrase.pins.all(pin => @plan.flicks.has(pin) != @resting.any(it => it.pin == pin))
 

@@ -30,7 +30,7 @@ pub fn source(note: Note, delay: Delay, steps: LoopLength) -> Flick {
   Flick { step: (note.step - delay.steps).floor_mod(steps), pitch: note.pitch - delay.shift }
 }
 
-// These two say what `is_allowed` has to mean, in terms that share no code with it.
+// These say what `is_allowed` has to mean, in terms that share no code with it.
 pub spec fn keeps_silences(flick: Flick, wand: Wand, phrase: Phrase) -> Bool {
   0 <= flick.step < phrase.steps and every delay in wand.delays {
     not phrase.silent_steps.has((flick.step + delay.steps) % phrase.steps)
@@ -38,15 +38,10 @@ pub spec fn keeps_silences(flick: Flick, wand: Wand, phrase: Phrase) -> Bool {
 }
 
 pub spec fn keeps_bans(flick: Flick, wand: Wand, phrase: Phrase) -> Bool {
-  every delay in wand.delays {
-    not phrase.bans.has(Note {
-      step: (flick.step + delay.steps) % phrase.steps,
-      pitch: flick.pitch + delay.shift,
-    })
-  }
+  every ban in phrase.bans { not reaches(flick, ban, wand, phrase.steps) }
 }
 
-spec fn reaches(flick: Flick, note: Note, wand: Wand, steps: LoopLength) -> Bool {
+pub spec fn reaches(flick: Flick, note: Note, wand: Wand, steps: LoopLength) -> Bool {
   any delay in wand.delays {
     (flick.step + delay.steps) % steps == note.step and flick.pitch + delay.shift == note.pitch
   }
@@ -97,6 +92,8 @@ pub fn is_walled_off(note: Note, wand: Wand, phrase: Phrase) -> Bool {
 spec fn is_traced(echo: Echo, flicks: [Flick], delays: [Delay], steps: LoopLength) -> Bool {
   0 <= echo.flick < flicks.size
     and 0 <= echo.delay < delays.size
+    and echo.note.step == (flicks[echo.flick].step + delays[echo.delay].steps).floor_mod(steps)
+    and echo.note.pitch == flicks[echo.flick].pitch + delays[echo.delay].shift
     and echo.note == landing(flicks[echo.flick], delays[echo.delay], steps)
 }
 

@@ -184,7 +184,7 @@ pub fn Phrase.resized(self, steps: LoopLength) -> Phrase {
       == (0 <= note.step < steps and @bans.has(Note { ..note, step: note.step % @steps }))
   }
 
-  claim repeats_pins(result.pins, self, steps)
+  claim repeats_pins(result.pins, self, steps, -pin_reach)
 
   var resized = Phrase(steps)
   for step in 0..steps {
@@ -214,7 +214,18 @@ fn Phrase.repeated_bans(self, steps: LoopLength) -> Set<Note> {
 
   var bans = Set<Note>()
   for step in 0..steps {
+    invariant every note: Note {
+      bans.has(note)
+        == (0 <= note.step < step and @bans.has(Note { ..note, step: note.step % @steps }))
+    }
+
     for pitch in -ban_reach..pitch_count + ban_reach {
+      invariant every note: Note {
+        bans.has(note)
+          == ((0 <= note.step < step or (note.step == step and note.pitch < pitch))
+            and @bans.has(Note { ..note, step: note.step % @steps }))
+      }
+
       if @bans.has(Note { step: step % @steps, pitch }) { bans.add(Note { step, pitch }) }
     }
   }
@@ -223,11 +234,16 @@ fn Phrase.repeated_bans(self, steps: LoopLength) -> Set<Note> {
 }
 
 fn Phrase.repeated_pins(self, steps: LoopLength) -> Set<Flick> {
-  claim result.size <= max_pins and repeats_pins(result, self, steps)
+  claim result.size <= max_pins and repeats_pins(result, self, steps, -pin_reach)
 
-  var pins = @pins.filter(pin => pin.step < steps)
+  if steps <= @steps { return @pins.filter(pin => pin.step < steps) }
+  var pins = copy @pins
   for step in @steps..steps {
+    invariant repeats_pins(pins, self, step, -pin_reach)
+
     for pitch in -pin_reach..pitch_count + pin_reach {
+      invariant repeats_pins(pins, self, step, pitch)
+
       if pins.size < max_pins and @pins.has(Flick { step: step % @steps, pitch }) {
         pins.add(Flick { step, pitch })
       }
@@ -237,12 +253,13 @@ fn Phrase.repeated_pins(self, steps: LoopLength) -> Set<Flick> {
   pins
 }
 
-// Whether these are the original's pins, round and round for `steps`. A repeat is left out only
-// when there's no room, and all that are kept come before it, by step and then from low to high.
-spec fn repeats_pins(pins: Set<Flick>, original: Phrase, steps: Int) -> Bool {
+// Whether these are the original's pins, round and round up to a step and a pitch. A repeat is left
+// out only when there's no room, and all that are kept come before it.
+spec fn repeats_pins(pins: Set<Flick>, original: Phrase, step: Int, pitch: Int) -> Bool {
   every pin: Flick {
-    is_due =
-      0 <= pin.step < steps and original.pins.has(Flick { ..pin, step: pin.step % original.steps })
+    is_due = pin.step >= 0
+      and comes_before(pin, step, pitch)
+      and original.pins.has(Flick { ..pin, step: pin.step % original.steps })
     if pins.has(pin) {
       is_due
     } else {
@@ -254,6 +271,7 @@ spec fn repeats_pins(pins: Set<Flick>, original: Phrase, steps: Int) -> Bool {
   }
 }
 
+// By step, and then from low to high.
 spec fn comes_before(pin: Flick, step: Int, pitch: Int) -> Bool {
   pin.step < step or (pin.step == step and pin.pitch < pitch)
 }

@@ -1,5 +1,5 @@
 // Which pins are awake, and why the others rest.
-import ./echoes { Flick, landing }
+import ./echoes { Flick, keeps_bans, keeps_silences, landing, reaches }
 import ./phrase { Note, Phrase }
 import ./search { Aim }
 import ./wand { Wand }
@@ -7,19 +7,20 @@ import ./wand { Wand }
 // Why a pin rests, with a note that it would sound.
 pub type Rest = silent(Note) | banned(Note) | stray(Note)
 
-// These say what the ticket does, in terms that share no code with `why_resting`.
-spec fn would_sound(pin: Flick, note: Note, wand: Wand, phrase: Phrase) -> Bool {
-  any delay in wand.delays {
-    (pin.step + delay.steps) % phrase.steps == note.step and pin.pitch + delay.shift == note.pitch
-  }
+// This says what an awake pin is, in terms that share no code with `why_resting`.
+pub spec fn is_awake(pin: Flick, wand: Wand, phrase: Phrase, aim: Aim) -> Bool {
+  phrase.pins.has(pin)
+    and keeps_silences(pin, wand, phrase)
+    and keeps_bans(pin, wand, phrase)
+    and (aim != :no_strays or keeps_to_notes(pin, wand, phrase))
 }
 
-pub spec fn is_awake(pin: Flick, wand: Wand, phrase: Phrase, aim: Aim) -> Bool {
-  phrase.pins.has(pin) and every delay in wand.delays {
-    note = Note { step: (pin.step + delay.steps) % phrase.steps, pitch: pin.pitch + delay.shift }
-    not phrase.silent_steps.has(note.step)
-      and not phrase.bans.has(note)
-      and (aim != :no_strays or phrase.notes.has(note))
+pub spec fn keeps_to_notes(flick: Flick, wand: Wand, phrase: Phrase) -> Bool {
+  every delay in wand.delays {
+    any note in phrase.notes {
+      (flick.step + delay.steps) % phrase.steps == note.step
+        and flick.pitch + delay.shift == note.pitch
+    }
   }
 }
 
@@ -29,10 +30,10 @@ pub fn why_resting(pin: Flick, wand: Wand, phrase: Phrase, aim: Aim) -> Rest? {
   claim if phrase.pins.has(pin) { (result is none) == is_awake(pin, wand, phrase, aim) }
   claim if phrase.pins.has(pin) and result is some(rest) {
     match rest {
-      :silent(note) => would_sound(pin, note, wand, phrase) and phrase.silent_steps.has(note.step)
-      :banned(note) => would_sound(pin, note, wand, phrase) and phrase.bans.has(note)
+      :silent(note) => reaches(pin, note, wand, phrase.steps) and phrase.silent_steps.has(note.step)
+      :banned(note) => reaches(pin, note, wand, phrase.steps) and phrase.bans.has(note)
       :stray(note) =>
-        would_sound(pin, note, wand, phrase) and aim == :no_strays and not phrase.notes.has(note)
+        reaches(pin, note, wand, phrase.steps) and aim == :no_strays and not phrase.notes.has(note)
     }
   }
 
@@ -57,8 +58,13 @@ pub data Resting { key pin: Flick, reason: Rest }
 
 // By step, and then from low to high.
 pub fn resting_pins(phrase: Phrase, wand: Wand, aim: Aim) -> List<Resting> {
-  claim every pin in phrase.pins { is_awake(pin, wand, phrase, aim) or any it in result { it.pin == pin } }
-  claim every it in result { phrase.pins.has(it.pin) and why_resting(it.pin, wand, phrase, aim) == it.reason }
+  claim every pin in phrase.pins {
+    is_awake(pin, wand, phrase, aim) or any it in result { it.pin == pin }
+  }
+
+  claim every it in result {
+    phrase.pins.has(it.pin) and why_resting(it.pin, wand, phrase, aim) == it.reason
+  }
 
   pins = phrase.pins.keys().sorted_by(pin => (pin.step, pin.pitch))
   pins.filter_map(pin => Resting { pin, reason: try why_resting(pin, wand, phrase, aim) })

@@ -4,9 +4,9 @@
 // flick to each of the best drafts so far, in every useful way, and keeps the best results. An
 // earlier flick that this leaves with nothing to do is dropped. The awake pins are no part of a
 // draft, which only has to complete them.
-import ./echoes { Flick, flicks_reaching, landing }
+import ./echoes { Flick, flicks_reaching, keeps_bans, keeps_silences, landing }
 import ./phrase { Note, Phrase, max_steps, pitch_count }
-import ./pins { awake_pins, is_awake }
+import ./pins { awake_pins, is_awake, keeps_to_notes }
 import ./plan { Plan }
 import ./wand { Wand, max_delays }
 
@@ -54,6 +54,28 @@ pub proof fn misses_are_few(plan: Plan) {
   pigeonhole(plan.strays.keys(), note => note, plan.echoes.map(echo => echo.note))
 }
 
+// This is why "No strays" can keep every awake pin, and never proposes a resting one again.
+proof fn strays_come_from_flicks(plan: Plan) {
+  claim plan.strays.is_empty()
+    == every flick in plan.flicks { keeps_to_notes(flick, plan.wand, plan.phrase) }
+
+  prove every f in 0..plan.flicks.size {
+    every d in 0..plan.wand.delays.size {
+      any echo in plan.echoes { echo.flick == f and echo.delay == d }
+    }
+  }
+
+  prove every echo in plan.echoes {
+    echo.note.step
+        == (plan.flicks[echo.flick].step + plan.wand.delays[echo.delay].steps) % plan.phrase.steps
+      and echo.note.pitch == plan.flicks[echo.flick].pitch + plan.wand.delays[echo.delay].shift
+  }
+
+  prove every echo in plan.echoes {
+    plan.strays.has(echo.note) or plan.phrase.notes.has(echo.note)
+  }
+}
+
 // A flick that's worth trying. Its notes are positions in `Puzzle.costs`.
 type Candidate { flick: Flick, notes: List<Int> }
 
@@ -85,16 +107,25 @@ pub fn find_plans(phrase: Phrase, wand: Wand, aim: Aim, effort: Int = usual_effo
 
   awake = awake_pins(phrase, wand, aim)
   var plans: List<Plan> = [Plan(phrase, wand, in_order(awake, []))]
+  proof strays_come_from_flicks(plans[0])
   puzzle = Puzzle(plans[0], aim)
   for draft in puzzle.best_drafts(width: max(1, effort / max(1, puzzle.candidates.size))) {
     invariant plans.size >= 1 and are_just_pins(plans[0], aim)
+    invariant every plan in plans { has_awake_pins(plan, aim) }
     invariant are_improving(plans, aim)  // So a plan that beats the last one beats them all.
 
     // A plan is judged by its own misses, so the claims don't depend on the drafts' running costs.
     plan = Plan(phrase, wand, in_order(awake, puzzle.flicks_of(draft)))
     best = plans[plans.size - 1]
     proof misses_are_few(best)
+    proof strays_come_from_flicks(plan)
     if best.flicks.size < plan.flicks.size <= max_flicks and aim.cost_of(plan) < aim.cost_of(best) {
+      prove aim != :no_strays or plan.strays.is_empty()
+      prove every flick in plan.flicks {
+        keeps_silences(flick, wand, phrase) and keeps_bans(flick, wand, phrase)
+      }
+
+      prove has_awake_pins(plan, aim)
       plans.push(plan)
     }
   }
@@ -103,6 +134,9 @@ pub fn find_plans(phrase: Phrase, wand: Wand, aim: Aim, effort: Int = usual_effo
 }
 
 fn in_order(pins: [Flick], added: [Flick]) -> List<Flick> {
+  claim every flick: Flick { result.has(flick) == (pins.has(flick) or added.has(flick)) }
+  claim result.size == pins.size + added.size
+
   (pins + added).sorted_by(flick => (flick.step, flick.pitch))
 }
 

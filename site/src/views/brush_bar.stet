@@ -4,7 +4,7 @@ import ../brushes { Brush }
 
 table icon_of(brush: Brush) -> icons.Drawing {
   :draw => icons.pencil
-  :pin => icons.pin
+  :pin  => icons.pin
   :ban  => icons.x
 }
 

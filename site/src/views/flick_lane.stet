@@ -50,7 +50,13 @@ view RestingPins(resting: [Resting], scale: Scale) {
       <li>
         <Icon class="rest-sign" name={icons.pin_off}/>
         <span>{words.resting(it, scale)}</span>
-        <button class="link" aria-label="Unpin {words.note(it.pin.cell(), scale)}" on.click={overruling.perform(:toggle_pin(it.pin))}>"Unpin"</button>
+        <button
+          class="link"
+          aria-label="Unpin {words.note(it.pin.cell(), scale)}"
+          on.click={overruling.perform(:toggle_pin(it.pin))}
+        >
+          "Unpin"
+        </button>
       </li>
     }
   </ul>
@@ -96,7 +102,9 @@ view Fuse(plan: Plan, scale: Scale, index: Int, flick: Flick) {
         class.ringing={player.step == flick.step and player.listening != :as_drawn}
         d={sparkle}
       />
-      if @is_pinned { <Icon class="pin-sign" name={icons.pin} x="0" y="-12" width="13" height="13"/> }
+      if @is_pinned {
+        <Icon class="pin-sign" name={icons.pin} x="0" y="-12" width="13" height="13"/>
+      }
     </Mark>
   </g>
 }
