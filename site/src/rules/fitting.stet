@@ -51,7 +51,7 @@ pub fn better_wand(piece: Piece) -> Wand? {
     trials = grow(stems, hops, piece)
     leader = trials.first() else break
     plan = plan_with(piece, leader.wand, usual_effort)
-    proof misses_are_few(plan)
+    proof misses_are_few(plan)  // So comparing costs is comparing by the aim.
     if piece.aim.cost_of(plan) <= piece.aim.cost_of(own) and burden(plan, piece.aim) < least {
       (best, least) = (leader.wand, burden(plan, piece.aim))
     }

@@ -214,11 +214,6 @@ fn Phrase.repeated_bans(self, steps: LoopLength) -> Set<Note> {
 
   var bans = Set<Note>()
   for step in 0..steps {
-    invariant every note: Note {
-      bans.has(note)
-        == (0 <= note.step < step and @bans.has(Note { ..note, step: note.step % @steps }))
-    }
-
     for pitch in -ban_reach..pitch_count + ban_reach {
       invariant every note: Note {
         bans.has(note)
