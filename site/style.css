@@ -72,8 +72,8 @@ h2 {
 
 .dimmed { opacity: 0.22 }
 
-/* An echo's tooltip lies over the echoes below it, so it lets the pointer through to them. */
-.tip:has(~ main #echoes:hover) { pointer-events: none }
+/* A mark's tooltip lies over the marks below it, so it lets the pointer through to them. */
+.tip:has(~ main :is(#flicks, #echoes, #misses):hover) { pointer-events: none }
 
 .panel {
   display: grid;

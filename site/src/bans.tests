@@ -1,4 +1,4 @@
-import test_tabs { BrowserTab, css, open_tab, wait }
+import test_tabs { BrowserTab, css, open_tab, role, wait }
 import ./reading { bans, figures, is_pressed, press_with, shows_ban, strays, tally, three }
 
 with test_tabs
@@ -134,4 +134,27 @@ test "a double click bans one stray, and not the next plan's too" {
   tab = open_tab("/#1:0,5:2/.,0,.,.,.,.,.,./major/130/every_note/any")
   tab.double_click(css(".miss-stray text"))
   expect bans(tab) == ["E4 at step 6"] and strays(tab) == ["A3 at step 6"]
+}
+
+test "a stray's tooltip doesn't keep the pointer from the ban below it" {
+  tab = open_tab("/#1:0,3:2/.,0,.,.x2,.,.,.,.x5/major/130/every_note/any")
+  tab.resize(1280, 1300)
+  tab.hover(css(".miss-stray text"))
+  wait(1s)
+  expect tab.count(role(:tooltip)) == 1
+  tab.click(css(".miss-banned text", text: "A4"))
+  expect bans(tab) == ["E4 at step 4"]
+}
+
+test "during a stroke, another brush changes nothing, and nor does a press on a mark" {
+  tab = open_tab(stray_below)
+  tab.hover("F5 at step 1")
+  tab.pointer_down()
+  tab.press("b")
+  tab.press_in("Banned: E4 at step 4", "enter")
+  tab.point_at("F5 at step 3", 8.0, 8.0)
+  tab.pointer_up()
+  expect figures(tab)[0] == "4 notes" and bans(tab) == ["E4 at step 4"]
+  tab.click("Undo")
+  expect figures(tab)[0] == "1 note" and bans(tab) == ["E4 at step 4"]
 }
