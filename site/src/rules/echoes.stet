@@ -58,7 +58,8 @@ pub fn is_allowed(flick: Flick, wand: Wand, phrase: Phrase) -> Bool {
 
   0 <= flick.step < phrase.steps
     and not breaks_silence(flick, wand, phrase)
-    and wand.delays.all(delay => not phrase.bans.has(landing(flick, delay, phrase.steps)))
+    and (phrase.bans.is_empty()
+      or wand.delays.all(delay => not phrase.bans.has(landing(flick, delay, phrase.steps))))
 }
 
 // The allowed flicks that would sound this note.

@@ -198,7 +198,7 @@ pub proof fn chosen_plan_suits(phrase: Phrase, wand: Wand, aim: Aim, limit: Flic
 
 fn Puzzle.new(pinned: Plan, aim: Aim) -> Puzzle {
   (phrase, wand) = (pinned.phrase, pinned.wand)
-  wanted = phrase.notes_in_order().filter(note => pinned.missing.has(note))
+  wanted = pinned.missing.keys().sorted_by(note => (note.step, note.pitch))
   flicks = Set.of(wanted.flat_map(note => flicks_reaching(note, wand, phrase)))
   var positions = Map<Note, Int>(), candidates = List<Candidate>()
   for flick in flicks {
@@ -212,13 +212,15 @@ fn Puzzle.new(pinned: Plan, aim: Aim) -> Puzzle {
     candidates.push(Candidate { flick, notes: notes.keys() })
   }
 
-  costs = positions.map((note, _) => if pinned.missing.has(note) {
+  var costs = positions.map((note, _) => if phrase.notes.has(note) {
     -aim.missing_cost
-  } else if phrase.notes.has(note) or pinned.strays.has(note) {
-    0
   } else {
     aim.stray_cost
   })
+
+  for echo in pinned.echoes {
+    if positions.get(echo.note) is some(position) { costs[position] = 0 }
+  }
 
   Puzzle { candidates, costs, room: max_flicks - pinned.flicks.size }
 }

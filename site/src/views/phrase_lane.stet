@@ -20,6 +20,10 @@ const ruler_row = pitch_count
 var cursor = Note { step: 0, pitch: 0 }
 live tab_stop = Note { ..@cursor, step: min(@cursor.step, studio.phrase.steps - 1) }
 
+// These seldom change, so drawing a note doesn't make every cell look itself up in them again.
+live bans = studio.phrase.bans
+live pins = studio.phrase.pins
+
 // The latest stroke, which only drawing has. The studio knows whether it's still going on.
 var stroke: Stroke? = none
 
@@ -133,8 +137,8 @@ table describe(is_banned: Bool, is_pinned: Bool, is_resting: Bool) -> Str? {
 view Cell(cell: Note) {
   live echoes = studio.plan.echoes_on(cell)
   live flick = @echoes.first()?.flick
-  live is_banned = studio.phrase.bans.has(cell)
-  live is_pinned = studio.phrase.pins.has(Flick.at(cell))
+  live is_banned = @bans.has(cell)
+  live is_pinned = @pins.has(Flick.at(cell))
   live is_resting = studio.resting.any(it => it.pin.cell() == cell)
   live is_heard = if player.listening == :as_drawn {
     studio.phrase.notes.has(cell)
