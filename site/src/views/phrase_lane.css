@@ -1,4 +1,5 @@
 .grid {
+  isolation: isolate;
   touch-action: none;
   user-select: none;
 }
@@ -114,7 +115,7 @@ button:focus-visible {
 /* A pin moves to the corner where it would hide a ban or a stray. */
 .cell:is(.stray, .banned) :global(:is(.pin-sign, .rest-sign)) {
   z-index: 1;
-  inset: -4px calc(50% - 13px) auto auto;
+  inset: -2px max(-3px, 50% - 13px) auto auto;
   width: 13px;
   height: 13px;
 }
