@@ -1,4 +1,4 @@
-import test_tabs { open_tab, role }
+import test_tabs { css, open_tab, role }
 import ./reading { figures, is_pressed, wand_settings }
 
 with test_tabs
@@ -41,6 +41,13 @@ test "the help lists the keys, and Escape closes it" {
   expect commands.all(command => tab.has_text(role(:dialog), command.label))
   tab.press("escape")
   expect tab.count(role(:dialog)) == 0
+}
+
+test "the help opens at its top, even on a phone" {
+  tab = open_tab("/")
+  tab.resize(390, 700)
+  tab.click("How it works")
+  expect tab.bounding_box(css("dialog h2")).y > 0.0
 }
 
 test "Space picks the item that the arrows reached in the Spellbook" {
