@@ -101,6 +101,11 @@ class Synthesizer(unittest.TestCase):
     def test_as_drawn_there_is_no_stray(self):
         self.expect_turns(two_flicks(200), 200, "As drawn", "_ _ C4 ~ E4 _ _ D4")
 
+    def test_an_awake_pin_is_heard_and_a_banned_note_is_not(self):
+        # The pin at step 1 sounds D4 and G4. The one at step 5 would sound the banned A4.
+        piece = "1:0,3:2/_p1,.,.,.,.p2,.,.,.x4/pentatonic/200/every_note/any"
+        self.expect_turns(piece, 200, "With echoes", "_ D4 ~ G4 ~ ~ ~ ~")
+
     def test_every_repeat_of_a_full_wand_can_be_heard(self):
         piece = "1:0,2:1,3:2,4:3,5:4/_,0,1,2,3,4,.,./pentatonic/200/every_note/any"
         self.expect_turns(piece, 200, "With echoes", "_ C4 D4 E4 G4 A4 ~ ~")
