@@ -17,6 +17,7 @@ It's written in Stet, whose pages are experimental. It has only been tried in Ch
 - **Set the wand** by dragging its release and its one to four repeats. "Fit to my phrase" looks for a better wand.
 - **Read the lanes** of flicks, echoes and misses. Echoes that share a note are stacked in a capsule. Point at or tap an echo to trace it, or a miss to see why it happens. Or Tab to a lane, and go from mark to mark with ← and →.
 - **Steer the search.** Aim for every note, the fewest misses or no strays, and pick a bar to use fewer flicks.
+- **Overrule it.** Pick "Pin a flick" or "Ban a note" above the grid (F or B, and D to draw again), and press a cell. Or press a flick's star to pin it, or a stray in the Misses lane to ban it, which also reaches those beyond the grid. A second press unpins or lifts. On a mark, a finger's tap tells its story, and offers the rest as a button.
 - **The Spellbook** has six pieces, can conjure new ones, and lists each piece that you've edited. "Clear the phrase" begins a new one. The × beside a piece removes it, and a notice offers for ten seconds to put it back, which the keyboard reaches by F8. The link button shares the piece that's on the grid.
 
 ## Bans and pins
@@ -33,22 +34,24 @@ It's written in Stet, whose pages are experimental. It has only been tried in Ch
 These are proved for every phrase and wand, whatever flicks the search proposes. Like any of Stet's claims, they say nothing of a call that panics.
 
 1. **Every note that the wand sounds traces to one flick and one delay.** It's that delay's whole steps after the flick, wrapped around the loop, and shifted by that delay's pitch. Each flick has exactly one echo for each delay.
-2. **Missing and stray notes are exact.** The missing notes are just those that are drawn and not sounded, and the strays are just those that are sounded and not drawn. The counts are the sizes of those two sets, and "covered" is the number of drawn notes that are sounded.
-3. **No proposed flick sends an echo into a silent step.** No other flick in the loop is ruled out. In each way of listening, a silent step is given no tones to play, and the number of steps that a tone may ring for never reaches one.
+2. **Missing and stray notes are exact.** The missing notes are just those that are drawn and not sounded, and the strays are just those that are sounded and not drawn. The counts are the sizes of those two sets, and "covered" is the number of drawn notes that are sounded. A pin's echoes count like any others.
+3. **No flick, pinned or proposed, sends an echo into a silent step or onto a banned note.** Those rule out no other flick in the loop. In each way of listening, no banned note is among the tones to play, a silent step is given none, and the number of steps that a tone may ring for never reaches one.
 4. **Each way of listening is given exactly its own notes, once each.** "With echoes" gets every echo, "Without echoes" gets every release and no repeat, and "As drawn" gets the phrase's notes.
 5. **Each bar has more flicks than those before it, and beats them.** For "Every note" that means fewer missing notes, or as many and fewer strays. For "Fewest misses" it means fewer of the two together. With "No strays", no bar has a stray, and each has fewer missing notes.
-6. **The chosen plan keeps to the flick limit,** and no bar within that limit beats it.
+6. **The chosen plan keeps to the flick limit,** unless it's just the awake pins, and no bar within that limit beats it.
 7. **Marking a step silent makes it silent,** unmarking it frees it, and neither changes another step. Drawing and erasing, by a click or a drag, leave the silent steps alone. A drag that draws erases nothing, and one that erases draws nothing. A new length keeps the notes and silences that still fit, and repeats them to fill a longer loop.
-8. **A fitted wand is never worse.** By your aim, and within your flick limit, its plan beats your own wand's, or ties with it and has fewer flicks.
+8. **A fitted wand is never worse.** By your aim, the plan that's chosen for it with your pins, bans and flick limit beats your own wand's, or ties with it and has fewer flicks. Every pin that was awake stays so.
 9. **Saving an edit takes no piece off your list but the one that was edited.** Removing a piece takes off just that one, and putting it back adds just that one, unless it's there already. Telling an edit from Clear, or from the opening of another piece, is only tested.
-10. **A missing note suggests one more flick just when the search has room for one,** and some allowed flick reaches the note. It blames the silent steps just when none does. The number of strays that it quotes is only tested.
+10. **A missing note suggests one more flick just when the search has room for one,** and some allowed flick reaches the note. It blames the silent steps just when they rule out every such flick, and your bans just when those rule out all that are left. The number of strays that it quotes is only tested.
+11. **Every plan has each awake pin and no resting one,** and no more than 16 flicks. The first has nothing else. Each pin that isn't awake is listed as resting, with a note that it would really sound, and that really is in a silent step, banned or, under "No strays", undrawn. Putting that into words is only tested.
+12. **Pins and bans change only as "Bans and pins" says,** when you draw, erase, silence a step, pin, ban or choose a new length. No note is both drawn and banned, and a pin at a cell of the grid is refused just when there are 16.
 
-The claims are in site/src/rules: 1 to 4 in `echoes.stet`, `plan.stet` and `tones.stet`, 5 and 6 in `search.stet`, 7 in `phrase.stet` and `stroke.stet`, 8 in `fitting.stet`, 9 in `shelf.stet`, and 10 in `words.stet`. The proofs stop at those functions' answers, and don't cover the handlers, the views or the sound. The compiler also checks that only the function which sounds a step of the loop can ring a chime.
+The claims are in site/src/rules: 1 to 4 in `echoes.stet`, `plan.stet` and `tones.stet`, 5 and 6 in `search.stet`, 7 and 12 in `phrase.stet` and `stroke.stet`, 8 in `fitting.stet`, 9 in `shelf.stet`, 10 in `words.stet`, and 11 in `pins.stet` and `search.stet`. The proofs stop at those functions' answers, and don't cover the handlers, the views or the sound. The compiler also checks that only the function which sounds a step of the loop can ring a chime.
 
 These are only tested:
 
-- **That the flicks are good ones.** Rule 5 holds because a proposal that isn't an improvement is dropped, so a search that found nothing would keep it too. The search is a beam search of up to 16 flicks, and can miss the best answer. It's compared with trying every set of up to three flicks on small loops, and it has to cover phrases that were made from known flicks. On generated phrases, "Every note" has to cover all that can be reached, unless it runs out of flicks, and each flick has to sound a drawn note that no other does. Fitting the wand can miss the best answer too, and rule 8 would hold if it never found one.
-- **That the page's plan is for your phrase and wand,** and keeps to your flick limit and to "No strays". `studio.stet` has these as claims that are tried after every event of every page test.
+- **That the flicks are good ones.** Rule 5 holds because a proposal that isn't an improvement is dropped, so a search that found nothing would keep it too. The search is a beam search of up to 16 flicks, and can miss the best answer. It's compared with adding every set of up to three flicks to the pins on small loops, and it has to cover phrases that were made from known flicks. On generated phrases, "Every note" has to cover all that can be reached, unless it runs out of flicks, and each flick that it proposes has to sound a drawn note that no other does. Fitting the wand can miss the best answer too, and rule 8 would hold if it never found one.
+- **That the page's plan is for your phrase and wand,** keeps to "No strays" and to your flick limit as rule 6 does, and has just the pins that aren't listed as resting. `studio.stet` has these as claims that are tried after every event of every page test.
 - **That the page draws and prints what the plan says,** and sends its tones to the synthesizer at the right times, lengths and frequencies. The echoes are measured in windows 1280 and 390 pixels wide, where each has to keep to its step's column and touch no other.
 - **The sound itself.** `test/sound.py` plays a few pieces on the built page in Chromium, and measures the samples. Notes have to be audible, on their steps and at their pitches. Silent steps have to stay 80 dB below full scale, even after an edit during play. Stop has to silence the loop, and thick chords mustn't clip. The samples are rendered offline, and of the browser's live output it only checks that there's sound.
 - **Gestures, keys, undo, saving and links.** That includes which cells a drag reaches, that each kind of drag is kept whole or leaves nothing behind, that the keyboard brings up every tooltip, and that nothing done to other pieces, in two tabs, loses your own. The list of pieces is also compared with a plain model of its rules, over random runs.
@@ -59,12 +62,16 @@ These are only tested:
 - A note is a step and a pitch, so an echo at the wrong pitch is a stray and leaves the note missing. Two echoes on one note both sound, and count as one note.
 - Shifts count notes of the scale. An echo that's shifted off the grid still sounds, as a stray.
 - "As drawn" isn't the wand's sound, so rule 1 doesn't cover it. The counts are always for the loop with its echoes.
-- The search stops at 16 flicks, since the page is about finding few. So "Every note" can leave notes missing from a long, busy tune, and each of those then says so, unless silent steps put it out of reach.
+- The search stops at 16 flicks, since the page is about finding few. So "Every note" can leave notes missing from a long, busy tune, and each of those then says so, unless silent steps or bans put it out of reach.
+- A press that pins or bans takes one cell, even if it's dragged. The choice above the grid stays until you change it, or clear or open a piece, which goes back to Draw.
+- A ban may be on a silent step, where nothing can be drawn to lift it. Resting pins count toward the 16 pins, but not toward the 16 flicks or your limit. A pin with several reasons to rest names a silent step first, then a ban, and then a stray.
+- A fitted wand may wake a resting pin, even if the pins then outnumber your limit.
+- A link may have a pin up to 5 notes beyond the grid, and a ban up to 10, which is as far as a flick and a stray can be. A piece with neither has the same link as it always had.
 - Marking a step silent erases its notes. A longer loop repeats the phrase. A shorter one cuts its end, says how many notes went, and can be undone.
 - A beat is two steps. Sound is queued a fifth of a second ahead, and an edit doesn't reach sound that's already queued. A note that's still ringing is damped at the next silent step that's queued.
 - A drag on the grid, the wand or Tempo belongs to the pointer that began it. Until that lets go, Redo, other fingers and other edits do nothing. Undo takes back just the drag, and clearing or opening a piece drops it.
 - The page opens on the piece that was last changed, picked, undone or redone, in any tab. Just opening a link doesn't count.
-- The Spellbook keeps the latest version of each piece that you edit, unless it has neither notes nor pins, or is just one of the six. So removing the last of those takes it off the list, but Clear begins a new piece and leaves the list alone. Identical pieces count as one, so a new piece that comes to match a listed one is that piece from then on. If two tabs edit one piece, both versions are kept. Undo doesn't outlast a reload.
+- The Spellbook keeps the latest version of each piece that you edit, unless it has neither notes nor pins (bans alone don't count), or is just one of the six. So removing the last of those takes it off the list, but Clear begins a new piece and leaves the list alone. Identical pieces count as one, so a new piece that comes to match a listed one is that piece from then on. If two tabs edit one piece, both versions are kept. Undo doesn't outlast a reload.
 - Removing a piece leaves the grid, the sound and Undo alone. If it's the piece on the grid, it stays off the list until it's edited again, and undoing or redoing an edit counts as editing it. A piece that's put back returns to its old place.
 
 ## The code
