@@ -126,6 +126,13 @@ pub fn find_plans(phrase: Phrase, wand: Wand, aim: Aim, effort: Int = usual_effo
       }
 
       prove has_awake_pins(plan, aim)
+
+      // The prover finds these two by itself, but only after a long search.
+      prove beats(plan, best, aim)
+      prove every other in plans {
+        plan.flicks.size > other.flicks.size and beats(plan, other, aim)
+      }
+
       plans.push(plan)
     }
   }
