@@ -24,10 +24,19 @@ It's written in Stet, whose pages are experimental. It has only been tried in Ch
 
 - **A ban** is on a note: any cell of the grid, or a stray beyond it. No flick in any plan or bar sounds it. Banning a drawn note erases it, drawing on a banned cell lifts its ban, and erasing leaves bans alone.
 - **A pin** is a flick of your own: any cell of the grid, or a flick of the plan beyond it. It may sit on a silent step or a banned cell, and keeps its place whatever happens to the wand or the notes. A 17th is refused.
-- **A pin rests** while it would sound in a silent step, sound a banned note or, under "No strays", sound a stray. It stays visible and says why, isn't heard or counted, and wakes when the cause goes.
+- **A pin rests** while it would sound in a silent step, sound a banned note or, under "No strays", sound a stray. It stays visible and says why, isn't counted, isn't heard unless it was already the solo, and wakes when the cause goes.
 - **Every other pin is awake,** and is in every plan and bar. The first bar is the awake pins alone, and the search adds to them, up to 16 flicks in all. They count toward your flick limit, and if they outnumber it, the plan is just the pins.
 - **"Fit to my phrase"** judges wands with your pins and bans, and never puts an awake pin to rest.
 - **Both belong to the piece,** so they're saved, shared and undone with it. Clear removes them, and silencing a step doesn't. A shorter loop cuts them and says so. A longer one repeats them, and keeps the first 16 pins by step and then from low to high.
+
+## Solo
+
+- **Any flick in the Flicks lane can be soloed,** one at a time. That neither starts nor stops the loop, which keeps its beat.
+- **Only that flick is heard,** with the wand as it's now set. What the others had ringing or queued is cut at once. "Without echoes" leaves only its release, and "As drawn" is unchanged.
+- **The solo stays with its step and pitch** through edits, Undo and Redo, even if the flick is renumbered or leaves the plan. The page names it, and says if it isn't in the plan. Other flicks' marks don't light up.
+- **Silent steps and bans outrank it.** A flick that has left the plan may come to land on one. Just those notes are left out, and the page says which. The same goes for a soloed pin that comes to rest, whose other notes are still heard.
+- **It ends** in one press, when a shorter loop cuts its step, and when you clear or open a piece, even if that leaves the grid as it was. An Undo or a Redo that cuts its step or brings another piece ends it too, and none brings it back.
+- **It isn't part of the piece,** so it changes no plan or count, and isn't saved, shared or undone.
 
 ## The rules, and what's proved
 
