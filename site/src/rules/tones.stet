@@ -1,5 +1,5 @@
 // What's heard at each step of the loop.
-import ./echoes { landing }
+import ./echoes { Echo, Flick, echoes_of, landing }
 import ./phrase { Note, Phrase }
 import ./plan { Plan }
 
@@ -21,17 +21,28 @@ pub table Listening.hears(self, delay: Int) -> Bool {
 // `delay` is the position of the delay that sounds it, or none if the wand doesn't.
 pub data Tone { pitch: Int, delay: Int? }
 
-spec fn is_from_wand(tone: Tone, step: Int, plan: Plan) -> Bool {
-  tone.delay is some(delay) and 0 <= delay < plan.wand.delays.size and any flick in plan.flicks {
-    landing(flick, plan.wand.delays[delay], plan.phrase.steps) == Note { step, pitch: tone.pitch }
-  }
+// A flick that's heard by itself need not be in the plan, so it may land on a silent step or a ban.
+pub fn is_forbidden(note: Note, phrase: Phrase) -> Bool {
+  phrase.silent_steps.has(note.step) or phrase.bans.has(note)
 }
 
-// How many times a tone is to be struck at a step. This doesn't call `hears`, so that a slip there
-// can't change the claim too.
-spec fn strikes_due(tone: Tone, step: Int, plan: Plan, listening: Listening) -> Int {
+spec fn is_from(flick: Flick, tone: Tone, step: Int, plan: Plan) -> Bool {
+  tone.delay is some(delay)
+    and 0 <= delay < plan.wand.delays.size
+    and landing(flick, plan.wand.delays[delay], plan.phrase.steps)
+      == Note { step, pitch: tone.pitch }
+}
+
+// How many times a tone is to be struck at a step. This doesn't call `hears` or `is_forbidden`, so
+// that a slip there can't change the claim too.
+spec fn strikes_due(tone: Tone, step: Int, plan: Plan, listening: Listening, solo: Flick?) -> Int {
   note = Note { step, pitch: tone.pitch }
-  echoes = plan.echoes.count(echo => echo.note == note and tone.delay == echo.delay)
+  is_free = not plan.phrase.silent_steps.has(step) and not plan.phrase.bans.has(note)
+  echoes = match solo {
+    none => plan.echoes.count(echo => echo.note == note and tone.delay == echo.delay)
+    some(flick) => if is_free and is_from(flick, tone, step, plan) { 1 } else { 0 }
+  }
+
   match listening {
     :with_echoes => echoes
     :without_echoes => if tone.delay == 0 { echoes } else { 0 }
@@ -39,17 +50,27 @@ spec fn strikes_due(tone: Tone, step: Int, plan: Plan, listening: Listening) -> 
   }
 }
 
-pub fn tones_at(step: Int, plan: Plan, listening: Listening) -> List<Tone> {
-  claim every tone in result { listening == :as_drawn or is_from_wand(tone, step, plan) }
+// With a `solo`, the wand sounds that flick in place of the plan's.
+pub fn tones_at(step: Int, plan: Plan, listening: Listening, solo: Flick? = none) -> List<Tone> {
+  // The wand sounds only the plan's flicks, and during a solo, no flick but that one.
+  claim every tone in result {
+    listening == :as_drawn or match solo {
+      none => any flick in plan.flicks { is_from(flick, tone, step, plan) }
+      some(flick) => is_from(flick, tone, step, plan)
+    }
+  }
+
+  // No echo of the plan is lost, unless another flick is the solo.
   claim every echo in plan.echoes {
-    if listening == :with_echoes and echo.note.step == step {
+    is_wanted = solo is none or solo == plan.flicks[echo.flick]
+    if listening == :with_echoes and echo.note.step == step and is_wanted {
       result.has(Tone { pitch: echo.note.pitch, delay: echo.delay })
     }
   }
 
   // Each way of listening strikes all of its notes, once each, and nothing else.
   claim every tone: Tone {
-    result.count(struck => struck == tone) == strikes_due(tone, step, plan, listening)
+    result.count(struck => struck == tone) == strikes_due(tone, step, plan, listening, solo)
   }
 
   // However the player listens, nothing is struck in a silence, and no banned note is struck.
@@ -61,8 +82,17 @@ pub fn tones_at(step: Int, plan: Plan, listening: Listening) -> List<Tone> {
     return notes.map(note => Tone { pitch: note.pitch, delay: none })
   }
 
-  echoes = plan.echoes.filter(echo => echo.note.step == step and listening.hears(echo.delay))
-  echoes.map(echo => Tone { pitch: echo.note.pitch, delay: echo.delay })
+  if solo is some(flick) {
+    own = echoes_of([flick], plan.wand.delays, plan.phrase.steps)
+    return tones_of(own.filter(echo => not is_forbidden(echo.note, plan.phrase)), step, listening)
+  }
+
+  tones_of(plan.echoes, step, listening)
+}
+
+fn tones_of(echoes: [Echo], step: Int, listening: Listening) -> List<Tone> {
+  heard = echoes.filter(echo => echo.note.step == step and listening.hears(echo.delay))
+  heard.map(echo => Tone { pitch: echo.note.pitch, delay: echo.delay })
 }
 
 const longest_ring = 8
