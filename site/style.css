@@ -75,6 +75,10 @@ h2 {
 /* A mark's tooltip lies over the marks below it, so it lets the pointer through to them. */
 .tip:has(~ main :is(#flicks, #echoes, #misses):hover) { pointer-events: none }
 
+/* Notices and the focus keep clear of the solo's bar. */
+:root:has(.solo-bar section) { scroll-padding-bottom: 6rem }
+:root:has(.solo-bar section) .toasts { --toasts-inset: auto 1rem 6rem auto }
+
 .panel {
   display: grid;
   grid-template-columns: minmax(0, 1fr);

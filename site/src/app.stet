@@ -6,6 +6,7 @@ import ./speaker { Speaker, WebAudio }
 import ./studio
 import ./views/score { Score }
 import ./views/search_panel { SearchPanel }
+import ./views/solo_bar { SoloBar }
 import ./views/toolbar { Toolbar }
 import ./views/transport { Transport }
 import ./views/wand_panel { WandPanel }
@@ -51,6 +52,7 @@ view Page() {
         <section id="search" class="panel" aria-label="The search"><SearchPanel/></section>
       </aside>
     </main>
+    <SoloBar/>
     <toasts.ToastList/>
   </div>
 }

@@ -2,14 +2,16 @@
 import widgets/shortcuts { Command }
 import ./brushes { Brush }
 import ./player
+import ./solo
 import ./studio
 
-pub type Shortcut = play | toggle_echoes | pick(Brush) | undo | redo
+pub type Shortcut = play | toggle_echoes | end_solo | pick(Brush) | undo | redo
 
 pub const commands: List<Command<Shortcut>> = [
   Command { id: :play, label: "Play or stop", keys: "space" },
   Command { id: :play, label: "Play or stop, while tabbing", keys: "p" },
   Command { id: :toggle_echoes, label: "Echoes on or off", keys: "e" },
+  Command { id: :end_solo, label: "End the solo", keys: "s" },
   Command { id: :pick(:draw), label: "Draw", keys: "d" },
   Command { id: :pick(:pin), label: "Pin a flick", keys: "f" },
   Command { id: :pick(:ban), label: "Ban a note", keys: "b" },
@@ -39,6 +41,7 @@ pub fn press(event: KeyEvent) {
     :play | :toggle_echoes if event.repeat => {}
     :play => player.play_or_stop()
     :toggle_echoes => player.toggle_echoes()
+    :end_solo => solo.end()
     :pick(brush) => brushes.pick(brush)
     :undo => studio.undo()
     :redo => studio.redo()

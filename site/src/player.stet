@@ -2,6 +2,7 @@
 import widgets/toasts
 import ./rules/echoes { Echo }
 import ./rules/tones { Listening, Tone, ring_steps, tones_at }
+import ./solo
 import ./speaker { Chime, Speaker }
 import ./studio
 
@@ -65,7 +66,7 @@ fn sound(cue: Cue) {
   // A chime is set to end at the next silence, but an edit since then may have brought one closer.
   if studio.phrase.silent_steps.has(cue.step) { Speaker.damp(cue.time) }
 
-  tones = tones_at(cue.step, studio.plan, @listening)
+  tones = tones_at(cue.step, studio.plan, @listening, solo: solo.flick)
   end = cue.time + F64(ring_steps(cue.step, studio.phrase)) * studio.piece.step_seconds()
 
   // The tones of a thick chord share their loudness.

@@ -1,24 +1,8 @@
 import test_tabs { css, open_tab, wait }
+import ./listening { FakeSpeaker, chimes, listen_for }
 import ./reading { press_with, steps_of, three }
 
-type FakeSpeaker {}
-
-FakeSpeaker is Speaker {
-  fn wake(self) -> Bool { true }
-  fn now(self) -> F64 { F64(Clock.now().ms() % 3_600_000) / 1000.0 }
-  fn ring(self, _chime: Chime) {}
-  fn damp(self, _time: F64) {}
-  fn hush(self) {}
-}
-
 with test_tabs, Speaker = FakeSpeaker {}
-
-fn chimes() -> List<Chime> { Speaker.ring.calls.map(call => call.args.chime) }
-
-// The fake's clock only catches up with the page's when a wait ends, so this waits in short spells.
-fn listen_for(time: Duration) {
-  for _ in 0..time.ms() / 50 { wait(50ms) }
-}
 
 // Plays one turn of the first lesson, at a quarter of a second for each step. It returns each
 // chime's step and its rounded frequency.

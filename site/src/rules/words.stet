@@ -1,11 +1,12 @@
 // The sentences that explain a plan. People count steps and flicks from 1.
-import ./echoes { Echo, flicks_reaching, is_walled_off, landing }
+import ./echoes { Echo, Flick, flicks_reaching, is_walled_off, landing }
 import ./phrase { Note, Phrase }
 import ./piece { Piece }
 import ./pins { Resting }
 import ./plan { Plan }
 import ./scale { Scale }
 import ./search { max_flicks }
+import ./tones { is_forbidden }
 import ./wand { Delay }
 
 pub fn note(note: Note, scale: Scale) -> Text {
@@ -55,6 +56,24 @@ pub fn delay(delay: Delay) -> Text {
 
 pub fn flick(index: Int, plan: Plan, scale: Scale) -> Text {
   "Flick {index + 1} ({note(plan.flicks[index].cell(), scale)})"
+}
+
+pub fn solo(soloed: Flick, plan: Plan, scale: Scale) -> Text {
+  match plan.flicks.find(soloed) {
+    some(index) => "Solo: {flick(index, plan, scale)}"
+    none => "Solo: {note(soloed.cell(), scale)} isn't in the plan"
+  }
+}
+
+// The notes of a solo that aren't played, if there are any.
+pub fn left_out(soloed: Flick, plan: Plan, scale: Scale) -> Text? {
+  notes = Set.of(plan.wand.delays.map(it => landing(soloed, it, plan.phrase.steps))).keys()
+  parts = notes.filter(it => is_forbidden(it, plan.phrase)).map(it => {
+    cause = if plan.phrase.silent_steps.has(it.step) { "silent step" } else { "banned" }
+    "{note(it, scale)} ({cause})"
+  })
+
+  if parts.is_empty() { none } else { "Not played: {parts.join(", ")}" }
 }
 
 pub fn resting(resting: Resting, scale: Scale) -> Text {

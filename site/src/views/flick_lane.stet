@@ -1,5 +1,6 @@
 // A row for each flick, with a fuse that runs from the flick to the steps where it sounds.
 import icons { Icon }
+import widgets/list_keys
 import ../overruling { Act }
 import ../player
 import ../rules/echoes { Flick }
@@ -7,16 +8,18 @@ import ../rules/pins { Resting }
 import ../rules/plan { Plan }
 import ../rules/scale { Scale }
 import ../rules/words
+import ../solo
 import ../spotlight
-import ./lane { EmptyLane, Lane, Mark, Marks, RowLabel, Thread, sparkle, tint_of }
+import ./lane { EmptyLane, Lane, Mark, Marks, Thread, sparkle, tint_of }
 
-const row_height = 19
+// How far down its row a fuse runs. The rows' height is in flick_lane.css.
+const y = 9
 
 pub view FlickLane(plan: Plan, resting: [Resting], scale: Scale) {
   <Lane
     id="flicks"
     title="Flicks"
-    hint="Flick at each star, and hear the dots. Press a star to pin it."
+    hint="Flick at a star, hear the dots. Press a name to solo it, or a star to pin it."
     phrase={plan.phrase}
   >
     view figure() { {plan.flicks.size.with_noun("flick", "flicks")} }
@@ -32,16 +35,53 @@ pub view FlickLane(plan: Plan, resting: [Resting], scale: Scale) {
         }
       </EmptyLane>
     } else {
+      <SoloButtons plan={plan} scale={scale}/>
       <Marks label="Each flick and its echoes" enter_hint="Enter on a star pins or unpins it.">
-        <svg width="100%" height={plan.flicks.size * row_height + 4}>
+        <div class="fuses">
           // A new plan may renumber a flick, and its star has to keep the focus.
           for index, flick in plan.flicks key (flick.step, flick.pitch) {
             <Fuse plan={plan} scale={scale} index={index} flick={flick}/>
           }
-        </svg>
+        </div>
       </Marks>
     }
   </Lane>
+}
+
+// Each row's name is the button that solos its flick. They're one stop for Tab, and the arrows go
+// from name to name.
+view SoloButtons(plan: Plan, scale: Scale) {
+  var last_focused: Flick? = none
+  live tab_stop = plan.flicks.find_where(flick => @last_focused == flick) else 0
+
+  fn move_to_name(event: KeyEvent) {
+    move = list_keys.move_for(event.key, :column) else return
+    event.prevent_default()
+    if list_keys.item_after(move, @tab_stop, plan.flicks.size, :wrap, _ => true) is some(next) {
+      Window.focus_match(".names button", next)
+    }
+  }
+
+  <div
+    class="names"
+    role="toolbar"
+    aria-orientation="vertical"
+    aria-label="Solo a flick"
+    on.keydown={move_to_name(event)}
+  >
+    for index, flick in plan.flicks key (flick.step, flick.pitch) {
+      <button
+        class="row-label tint-{tint_of(index)}"
+        aria-label="Solo {words.flick(index, plan, scale)}"
+        aria-pressed={solo.flick == flick}
+        tabindex={if index == @tab_stop { 0 } else { -1 }}
+        on.focus={@last_focused = flick}
+        on.click={solo.toggle(flick)}
+      >
+        "{index + 1}·{scale.name_of(flick.pitch)}"
+      </button>
+    }
+  </div>
 }
 
 view RestingPins(resting: [Resting], scale: Scale) {
@@ -64,19 +104,17 @@ view RestingPins(resting: [Resting], scale: Scale) {
 
 view Fuse(plan: Plan, scale: Scale, index: Int, flick: Flick) {
   live steps = plan.phrase.steps
-  live y = index * row_height + 11
   live length = plan.wand.last_delay()
   live is_pinned = plan.phrase.pins.has(flick)
 
-  <g class="tint-{tint_of(index)}" class.dimmed={spotlight.is_dimmed(index)}>
-    <RowLabel y={@y} text="{index + 1}·{scale.name_of(flick.pitch)}"/>
-    <Thread start={flick.step} length={@length} steps={@steps} from_y={@y} to_y={@y}/>
+  <svg class="fuse tint-{tint_of(index)}" class.dimmed={spotlight.is_dimmed(index)}>
+    <Thread start={flick.step} length={@length} steps={@steps} from_y={y} to_y={y}/>
     for echo in plan.echoes.filter(it => it.flick == index) key echo.delay {
       <Mark
         class="spark"
         step={echo.note.step}
         steps={@steps}
-        y={@y}
+        y={y}
         flick={index}
         story={words.echo(echo, plan, scale)}
       >
@@ -91,7 +129,7 @@ view Fuse(plan: Plan, scale: Scale, index: Int, flick: Flick) {
       class="flick"
       step={flick.step}
       steps={@steps}
-      y={@y}
+      y={y}
       flick={index}
       story={words.flick(index, plan, scale) + (if @is_pinned { ", pinned" } else { "" })}
       act={Act.toggle_pin(flick)}
@@ -106,5 +144,5 @@ view Fuse(plan: Plan, scale: Scale, index: Int, flick: Flick) {
         <Icon class="pin-sign" name={icons.pin} x="0" y="-12" width="13" height="13"/>
       }
     </Mark>
-  </g>
+  </svg>
 }

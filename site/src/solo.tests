@@ -1,0 +1,177 @@
+import test_tabs { BrowserTab, css, open_blank_tab, open_tab }
+import ./listening { FakeSpeaker, chimes, listen_for }
+import ./reading { flicks, is_pressed, own_pieces, press_with, tally, three }
+import ./rules/scale { Scale }
+import ./speaker { Chime, Speaker }
+
+with test_tabs, Speaker = FakeSpeaker {}
+
+const first = "Solo Flick 1 (C4 at step 1)"
+const second = "Solo Flick 2 (E4 at step 3)"
+const step_seconds = 30.0 / 130.0
+
+fn three_with_solo() -> BrowserTab {
+  tab = open_tab(three)
+  tab.press_in(second, "enter")
+  tab
+}
+
+// What the bar says.
+fn told(tab: BrowserTab) -> List<Text> { tab.texts(css(".solo-bar p > *")) }
+
+// Returns the time of the loop's first step.
+fn play(tab: BrowserTab) -> F64 {
+  tab.press_in("Play", "enter")
+  Speaker.now() + 0.05
+}
+
+// As in "E4@4". A chime that's off the beat fails the test.
+fn name_of(chime: Chime, start: F64, steps: Int) -> Text {
+  elapsed = (chime.start - start) / step_seconds
+  expect (elapsed - elapsed.round()).abs() < 0.001
+  step = (elapsed.round().to_int() else panic("it's a number")) % steps
+  pitch =
+    List.filled_by(31, at => at - 10).first_where(it => Scale.major.hertz_of(it) == chime.hertz)
+  "{Scale.major.name_of(pitch else panic("it's in the scale"))}@{step + 1}"
+}
+
+// Listens to the next whole turn of a loop that began at `start`.
+fn next_turn(start: F64, steps: Int = 8) -> Text {
+  length = F64(steps) * step_seconds
+  from = start + ((Speaker.now() - start) / length).ceil() * length - 0.01
+  while Speaker.now() < from + length { listen_for(50ms) }
+  heard = chimes().filter(chime => from <= chime.start < from + length)
+  heard.map(chime => name_of(chime, start, steps)).join(" ")
+}
+
+// Plays one turn, and stops.
+fn one_turn(tab: BrowserTab, steps: Int = 8) -> Text {
+  heard = next_turn(play(tab), steps: steps)
+  tab.press_in("Stop", "enter")
+  listen_for(300ms)
+  heard
+}
+
+test "a solo plays one flick in each way of listening, and changes nothing in the piece" {
+  tab = open_tab(three)
+  tab.click("Copy a link")
+  link = tab.copied()
+  tab.click(second)
+  expect tab.is_visible("Play") and is_pressed(tab, second) and not is_pressed(tab, first)
+  expect told(tab) == ["Solo: Flick 2 (E4 at step 3)"]
+
+  start = play(tab)
+  for _ in 0..2 { expect next_turn(start) == "E4@4 G4@6" }
+  tab.click("Without echoes")
+  expect next_turn(start) == "E4@4"
+  tab.click("As drawn")
+  expect next_turn(start) == "C4@2 E4@4 G4@6"
+
+  tab.click("Copy a link")
+  expect tab.copied() == link and tally(tab) == "2 flicks: 0 missing, 0 strays"
+  expect own_pieces(tab).is_empty()
+}
+
+test "the loop keeps its beat as the solo begins, moves and ends" {
+  tab = open_tab(three)
+  start = play(tab)
+  for name in [second, first] {
+    listen_for(350ms)
+    tab.click(name)
+  }
+
+  expect next_turn(start) == "C4@2 E4@4" and not is_pressed(tab, second)
+  tab.click(each("End solo", first))
+  expect next_turn(start) == "C4@2 E4@4 E4@4 G4@6" and told(tab).is_empty()
+}
+
+test "a solo stays with its flick when that's renumbered, and a pin can be soloed" {
+  tab = three_with_solo()
+  press_with(tab, "Pin a flick", ["C5 at step 1"])
+  expect told(tab) == ["Solo: Flick 3 (E4 at step 3)"] and one_turn(tab) == "E4@4 G4@6"
+  tab.click("Solo Flick 2 (C5 at step 1)")
+  expect one_turn(tab) == "C5@2 E5@4"
+}
+
+test "a solo follows the wand out of the plan, and back with Undo" {
+  tab = three_with_solo()
+  tab.click("Release later")
+  expect flicks(tab) == ["1·E4 at step 2", "2·G4 at step 4", "3·C4 at step 8"]
+  expect tally(tab) == "3 flicks: 0 missing, 3 strays"
+  expect told(tab) == ["Solo: E4 at step 3 isn't in the plan"] and one_turn(tab) == "E4@5 G4@6"
+  expect tab.count(css("#flicks [aria-pressed='true']")) == 0
+  tab.click("Undo")
+  expect is_pressed(tab, second) and one_turn(tab) == "E4@4 G4@6"
+  tab.click("Redo")
+  expect one_turn(tab) == "E4@5 G4@6"
+}
+
+test "a solo is still heard when a bar leaves its flick out" {
+  tab = three_with_solo()
+  tab.click("1 flick: 1 missing, 0 strays")
+  expect tally(tab) == "1 flick: 1 missing, 0 strays"
+  expect told(tab) == ["Solo: E4 at step 3 isn't in the plan"] and one_turn(tab) == "E4@4 G4@6"
+}
+
+test "a solo sounds no silent step and no banned note, and says what it leaves out" {
+  tab = three_with_solo()
+  if each(false, true) { press_with(tab, "Pin a flick", ["E4 at step 3"]) }
+  tab.click("Keep step 6 silent")
+  expect told(tab)
+    == ["Solo: E4 at step 3 isn't in the plan", "Not played: G4 at step 6 (silent step)"]
+  expect one_turn(tab) == "E4@4"
+  press_with(tab, "Ban a note", ["E4 at step 4"])
+  expect told(tab)[1] == "Not played: E4 at step 4 (banned), G4 at step 6 (silent step)"
+  expect one_turn(tab) == ""
+  tab.click("Keep step 6 silent")
+  expect one_turn(tab) == "G4@6"
+}
+
+test "a finger solos a flick and ends it, and a star still pins" {
+  tab = open_blank_tab()
+  tab.add_touch_screen()
+  tab.resize(390, 800)
+  tab.visit(three)
+  tab.type("Loop length", "16 steps")
+  expect tab.bounding_box(second).height >= 24.0
+  tab.tap(second)
+  expect is_pressed(tab, second) and tab.count(css(".flick .pin-sign")) == 0
+  for target in [css(".tint-0 .flick > path"), "Pin it"] { tab.tap(target) }
+  expect is_pressed(tab, second) and tab.count(css(".tint-0 .flick .pin-sign")) == 1
+  tab.tap("End solo")
+  expect told(tab).is_empty()
+}
+
+test "Tab and the arrows reach each name, Enter or Space solos it, and S ends the solo" {
+  tab = open_tab(three)
+  tab.focus("C4 at step 1")
+  for key in ["tab", "down", each("enter", "space")] { tab.press(key) }
+  expect is_pressed(tab, second) and tab.is_visible("Play")
+  tab.press("tab")
+  expect tab.is_focused("Each flick and its echoes")
+  for key in ["shift+tab", "up", "enter"] { tab.press(key) }
+  expect is_pressed(tab, first)
+  tab.press("s")
+  expect told(tab).is_empty()
+}
+
+test "Space after a click on a name plays the solo, and doesn't end it" {
+  tab = open_tab(three)
+  tab.click(second)
+  tab.press("space")
+  expect is_pressed(tab, second) and tab.is_visible("Stop")
+}
+
+test "the bar stays in view at the wand, clear of any notice, and moves nothing as it comes" {
+  tab = open_tab(three)
+  tab.resize(each(1280, 390), 700)
+  tab.hover(second)
+  before = tab.bounding_box(second)
+  tab.click(second)
+  expect tab.bounding_box(second) == before
+  for label in ["Copy a link", "Release later"] { tab.click(label) }
+  bar = tab.bounding_box(css(".solo-bar section"))
+  expect 0.0 < bar.y and bar.y + bar.height < 700.0
+  expect not bar.overlaps(tab.bounding_box(css(".toast")))
+  expect not tab.overflows_horizontally(css("html"))
+}
