@@ -1,6 +1,7 @@
 import test_tabs { BrowserTab, css, open_blank_tab, open_tab }
 import ./listening { FakeSpeaker, chimes, listen_for }
 import ./reading { flicks, is_pressed, own_pieces, press_with, tally, three }
+import ./rules/examples { examples }
 import ./rules/scale { Scale }
 import ./speaker { Chime, Speaker }
 
@@ -174,4 +175,69 @@ test "the bar stays in view at the wand, clear of any notice, and moves nothing 
   expect 0.0 < bar.y and bar.y + bar.height < 700.0
   expect not bar.overlaps(tab.bounding_box(css(".toast")))
   expect not tab.overflows_horizontally(css("html"))
+}
+
+const ode_to_joy =
+  "/#1:0,7:-1,8:-2,9:-2,16:0/2,2,3,4,4,3,2,1,0,0,1,2,2,1,1,.,2,2,3,4,4,3,2,1,0,0,1,2,1,0,0,."
+    + "/major/130/every_note/any"
+
+test "a shorter loop that cuts its step ends a solo, and Undo doesn't bring it back" {
+  set_time_limit(120s)
+  tab = open_tab(ode_to_joy)
+  whole = one_turn(tab, steps: 32)
+  tab.click("Solo Flick 9 (G4 at step 31)")
+  expect one_turn(tab, steps: 32) == "F4@6 E4@7 E4@8 G4@15 G4@32"
+  tab.type("Loop length", "16 steps")
+  expect told(tab).is_empty()
+  tab.click("Undo")
+  expect told(tab).is_empty() and one_turn(tab, steps: 32) == whole
+  expect whole.split(' ').list().size == 9 * 5
+}
+
+test "a solo outlasts an Undo that shortens the loop just if its step does" {
+  (name, lasts) =
+    each(("Solo Flick 1 (C4 at step 8)", true), ("Solo Flick 2 (G4 at step 9)", false))
+  tab = open_tab("/#1:0,3:2/.,.,.,.,.,.,.,.p0/major/130/every_note/any")
+  tab.type("Loop length", "12 steps")
+  press_with(tab, "Pin a flick", ["G4 at step 9"])
+  for label in [name, "Undo"] { tab.click(label) }
+  expect told(tab).size == 1
+  tab.click("Undo")
+  expect tab.value("Loop length") == "8" and told(tab).is_empty() != lasts
+}
+
+test "Clear ends a solo, and Undo brings back the piece without it" {
+  tab = open_tab(three)
+  tab.click(first)
+  tab.click("Clear the phrase")
+  expect told(tab).is_empty() and one_turn(tab) == ""
+  tab.click("Undo")
+  expect told(tab).is_empty() and one_turn(tab) == "C4@2 E4@4 E4@4 G4@6"
+}
+
+test "a solo outlasts every note, but not Clear on the empty grid" {
+  tab = three_with_solo()
+  press_with(tab, "Draw", ["C4 at step 2", "E4 at step 4", "G4 at step 6"])
+  expect one_turn(tab) == "E4@4 G4@6"
+  tab.click("Clear the phrase")
+  expect told(tab).is_empty()
+}
+
+test "any other way to another piece ends a solo, and so does a reload" {
+  tab = open_tab(three)
+  tab.click("Clear the phrase")
+  tab.click("Undo")
+  tab.click(first)
+  expect told(tab).size == 1
+  match each("Spellbook", "link", "reload", "Undo", "Redo") {
+    "Spellbook" => for label in ["Spellbook", examples[1].title[..]] {
+      tab.press_in(label, "enter")
+    }
+    "link" => tab.visit(three.replace("130", "100"))
+    "reload" => tab.reload()
+    "Undo" => tab.click("Undo")
+    else => tab.click("Redo")
+  }
+
+  expect told(tab).is_empty()
 }

@@ -10,6 +10,7 @@ import ./rules/scale { Scale }
 import ./rules/search { Aim, FlickLimit, best_within, find_plans }
 import ./rules/wand { Wand }
 import ./rules/words
+import ./solo
 
 // `opening` goes up whenever another piece is opened, so versions that share it are of one piece.
 type Version { piece: Piece, opening: Int }
@@ -51,6 +52,13 @@ tested claim if @piece.flick_limit is some(limit) {
 
 tested claim if @piece.aim == :no_strays { @plan.strays.is_empty() }
 tested claim @phrase.pins.all(pin => @plan.flicks.has(pin) != @resting.any(it => it.pin == pin))
+tested claim if solo.flick is some(flick) { flick.step < @phrase.steps }
+
+// A solo doesn't outlast its piece or its step.
+fn end_lost_solo(before: Version) {
+  is_cut = solo.flick is some(flick) and flick.step >= @kept.piece.phrase.steps
+  if is_cut or before.opening != @kept.opening { solo.end() }
+}
 
 // Makes a step that can be undone, and drops any gesture. Returns false if nothing changed.
 fn step_to(take next: Version) -> Bool {
@@ -60,35 +68,40 @@ fn step_to(take next: Version) -> Bool {
   true
 }
 
-fn save(before: Version) {
+// What follows each change, and each Undo or Redo.
+fn settle(before: Version) {
+  end_lost_solo(before)
   keeping.save(@kept.piece, if before.opening == @kept.opening { copy before.piece } else { none })
 }
 
 fn change(take next: Piece) {
   if @is_in_gesture { return }
   before = @kept
-  if step_to(Version { ..before, piece: next }) { save(before) }
+  if step_to(Version { ..before, piece: next }) { settle(before) }
 }
 
+// This ends a solo even if it changes nothing, as when an empty grid is cleared.
 pub fn open(take other: Piece) {
+  solo.end()
   before = @kept
-  if step_to(Version { piece: other, opening: before.opening + 1 }) { save(before) }
+  if step_to(Version { piece: other, opening: before.opening + 1 }) { settle(before) }
 }
 
 // Shows someone else's piece. Until it's changed, the next visit still opens on the player's.
 pub fn visit(take shared: Piece) {
+  solo.end()
   _ = step_to(Version { piece: shared, opening: @kept.opening + 1 })
 }
 
 // In the middle of a gesture, this takes back only the gesture.
 pub fn undo() {
   before = @kept
-  if @gesture.take() is none and @history.undo(edit @kept) { save(before) }
+  if @gesture.take() is none and @history.undo(edit @kept) { settle(before) }
 }
 
 pub fn redo() {
   before = @kept
-  if not @is_in_gesture and @history.redo(edit @kept) { save(before) }
+  if not @is_in_gesture and @history.redo(edit @kept) { settle(before) }
 }
 
 // Returns false if the press isn't the main button's, or another pointer is in a gesture.
