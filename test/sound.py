@@ -140,6 +140,28 @@ class Synthesizer(unittest.TestCase):
                 self.assertLess(peak(sound, 0.5, 1), SILENT)
                 self.assertGreater(peak(sound, 1, 2), AUDIBLE)
 
+    def test_a_solo_cuts_off_the_other_flick_at_once_and_keeps_the_beat(self):
+        # At 0.55 seconds, the first flick's C4 is ringing, and its E4 is queued with the second's D4.
+        piece = "1:0,3:2/.,.,0,.,12,.,3,./pentatonic/200/every_note/any"
+        sound = record(piece, 2.5, presses=[(0.55, "Solo Flick 2 (D4 at step 4)")])
+        start = first_sound(sound) - 2 * 0.15
+        self.assertGreater(level(sound, HERTZ["C4"], 0.45), AUDIBLE)
+        for name in ("C4", "E4"):
+            self.assertLess(level(sound, HERTZ[name], start + 4 * 0.15), AUDIBLE / 5, name)
+        heard = [
+            "+".join(it for it in HERTZ if is_struck(sound, HERTZ[it], start + step * 0.15)) or "~"
+            for step in range(4, 15)
+        ]
+        self.assertEqual(" ".join(heard), "D4 ~ G4 ~ ~ ~ ~ ~ D4 ~ G4")
+
+    def test_a_solo_leaves_silence_where_only_other_flicks_would_sound(self):
+        # At 0.3 seconds, the first flick has C4 ringing and E4 queued. The second waits for step 7.
+        piece = "1:0,2:2/.,0,2,.,.,.,1,./pentatonic/200/every_note/any"
+        sound = record(piece, 1.5, presses=[(0.3, "Solo Flick 2 (D4 at step 6)")])
+        self.assertGreater(peak(sound, 0.2, 0.3), AUDIBLE)
+        self.assertLess(peak(sound, 0.45, 0.9), SILENT)
+        self.assertGreater(peak(sound, 0.9, 1.1), AUDIBLE)
+
     def test_thick_chords_do_not_clip(self):
         # The second is A4 and A5 on every step, whose waves pile up in phase at this tempo.
         for wand, chord in (("1:0,9:1,9:2,9:3,9:4", "0123456789a"), ("1:0,9:0", "49")):

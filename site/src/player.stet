@@ -1,6 +1,6 @@
 // Plays the loop, and says which step is sounding.
 import widgets/toasts
-import ./rules/echoes { Echo }
+import ./rules/echoes { Echo, Flick }
 import ./rules/tones { Listening, Tone, ring_steps, tones_at }
 import ./solo
 import ./speaker { Chime, Speaker }
@@ -20,10 +20,27 @@ pub var is_playing = false
 pub var listening = Listening.with_echoes
 pub var step: Int? = none
 
+// The steps that have gone to the speaker, and aren't due yet.
+var waiting = List<Cue>()
+
+// Until this time, a flick may still be ringing.
+var wand_rings_until = 0.0
+
 pub fn listen(choice: Listening) { @listening = choice }
 
 pub fn toggle_echoes() {
   @listening = if @listening == :with_echoes { :without_echoes } else { :with_echoes }
+}
+
+// A solo silences the other flicks at once, including their chimes that are ringing or queued. The
+// queued steps are then sent again, so that the beat goes on.
+pub fn toggle_solo(flick: Flick) {
+  solo.toggle(flick)
+  now = Speaker.now()
+  if solo.flick is none or not @is_playing or now >= @wand_rings_until { return }
+  Speaker.hush()
+  _ = Speaker.wake()
+  for cue in @waiting.filter(it => it.time > now) { sound(cue) }
 }
 
 pub fn is_ringing(echo: Echo) -> Bool { @step == echo.note.step and @listening.hears(echo.delay) }
@@ -43,7 +60,7 @@ task keep_time {
   run while @is_playing
 
   var next = Cue { step: 0, time: Speaker.now() + lead_in_seconds }
-  var waiting = List<Cue>()
+  @waiting.clear()
   loop {
     now = Speaker.now()
 
@@ -52,12 +69,12 @@ task keep_time {
     while next.time < now + lookahead_seconds {
       cue = Cue { ..next, step: next.step % studio.phrase.steps }
       sound(cue)
-      waiting.push(cue)
+      @waiting.push(cue)
       next = Cue { step: cue.step + 1, time: cue.time + studio.piece.step_seconds() }
     }
 
-    if waiting.last_where(cue => cue.time <= now) is some(cue) { @step = cue.step }
-    waiting.retain(cue => cue.time > now)
+    if @waiting.last_where(cue => cue.time <= now) is some(cue) { @step = cue.step }
+    @waiting.retain(cue => cue.time > now)
     await sleep(15ms)
   }
 }
@@ -68,6 +85,7 @@ fn sound(cue: Cue) {
 
   tones = tones_at(cue.step, studio.plan, @listening, solo: solo.flick)
   end = cue.time + F64(ring_steps(cue.step, studio.phrase)) * studio.piece.step_seconds()
+  if @listening != :as_drawn { @wand_rings_until = max(@wand_rings_until, end) }
 
   // The tones of a thick chord share their loudness.
   share = (2.0 / F64(max(2, tones.size))).sqrt()

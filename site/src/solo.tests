@@ -241,3 +241,26 @@ test "any other way to another piece ends a solo, and so does a reload" {
 
   expect told(tab).is_empty()
 }
+
+test "a solo hushes what's queued, and sends its own part of that again" {
+  tab = open_tab(three)
+  start = play(tab)
+
+  // Step 4 has been queued, with an E4 from each flick, and isn't due yet.
+  listen_for(650ms)
+  expect chimes().map(chime => name_of(chime, start, 8)) == ["C4@2", "E4@4", "E4@4"]
+  tab.click(second)
+  expect Speaker.hush.calls.size == 1 and Speaker.wake.calls.size == 2
+  expect chimes()[3..].map(chime => name_of(chime, start, 8)) == ["E4@4"]
+}
+
+test "a solo doesn't interrupt As drawn, unless a flick is still ringing" {
+  tab = open_tab(three)
+  _ = play(tab)
+  listen_for(350ms)
+  tab.click("As drawn")
+  (pause, hushes) = each((100ms, 1), (3s, 0))
+  listen_for(pause)
+  tab.click(second)
+  expect Speaker.hush.calls.size == hushes
+}

@@ -76,7 +76,7 @@ view SoloButtons(plan: Plan, scale: Scale) {
         aria-pressed={solo.flick == flick}
         tabindex={if index == @tab_stop { 0 } else { -1 }}
         on.focus={@last_focused = flick}
-        on.click={solo.toggle(flick)}
+        on.click={player.toggle_solo(flick)}
       >
         "{index + 1}·{scale.name_of(flick.pitch)}"
       </button>
