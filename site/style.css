@@ -76,8 +76,8 @@ h2 {
 .tip:has(~ main :is(#flicks, #echoes, #misses):hover) { pointer-events: none }
 
 /* Notices and the focus keep clear of the solo's bar. */
-:root:has(.solo-bar section) { scroll-padding-bottom: 6rem }
-:root:has(.solo-bar section) .toasts { --toasts-inset: auto 1rem 6rem auto }
+.soloing .toasts { --toasts-inset: auto 1rem 6rem auto }
+:root:has(.soloing) { scroll-padding-bottom: 6rem }
 
 .panel {
   display: grid;

@@ -2,6 +2,7 @@ import widgets/toasts
 import widgets/tooltips
 import ./keys
 import ./player
+import ./solo
 import ./speaker { Speaker, WebAudio }
 import ./studio
 import ./views/score { Score }
@@ -23,6 +24,7 @@ view Page() {
 
   <div
     class="page dark"
+    class.soloing={solo.flick is not none}
     style.min-height={if studio.is_in_gesture { "{@height_at_press}px" } else { "auto" }}
     on.keydown={keys.press(event)}
     on.pointerdown={
