@@ -43,7 +43,21 @@ pub fn toggle_solo(flick: Flick) {
   for cue in @waiting.filter(it => it.time > now) { sound(cue) }
 }
 
-pub fn is_ringing(echo: Echo) -> Bool { @step == echo.note.step and @listening.hears(echo.delay) }
+// The tones of the step that's sounding.
+pub live tones: List<Tone> = if @step is some(now) {
+  tones_at(now, studio.plan, @listening, solo: solo.flick)
+} else {
+  []
+}
+
+// The flick is the one that the echo came from.
+pub fn is_ringing(echo: Echo, flick: Flick) -> Bool {
+  @step == echo.note.step and @listening.hears(echo.delay) and not solo.mutes(flick)
+}
+
+pub fn is_flicking(flick: Flick) -> Bool {
+  @step == flick.step and @listening != :as_drawn and not solo.mutes(flick)
+}
 
 pub fn play_or_stop() {
   if @is_playing {
@@ -83,13 +97,13 @@ fn sound(cue: Cue) {
   // A chime is set to end at the next silence, but an edit since then may have brought one closer.
   if studio.phrase.silent_steps.has(cue.step) { Speaker.damp(cue.time) }
 
-  tones = tones_at(cue.step, studio.plan, @listening, solo: solo.flick)
+  due = tones_at(cue.step, studio.plan, @listening, solo: solo.flick)
   end = cue.time + F64(ring_steps(cue.step, studio.phrase)) * studio.piece.step_seconds()
   if @listening != :as_drawn { @wand_rings_until = max(@wand_rings_until, end) }
 
   // The tones of a thick chord share their loudness.
-  share = (2.0 / F64(max(2, tones.size))).sqrt()
-  for tone in tones { Speaker.ring(chime_of(tone, cue.time, end, share)) }
+  share = (2.0 / F64(max(2, due.size))).sqrt()
+  for tone in due { Speaker.ring(chime_of(tone, cue.time, end, share)) }
 }
 
 fn chime_of(tone: Tone, start: F64, end: F64, share: F64) -> Chime {

@@ -9,3 +9,5 @@ pub fn toggle(pressed: Flick) {
 }
 
 pub fn end() { @flick = none }
+
+pub fn mutes(other: Flick) -> Bool { @flick is some(soloed) and soloed != other }

@@ -1,6 +1,6 @@
 import test_tabs { BrowserTab, css, open_blank_tab, open_tab }
 import ./listening { FakeSpeaker, chimes, listen_for }
-import ./reading { flicks, is_pressed, own_pieces, press_with, tally, three }
+import ./reading { flicks, is_pressed, own_pieces, press_with, steps_of, tally, three }
 import ./rules/examples { examples }
 import ./rules/scale { Scale }
 import ./speaker { Chime, Speaker }
@@ -263,4 +263,50 @@ test "a solo doesn't interrupt As drawn, unless a flick is still ringing" {
   listen_for(pause)
   tab.click(second)
   expect Speaker.hush.calls.size == hushes
+}
+
+const lights = [
+  ("star", ".flick .ringing"),
+  ("dot", ".spark .ringing"),
+  ("echo", ".echo .ringing"),
+  ("cell", ".cell.ringing"),
+  ("wand", ".flicking"),
+  ("release", ".release .ringing"),
+  ("repeat", ".delay:not(.release) .ringing"),
+]
+
+// Plays one turn, and names each thing that's lit in the middle of each step.
+fn lit_in_turn(tab: BrowserTab) -> List<Text> {
+  start = play(tab)
+  var lit = List<Text>()
+  for step in 0..8 {
+    while Speaker.now() < start + (F64(step) + 0.5) * step_seconds { listen_for(50ms) }
+    for (name, selector) in lights { lit.grow_by(tab.count(css(selector)), "{name}@{step + 1}") }
+  }
+
+  lit
+}
+
+test "only the solo's marks light up, and the wand follows it even out of the plan" {
+  tab = three_with_solo()
+  (press, lit) = each(
+    ("With echoes", "star@3 wand@3 dot@4 echo@4 cell@4 release@4 dot@6 echo@6 cell@6 repeat@6"),
+    ("Without echoes", "star@3 wand@3 dot@4 echo@4 cell@4 release@4"),
+    ("As drawn", "cell@2 cell@4 cell@6"),
+    ("Release later", "wand@3 cell@5 release@5 cell@6 repeat@6"),
+  )
+  tab.press_in(press, "enter")
+  expect lit_in_turn(tab).join(" ") == lit
+}
+
+test "a solo dims the other flicks in the lanes, which can still be traced" {
+  tab = three_with_solo()
+  expect steps_of(tab, ".dimmed .flick", steps: 8) == [1]
+  expect steps_of(tab, ".echo:has(.dimmed)", steps: 8) == [2, 4]
+  expect tab.count(css(".cell.tint-1[aria-label='E4 at step 4']")) == 1
+  expect tab.count(css(".cell.dimmed")) == 0
+  tab.focus("Flick 1 (C4 at step 1)")
+  expect steps_of(tab, ".dimmed .flick", steps: 8) == [3]
+  tab.press_in("End solo", "enter")
+  expect tab.count(css(".dimmed")) == 0
 }

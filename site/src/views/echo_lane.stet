@@ -45,8 +45,8 @@ fn down(echo: Echo, plan: Plan, rows: [Row]) -> Int {
   row_of(echo.note, rows).down(stack.find(echo) else panic("it's on its own note"), stack.size)
 }
 
-fn is_dimmed(echo: Echo) -> Bool {
-  spotlight.is_dimmed(echo.flick) or not player.listening.hears(echo.delay)
+fn is_dimmed(echo: Echo, plan: Plan) -> Bool {
+  spotlight.is_dimmed_in_lane(echo.flick, plan.flicks[echo.flick]) or not player.listening.hears(echo.delay)
 }
 
 pub view EchoLane(plan: Plan, scale: Scale) {
@@ -87,7 +87,7 @@ view Constellation(plan: Plan, index: Int, rows: [Row]) {
       else panic("a flick has an echo for each delay")
   }
 
-  <g class="tint-{tint_of(index)}" class.dimmed={spotlight.is_dimmed(index)}>
+  <g class="tint-{tint_of(index)}" class.dimmed={spotlight.is_dimmed_in_lane(index, plan.flicks[index])}>
     for leg, (from, to) in plan.wand.legs() key leg {
       <Thread
         start={echo_by(from).note.step}
@@ -107,7 +107,7 @@ view Capsule(plan: Plan, note: Note, row: Row) {
   if @stack.size > 1 {
     <svg class="capsule" x={across(note.step, plan.phrase.steps)} y={row.down(0, @stack.size)}>
       <rect
-        class.dimmed={@stack.any(echo => is_dimmed(echo))}
+        class.dimmed={@stack.any(echo => is_dimmed(echo, plan))}
         x={-release_radius}
         y={-release_radius}
         width={2.0 * release_radius}
@@ -129,8 +129,8 @@ view Orb(plan: Plan, scale: Scale, echo: Echo, y: Int) {
   >
     <g
       class.stray={plan.strays.has(echo.note)}
-      class.dimmed={is_dimmed(echo)}
-      class.ringing={player.is_ringing(echo)}
+      class.dimmed={is_dimmed(echo, plan)}
+      class.ringing={player.is_ringing(echo, plan.flicks[echo.flick])}
     >
       <circle r={if echo.delay == 0 { release_radius } else { repeat_radius }}/>
       <text>"{echo.flick + 1}"</text>

@@ -107,7 +107,7 @@ view Fuse(plan: Plan, scale: Scale, index: Int, flick: Flick) {
   live length = plan.wand.last_delay()
   live is_pinned = plan.phrase.pins.has(flick)
 
-  <svg class="fuse tint-{tint_of(index)}" class.dimmed={spotlight.is_dimmed(index)}>
+  <svg class="fuse tint-{tint_of(index)}" class.dimmed={spotlight.is_dimmed_in_lane(index, flick)}>
     <Thread start={flick.step} length={@length} steps={@steps} from_y={y} to_y={y}/>
     for echo in plan.echoes.filter(it => it.flick == index) key echo.delay {
       <Mark
@@ -119,7 +119,7 @@ view Fuse(plan: Plan, scale: Scale, index: Int, flick: Flick) {
         story={words.echo(echo, plan, scale)}
       >
         <circle
-          class.ringing={player.is_ringing(echo)}
+          class.ringing={player.is_ringing(echo, flick)}
           class.dimmed={not player.listening.hears(echo.delay)}
           r={if echo.delay == 0 { 4.5 } else { 2.75 }}
         />
@@ -137,7 +137,7 @@ view Fuse(plan: Plan, scale: Scale, index: Int, flick: Flick) {
       // A star's points are too thin to press.
       <rect x="-8.5" y="-9" width="17" height="18"/>
       <path
-        class.ringing={player.step == flick.step and player.listening != :as_drawn}
+        class.ringing={player.is_flicking(flick)}
         d={sparkle}
       />
       if @is_pinned {

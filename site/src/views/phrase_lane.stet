@@ -8,6 +8,7 @@ import ../rules/echoes { Flick }
 import ../rules/phrase { Note, Phrase, pitch_count }
 import ../rules/stroke { Stroke }
 import ../rules/words
+import ../solo
 import ../spotlight
 import ../studio
 import ./brush_bar { BrushBar }
@@ -136,15 +137,12 @@ table describe(is_banned: Bool, is_pinned: Bool, is_resting: Bool) -> Str? {
 
 view Cell(cell: Note) {
   live echoes = studio.plan.echoes_on(cell)
-  live flick = @echoes.first()?.flick
+
+  // A note that several flicks sound has the tint of the first that's heard.
+  live flick = @echoes.min_by(echo => solo.mutes(studio.plan.flicks[echo.flick]))?.flick
   live is_banned = @bans.has(cell)
   live is_pinned = @pins.has(Flick.at(cell))
   live is_resting = studio.resting.any(it => it.pin.cell() == cell)
-  live is_heard = if player.listening == :as_drawn {
-    studio.phrase.notes.has(cell)
-  } else {
-    @echoes.any(echo => player.listening.hears(echo.delay))
-  }
 
   <GridButton
     cell={cell}
@@ -153,7 +151,7 @@ view Cell(cell: Note) {
     class.stray={studio.plan.strays.has(cell)}
     class.banned={@is_banned}
     class.dimmed={@flick is not none and @echoes.all(echo => spotlight.is_dimmed(echo.flick))}
-    class.ringing={@is_heard and player.step == cell.step}
+    class.ringing={player.step == cell.step and player.tones.any(tone => tone.pitch == cell.pitch)}
     aria-label={words.note(cell, studio.scale)}
     aria-description={describe(@is_banned, @is_pinned, @is_resting)}
     aria-pressed={studio.phrase.notes.has(cell)}

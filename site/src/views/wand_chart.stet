@@ -1,6 +1,7 @@
 // The wand and its delays, which can be dragged. Time runs to the right, and pitch upward.
 import ../player
 import ../rules/wand { Delay, longest_delay, widest_shift }
+import ../solo
 import ../studio
 import ./lane { sparkle }
 
@@ -72,9 +73,7 @@ pub view WandChart() {
       >
         <circle
           r="9"
-          class.ringing={studio.plan.echoes.any(
-            echo => echo.delay == index and player.is_ringing(echo)
-          )}
+          class.ringing={player.tones.any(tone => tone.delay == index)}
         />
         <text>
           if index == 0 { "R" } else { "{index}" }
@@ -106,8 +105,10 @@ view Axes() {
 
 // A crooked wand with a bandage. It's drawn from its tip, which is where a flick happens.
 view WandPicture() {
-  live is_flicking =
-    player.listening != :as_drawn and studio.plan.flicks.any(flick => player.step == flick.step)
+  live is_flicking = match solo.flick {
+    some(flick) => player.is_flicking(flick)
+    none => studio.plan.flicks.any(flick => player.is_flicking(flick))
+  }
 
   <g transform="translate({tip_x} {tip_y})">
     <g class="wand" class.flicking={@is_flicking}>
