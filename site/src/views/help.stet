@@ -26,6 +26,12 @@ pub view Help(on.close) {
           "Point at any echo to trace it, or Tab to its lane and use the arrows."
         </li>
         <li>
+          <strong>"Solo a flick "</strong>
+          "to hear it by itself. Press its name in the Flicks lane, or Tab to the names and use ↑ and "
+          "↓. It stays solo while you adjust the wand, even if the search drops it, but never sounds "
+          "a silent step or a banned note. Press “End solo” to hear them all again."
+        </li>
+        <li>
           <strong>"Ban a note "</strong>
           "that you never want to hear. Pick “Ban a note” and press its cell, or press a stray in the "
           "Misses lane. Press the ban in the same way to lift it."
