@@ -1,5 +1,5 @@
 // What's heard at each step of the loop.
-import ./echoes { Echo, Flick, echoes_of, landing }
+import ./echoes { Flick, landing }
 import ./phrase { Note, Phrase }
 import ./plan { Plan }
 
@@ -82,17 +82,33 @@ pub fn tones_at(step: Int, plan: Plan, listening: Listening, solo: Flick? = none
     return notes.map(note => Tone { pitch: note.pitch, delay: none })
   }
 
-  if solo is some(flick) {
-    own = echoes_of([flick], plan.wand.delays, plan.phrase.steps)
-    return tones_of(own.filter(echo => not is_forbidden(echo.note, plan.phrase)), step, listening)
-  }
+  if solo is some(flick) { return solo_tones(step, plan, listening, flick) }
 
-  tones_of(plan.echoes, step, listening)
+  echoes = plan.echoes.filter(echo => echo.note.step == step and listening.hears(echo.delay))
+  echoes.map(echo => Tone { pitch: echo.note.pitch, delay: echo.delay })
 }
 
-fn tones_of(echoes: [Echo], step: Int, listening: Listening) -> List<Tone> {
-  heard = echoes.filter(echo => echo.note.step == step and listening.hears(echo.delay))
-  heard.map(echo => Tone { pitch: echo.note.pitch, delay: echo.delay })
+fn solo_tones(step: Int, plan: Plan, listening: Listening, flick: Flick) -> List<Tone> {
+  proved require listening != :as_drawn
+  claim every tone: Tone {
+    result.count(struck => struck == tone) == strikes_due(tone, step, plan, listening, flick)
+  }
+
+  var tones = List<Tone>()
+  for index, delay in plan.wand.delays {
+    invariant every tone: Tone {
+      is_done = tone.delay is some(position) and position < index
+      tones.count(struck => struck == tone)
+        == (if is_done { strikes_due(tone, step, plan, listening, flick) } else { 0 })
+    }
+
+    note = landing(flick, delay, plan.phrase.steps)
+    if note.step == step and listening.hears(index) and not is_forbidden(note, plan.phrase) {
+      tones.push(Tone { pitch: note.pitch, delay: index })
+    }
+  }
+
+  tones
 }
 
 const longest_ring = 8

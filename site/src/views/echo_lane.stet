@@ -46,7 +46,8 @@ fn down(echo: Echo, plan: Plan, rows: [Row]) -> Int {
 }
 
 fn is_dimmed(echo: Echo, plan: Plan) -> Bool {
-  spotlight.is_dimmed_in_lane(echo.flick, plan.flicks[echo.flick]) or not player.listening.hears(echo.delay)
+  spotlight.is_dimmed_in_lane(echo.flick, plan.flicks[echo.flick])
+    or not player.listening.hears(echo.delay)
 }
 
 pub view EchoLane(plan: Plan, scale: Scale) {
@@ -87,7 +88,10 @@ view Constellation(plan: Plan, index: Int, rows: [Row]) {
       else panic("a flick has an echo for each delay")
   }
 
-  <g class="tint-{tint_of(index)}" class.dimmed={spotlight.is_dimmed_in_lane(index, plan.flicks[index])}>
+  <g
+    class="tint-{tint_of(index)}"
+    class.dimmed={spotlight.is_dimmed_in_lane(index, plan.flicks[index])}
+  >
     for leg, (from, to) in plan.wand.legs() key leg {
       <Thread
         start={echo_by(from).note.step}

@@ -136,10 +136,7 @@ view Fuse(plan: Plan, scale: Scale, index: Int, flick: Flick) {
     >
       // A star's points are too thin to press.
       <rect x="-8.5" y="-9" width="17" height="18"/>
-      <path
-        class.ringing={player.is_flicking(flick)}
-        d={sparkle}
-      />
+      <path class.ringing={player.is_flicking(flick)} d={sparkle}/>
       if @is_pinned {
         <Icon class="pin-sign" name={icons.pin} x="0" y="-12" width="13" height="13"/>
       }

@@ -71,10 +71,7 @@ pub view WandChart() {
         on.pointerdown={grab(event, index)}
         on.pointermove={}
       >
-        <circle
-          r="9"
-          class.ringing={player.tones.any(tone => tone.delay == index)}
-        />
+        <circle r="9" class.ringing={player.tones.any(tone => tone.delay == index)}/>
         <text>
           if index == 0 { "R" } else { "{index}" }
         </text>
