@@ -1,6 +1,8 @@
 import test_tabs { BrowserTab, css, open_blank_tab, open_tab }
 import ./listening { FakeSpeaker, chimes, listen_for }
-import ./reading { flicks, is_pressed, own_pieces, press_with, steps_of, tally, three }
+import ./reading {
+  flicks, is_pressed, own_pieces, press_with, steps_of, tally, three, wand_settings,
+}
 import ./rules/examples { examples }
 import ./rules/scale { Scale }
 import ./speaker { Chime, Speaker }
@@ -163,14 +165,16 @@ test "Space after a click on a name plays the solo, and doesn't end it" {
   expect is_pressed(tab, second) and tab.is_visible("Stop")
 }
 
-test "the bar stays in view at the wand, clear of any notice, and moves nothing as it comes" {
+test "the bar stays in view at the wand, clear of any notice, and moves nothing" {
   tab = open_tab(three)
   tab.resize(each(1280, 390), 700)
   tab.hover(second)
   before = tab.bounding_box(second)
   tab.click(second)
   expect tab.bounding_box(second) == before
-  for label in ["Copy a link", "Release later"] { tab.click(label) }
+  tab.click("End solo")
+  expect tab.bounding_box(second) == before
+  for label in [second, "Copy a link", "Release later"] { tab.click(label) }
   bar = tab.bounding_box(css(".solo-bar section"))
   expect 0.0 < bar.y and bar.y + bar.height < 700.0
   expect not bar.overlaps(tab.bounding_box(css(".toast")))
@@ -309,4 +313,20 @@ test "a solo dims the other flicks in the lanes, which can still be traced" {
   expect steps_of(tab, ".dimmed .flick", steps: 8) == [3]
   tab.press_in("End solo", "enter")
   expect tab.count(css(".dimmed")) == 0
+}
+
+test "a solo isn't saved or undone, and can begin in the middle of a drag on the wand" {
+  tab = open_tab("/")
+  tab.click("Solo Flick 1 (A4 at step 5)")
+  expect tab.is_disabled("Undo") and tab.stored(:local, "piece") is none
+
+  before = wand_settings(tab)
+  tab.finger_down(css("#wand-chart"), 125.0, 47.0)
+  tab.press_in("Solo Flick 2 (C5 at step 7)", "enter")
+  tab.finger_move(css("#wand-chart"), 152.0, 110.0)
+  tab.finger_up()
+  expect wand_settings(tab) != before and tab.stored(:local, "piece") is not none
+  tab.click("Undo")
+  expect wand_settings(tab) == before and tab.is_disabled("Undo")
+  expect told(tab) == ["Solo: Flick 2 (C5 at step 7)"]
 }

@@ -25,3 +25,6 @@ section > :not(p) { flex: none }
 p { margin: 0; font-size: 0.875rem; line-height: 1.3 }
 small { display: block; color: var(--muted-foreground); font-size: 0.75rem }
 button { background: var(--accent) }
+
+/* The page scrolls the focus clear of this bar, unless the focus is on the bar itself. */
+.solo-bar, button { scroll-margin-block: 6rem -6rem }
