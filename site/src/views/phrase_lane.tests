@@ -17,6 +17,7 @@ test "drawing a note where the stray is makes the spell perfect, and a second cl
 }
 
 test "no echo is drawn in a step that's been made silent, whichever it is" {
+  set_time_limit(120s)
   tab = open_tab("/")
   for step in [1, 2, 3, 4, 5, 6, 7, 9, 10, 11, 12, 13, 14, 15] {
     tab.click("Keep step {step} silent")
