@@ -16,6 +16,7 @@ It's written in Stet, whose pages are experimental. It has only been tried in Ch
 - **Draw a phrase** by clicking or dragging, or with the arrow keys and Enter. Press a step's number to keep it silent.
 - **Set the wand** by dragging its release and its one to four repeats. "Fit to my phrase" looks for a better wand.
 - **Read the lanes** of flicks, echoes and misses. Echoes that share a note are stacked in a capsule. Point at or tap an echo to trace it, or a miss to see why it happens. Or Tab to a lane, and go from mark to mark with ← and →.
+- **Solo a flick** by pressing its name in the Flicks lane, or Tab to the names and use ↑, ↓ and Enter. A bar at the foot of the window names it. "End solo" there, a second press on the name or S ends it.
 - **Steer the search.** Aim for every note, the fewest misses or no strays, and pick a bar to use fewer flicks.
 - **Overrule it.** Pick "Pin a flick" or "Ban a note" above the grid (F or B, and D to draw again), and press a cell. Or press a flick's star to pin it, or a stray in the Misses lane to ban it, which also reaches those beyond the grid. A second press unpins or lifts. On a mark, a finger's tap tells its story, and offers the rest as a button.
 - **The Spellbook** has six pieces, can conjure new ones, and lists each piece that you've edited. "Clear the phrase" begins a new one. The × beside a piece removes it, and a notice offers for ten seconds to put it back, which the keyboard reaches by F8. The link button shares the piece that's on the grid.
@@ -33,7 +34,7 @@ It's written in Stet, whose pages are experimental. It has only been tried in Ch
 
 - **Any flick in the Flicks lane can be soloed,** one at a time. That neither starts nor stops the loop, which keeps its beat.
 - **Only that flick is heard,** with the wand as it's now set. What the others had ringing or queued is cut at once. "Without echoes" leaves only its release, and "As drawn" is unchanged.
-- **The solo stays with its step and pitch** through edits, Undo and Redo, even if the flick is renumbered or leaves the plan. The page names it, and says if it isn't in the plan. Other flicks' marks don't light up.
+- **The solo stays with its step and pitch** through edits, Undo and Redo, even if the flick is renumbered or leaves the plan. The page names it, and says if it isn't in the plan. Other flicks' marks are dimmed in the Flicks and Echoes lanes, and don't light up. A note on the grid lights up just when it's heard.
 - **Silent steps and bans outrank it.** A flick that has left the plan may come to land on one. Just those notes are left out, and the page says which. The same goes for a soloed pin that comes to rest, whose other notes are still heard.
 - **It ends** in one press, when a shorter loop cuts its step, and when you clear or open a piece, even if that leaves the grid as it was. An Undo or a Redo that cuts its step or brings another piece ends it too, and none brings it back.
 - **It isn't part of the piece,** so it changes no plan or count, and isn't saved, shared or undone.
@@ -44,8 +45,8 @@ These are proved for every phrase and wand, whatever flicks the search proposes.
 
 1. **Every note that the wand sounds traces to one flick and one delay.** It's that delay's whole steps after the flick, wrapped around the loop, and shifted by that delay's pitch. Each flick has exactly one echo for each delay.
 2. **Missing and stray notes are exact.** The missing notes are just those that are drawn and not sounded, and the strays are just those that are sounded and not drawn. The counts are the sizes of those two sets, and "covered" is the number of drawn notes that are sounded. A pin's echoes count like any others.
-3. **No flick, pinned or proposed, sends an echo into a silent step or onto a banned note.** Those rule out no other flick in the loop. In each way of listening, no banned note is among the tones to play, a silent step is given none, and the number of steps that a tone may ring for never reaches one.
-4. **Each way of listening is given exactly its own notes, once each.** "With echoes" gets every echo, "Without echoes" gets every release and no repeat, and "As drawn" gets the phrase's notes.
+3. **No flick, pinned or proposed, sends an echo into a silent step or onto a banned note.** Those rule out no other flick in the loop. In each way of listening, with or without a solo, no banned note is among the tones to play, a silent step is given none, and the number of steps that a tone may ring for never reaches one.
+4. **Each way of listening is given exactly its own notes, once each.** With no solo, "With echoes" gets every echo, "Without echoes" gets every release and no repeat, and "As drawn" gets the phrase's notes.
 5. **Each bar has more flicks than those before it, and beats them.** For "Every note" that means fewer missing notes, or as many and fewer strays. For "Fewest misses" it means fewer of the two together. With "No strays", no bar has a stray, and each has fewer missing notes.
 6. **The chosen plan keeps to the flick limit,** unless it's just the awake pins, and no bar within that limit beats it.
 7. **Marking a step silent makes it silent,** unmarking it frees it, and neither changes another step. Drawing and erasing, by a click or a drag, leave the silent steps alone. A drag that draws erases nothing, and one that erases draws nothing. A new length keeps the notes and silences that still fit, and repeats them to fill a longer loop.
@@ -54,15 +55,17 @@ These are proved for every phrase and wand, whatever flicks the search proposes.
 10. **A missing note suggests one more flick just when the search has room for one,** and some allowed flick reaches the note. It blames the silent steps just when they rule out every such flick, and your bans just when those rule out all that are left. The number of strays that it quotes is only tested.
 11. **Every plan has each awake pin and no resting one,** and no more than 16 flicks. The first has nothing else. Each pin that isn't awake is listed as resting, with a note that it would really sound, and that really is in a silent step, banned or, under "No strays", undrawn. Putting that into words is only tested.
 12. **Pins and bans change only as "Bans and pins" says,** when you draw, erase, silence a step, pin, ban or choose a new length. No note is both drawn and banned, and a pin at a cell of the grid is refused just when there are 16.
+13. **A solo is given its own flick's notes and no other's,** once each, whether or not it's in the plan. Only those in a silent step or on a ban are left out, which is none for a flick of the plan. "Without echoes" gets just its release, and "As drawn" still gets the phrase's notes.
 
-The claims are in site/src/rules: 1 to 4 in `echoes.stet`, `plan.stet` and `tones.stet`, 5 and 6 in `search.stet`, 7 and 12 in `phrase.stet` and `stroke.stet`, 8 in `fitting.stet`, 9 in `shelf.stet`, 10 in `words.stet`, and 11 in `pins.stet` and `search.stet`. The proofs stop at those functions' answers, and don't cover the handlers, the views or the sound. The compiler also checks that only the function which sounds a step of the loop can ring a chime.
+The claims are in site/src/rules: 1 to 4 and 13 in `echoes.stet`, `plan.stet` and `tones.stet`, 5 and 6 in `search.stet`, 7 and 12 in `phrase.stet` and `stroke.stet`, 8 in `fitting.stet`, 9 in `shelf.stet`, 10 in `words.stet`, and 11 in `pins.stet` and `search.stet`. The proofs stop at those functions' answers, and don't cover the handlers, the views or the sound. The compiler also checks that only the function which sounds a step of the loop can ring a chime.
 
 These are only tested:
 
 - **That the flicks are good ones.** Rule 5 holds because a proposal that isn't an improvement is dropped, so a search that found nothing would keep it too. The search is a beam search of up to 16 flicks, and can miss the best answer. It's compared with adding every set of up to three flicks to the pins on small loops, and it has to cover phrases that were made from known flicks. On generated phrases, "Every note" has to cover all that can be reached, unless it runs out of flicks, and each flick that it proposes has to sound a drawn note that no other does. Fitting the wand can miss the best answer too, and rule 8 would hold if it never found one.
 - **That the page's plan is for your phrase and wand,** keeps to "No strays" and to your flick limit as rule 6 does, and has just the pins that aren't listed as resting. `studio.stet` has these as claims that are tried after every event of every page test.
 - **That the page draws and prints what the plan says,** and sends its tones to the synthesizer at the right times, lengths and frequencies. The echoes are measured in windows 1280 and 390 pixels wide, where each has to keep to its step's column and touch no other.
-- **The sound itself.** `test/sound.py` plays a few pieces on the built page in Chromium, and measures the samples. Notes have to be audible, on their steps and at their pitches. Silent steps have to stay 80 dB below full scale, even after an edit during play. Stop has to silence the loop, and thick chords mustn't clip. The samples are rendered offline, and of the browser's live output it only checks that there's sound.
+- **The rest of a solo:** that it cuts off what's ringing or queued, stays and ends when it should, is named and lit rightly, and leaves the piece, its plan and its counts alone.
+- **The sound itself.** `test/sound.py` plays a few pieces on the built page in Chromium, and measures the samples. Notes have to be audible, on their steps and at their pitches. Silent steps have to stay 80 dB below full scale, even after an edit during play. Stop has to silence the loop, a solo has to silence the other flicks and keep the beat, and thick chords mustn't clip. The samples are rendered offline, and of the browser's live output it only checks that there's sound.
 - **Gestures, keys, undo, saving and links.** That includes which cells a drag reaches, that each kind of drag is kept whole or leaves nothing behind, that the keyboard brings up every tooltip, and that nothing done to other pieces, in two tabs, loses your own. The list of pieces is also compared with a plain model of its rules, over random runs.
 
 ## Where the brief left a choice
@@ -74,10 +77,11 @@ These are only tested:
 - The search stops at 16 flicks, since the page is about finding few. So "Every note" can leave notes missing from a long, busy tune, and each of those then says so, unless silent steps or bans put it out of reach.
 - A press that pins or bans takes one cell, even if it's dragged. The choice above the grid stays until you change it, or clear or open a piece, which goes back to Draw.
 - A ban may be on a silent step, where nothing can be drawn to lift it. Resting pins count toward the 16 pins, but not toward the 16 flicks or your limit. A pin with several reasons to rest names a silent step first, then a ban, and then a stray.
+- A resting pin has no row in the Flicks lane, so a solo can't begin on it. A solo that's out of the plan has no row either, and only the bar names it.
 - A fitted wand may wake a resting pin, even if the pins then outnumber your limit.
 - A link may have a pin up to 5 notes beyond the grid, and a ban up to 10, which is as far as a flick and a stray can be. A piece with neither has the same link as it always had.
 - Marking a step silent erases its notes. A longer loop repeats the phrase. A shorter one cuts its end, says how many notes went, and can be undone.
-- A beat is two steps. Sound is queued a fifth of a second ahead, and an edit doesn't reach sound that's already queued. A note that's still ringing is damped at the next silent step that's queued.
+- A beat is two steps. Sound is queued a fifth of a second ahead, and an edit doesn't reach sound that's already queued. Nor does ending a solo, but beginning one does. A note that's still ringing is damped at the next silent step that's queued.
 - A drag on the grid, the wand or Tempo belongs to the pointer that began it. Until that lets go, Redo, other fingers and other edits do nothing. Undo takes back just the drag, and clearing or opening a piece drops it.
 - The page opens on the piece that was last changed, picked, undone or redone, in any tab. Just opening a link doesn't count.
 - The Spellbook keeps the latest version of each piece that you edit, unless it has neither notes nor pins (bans alone don't count), or is just one of the six. So removing the last of those takes it off the list, but Clear begins a new piece and leaves the list alone. Identical pieces count as one, so a new piece that comes to match a listed one is that piece from then on. If two tabs edit one piece, both versions are kept. Undo doesn't outlast a reload.
@@ -91,5 +95,6 @@ The page uses Stet's look, icons, dialog, menus, toasts, tooltips, shortcuts, li
 
 - extra/data_table, since the phrase is a drawing surface and the wand's rows are a form, with nothing to sort or filter.
 - widgets/tabs, since the rows of choices switch a setting and not a panel.
+- widgets/toasts for the solo's bar, since that has to stay for as long as the solo does, and can't be dismissed.
 - widgets/list_keys for the phrase, since it moves along one axis, where the grid has two.
 - extra/gestures, which is for panning and zooming.
