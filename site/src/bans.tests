@@ -103,7 +103,7 @@ test "the keyboard bans a stray beyond the grid, and lifts that ban" {
   tab = open_tab(stray_below)
   press = each("enter", "space")
   tab.focus("C4 at step 1")
-  for key in ["tab", "tab", "tab", "right", press] { tab.press(key) }
+  for key in ["tab", "tab", "tab", "tab", "right", press] { tab.press(key) }
   expect bans(tab) == ["E4 at step 4", "A3 at step 8"] and tab.is_visible("Play")
   for key in ["left", press] { tab.press(key) }
   expect bans(tab) == ["E4 at step 4"]
