@@ -1,4 +1,4 @@
-import test_tabs { BrowserTab, css, open_tab, role, wait }
+import test_tabs { BrowserTab, css, open_blank_tab, open_tab, role, wait }
 import ./reading { bans, figures, is_pressed, press_with, shows_ban, strays, tally, three }
 
 with test_tabs
@@ -119,6 +119,18 @@ test "a tap on a stray or a ban only offers to change it" {
   tab.tap(css(".miss-banned text", text: "A3"))
   tab.tap("Lift the ban")
   expect bans(tab) == ["E4 at step 4"]
+}
+
+test "a tap doesn't also press the notice that it brings up under the finger" {
+  tab = open_blank_tab()
+  tab.add_touch_screen()
+  tab.visit("/#1:0,3:2/.,0,.,.,.,.,.,.x5/major/130/every_note/any")
+  tab.resize(390, 1400)
+  ban = tab.bounding_box(css(".miss-banned rect"))
+  tab.resize(390, (ban.y + 50.0).round().to_int() else panic("it's a number"))
+  tab.tap(css(".miss-banned text"))
+  expect tab.is_visible("Lift the ban") and bans(tab) == ["A4 at step 8"]
+  expect tab.bounding_box(css(".toast")).overlaps(tab.bounding_box(css(".miss-banned rect")))
 }
 
 test "an offer goes when the piece changes" {

@@ -108,12 +108,10 @@ pub view Mark(
     on.blur={spotlight.shine_on(none)}
     on.pointerenter={spotlight.shine_on(flick)}
     on.pointerleave={spotlight.shine_on(none)}
-    on.pointerup={
-      @is_touched = event.touch
-      if event.touch { tap() }
-    }
-    // The second click of a double one could land on a mark of the next plan.
-    on.click={if not (event.touch or @is_touched) and event.click_count <= 1 { press() }}
+    on.pointerup={@is_touched = event.touch}
+    // A tap waits for its click, which could otherwise land on the notice that it brings up. The
+    // second click of a double one could land on a mark of the next plan.
+    on.click={if event.touch or @is_touched { tap() } else if event.click_count <= 1 { press() }}
     on.keydown={
       if act is not none and (event.key == "Enter" or (event.key == " " and keys.is_tabbing)) {
         event.prevent_default()
