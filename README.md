@@ -41,23 +41,23 @@ It's written in Stet, whose pages are experimental. It has only been tried in Ch
 
 ## The rules, and what's proved
 
-These are proved for every phrase and wand, whatever flicks the search proposes. Like any of Stet's claims, they say nothing of a call that panics.
+These rules are proved for every phrase and wand, whatever flicks the search proposes. The proofs cover what the page works out, unless that panics. They don't cover how it takes your presses, or how it draws, sounds and stores the answers. A "plan" is a set of flicks, and the search's chart has a bar for each plan that has any.
 
 1. **Every note that the wand sounds traces to one flick and one delay.** It's that delay's whole steps after the flick, wrapped around the loop, and shifted by that delay's pitch. Each flick has exactly one echo for each delay.
-2. **Missing and stray notes are exact.** The missing notes are just those that are drawn and not sounded, and the strays are just those that are sounded and not drawn. The counts are the sizes of those two sets, and "covered" is the number of drawn notes that are sounded. A pin's echoes count like any others.
-3. **No flick, pinned or proposed, sends an echo into a silent step or onto a banned note.** Those rule out no other flick in the loop. In each way of listening, with or without a solo, no banned note is among the tones to play, a silent step is given none, and the number of steps that a tone may ring for never reaches one.
-4. **Each way of listening is given exactly its own notes, once each.** With no solo, "With echoes" gets every echo, "Without echoes" gets every release and no repeat, and "As drawn" gets the phrase's notes.
+2. **Missing and stray notes are exact.** The missing notes are just those that are drawn and not sounded, and the strays are just those that are sounded and not drawn. "Covered" is the number of drawn notes that are sounded. A pin's echoes count like any others.
+3. **No flick of a plan sends an echo into a silent step or onto a banned note,** and silences and bans rule out only the flicks that would. However you listen, no note is played in a silent step or on a ban, or is set to ring on into a silent step. An edit doesn't reach the next fifth of a second, which is already queued.
+4. **Each way of listening plays just its own notes.** With no solo, "With echoes" plays every echo once, "Without echoes" plays every release once, and "As drawn" plays each of your notes once.
 5. **Each bar has more flicks than those before it, and beats them.** For "Every note" that means fewer missing notes, or as many and fewer strays. For "Fewest misses" it means fewer of the two together. With "No strays", no bar has a stray, and each has fewer missing notes.
 6. **The chosen plan keeps to the flick limit,** unless it's just the awake pins, and no bar within that limit beats it.
-7. **Marking a step silent makes it silent,** unmarking it frees it, and neither changes another step. Drawing and erasing, by a click or a drag, leave the silent steps alone. A drag that draws erases nothing, and one that erases draws nothing. A new length keeps the notes and silences that still fit, and repeats them to fill a longer loop.
-8. **A fitted wand is never worse.** By your aim, the plan that's chosen for it with your pins, bans and flick limit beats your own wand's, or ties with it and has fewer flicks. Every pin that was awake stays so.
-9. **Saving an edit takes no piece off your list but the one that was edited.** Removing a piece takes off just that one, and putting it back adds just that one, unless it's there already. Telling an edit from Clear, or from the opening of another piece, is only tested.
-10. **A missing note suggests one more flick just when the search has room for one,** and some allowed flick reaches the note. It blames the silent steps just when they rule out every such flick, and your bans just when those rule out all that are left. The number of strays that it quotes is only tested.
-11. **Every plan has each awake pin and no resting one,** and no more than 16 flicks. The first has nothing else. Each pin that isn't awake is listed as resting, with a note that it would really sound, and that really is in a silent step, banned or, under "No strays", undrawn. Putting that into words is only tested.
+7. **Marking a step silent makes it silent,** unmarking it frees it, and neither changes another step. Drawing and erasing leave the silent steps alone. A drag that draws erases nothing, and one that erases draws nothing. A change of length keeps the notes and silences that still fit, and repeats them to fill a longer loop. That's for one change: going from 8 steps to 16 by way of 12, as the arrow keys do, repeats the 12.
+8. **A fitted wand is never worse.** With your aim, pins, bans and flick limit, its plan beats your own wand's, or ties with it and has fewer flicks. Every pin that was awake stays so.
+9. **Saving an edit replaces only the listed piece that matches the grid as it was before that edit.** So if a new piece comes to match an older one exactly, its next edit replaces the older one. Removing a piece takes off just that one, and putting it back adds just that one, unless it's there already. Telling an edit from Clear, or from the opening of another piece, is only tested.
+10. **A missing note gives the right reason.** It blames the silent steps just when they rule out every flick that would reach it, and your bans just when those rule out all that are left. Otherwise it suggests one more flick, whatever your aim or limit, unless the plan has 16 already. The number of strays that it quotes is only tested.
+11. **Every plan has each awake pin and no resting one,** and no more than 16 flicks. The first plan is the awake pins alone. Each resting pin is listed with a true reason: a note that it would sound, which is in a silent step, banned or, under "No strays", undrawn. Putting that into words is only tested.
 12. **Pins and bans change only as "Bans and pins" says,** when you draw, erase, silence a step, pin, ban or choose a new length. No note is both drawn and banned, and a pin at a cell of the grid is refused just when there are 16.
-13. **A solo is given its own flick's notes and no other's,** once each, whether or not it's in the plan. Only those in a silent step or on a ban are left out, which is none for a flick of the plan. "Without echoes" gets just its release, and "As drawn" still gets the phrase's notes.
+13. **A solo plays each of its flick's echoes once, and no other flick's,** whether or not it's in the plan. Only echoes in a silent step or on a ban are left out, and a flick of the plan has none of those. "Without echoes" plays just its release, and "As drawn" still plays your notes.
 
-The claims are in site/src/rules: 1 to 4 and 13 in `echoes.stet`, `plan.stet` and `tones.stet`, 5 and 6 in `search.stet`, 7 and 12 in `phrase.stet` and `stroke.stet`, 8 in `fitting.stet`, 9 in `shelf.stet`, 10 in `words.stet`, and 11 in `pins.stet` and `search.stet`. The proofs stop at those functions' answers, and don't cover the handlers, the views or the sound. The compiler also checks that only the function which sounds a step of the loop can ring a chime.
+The claims are in site/src/rules: 1 to 4 and 13 in `echoes.stet`, `plan.stet` and `tones.stet`, 5 and 6 in `search.stet`, 7 and 12 in `phrase.stet` and `stroke.stet`, 8 in `fitting.stet`, 9 in `shelf.stet`, 10 in `words.stet`, and 11 in `pins.stet` and `search.stet`. The compiler also checks that only the function which sounds a step of the loop can ring a chime.
 
 These are only tested:
 
@@ -66,7 +66,7 @@ These are only tested:
 - **That the page draws and prints what the plan says,** and sends its tones to the synthesizer at the right times, lengths and frequencies. The echoes are measured in windows 1280 and 390 pixels wide, where each has to keep to its step's column and touch no other.
 - **The rest of a solo:** that it cuts off what's ringing or queued, stays and ends when it should, is named and lit rightly, and leaves the piece, its plan and its counts alone.
 - **The sound itself.** `test/sound.py` plays a few pieces on the built page in Chromium, and measures the samples. Notes have to be audible, on their steps and at their pitches. Silent steps have to stay 80 dB below full scale, even after an edit during play. Stop has to silence the loop, a solo has to silence the other flicks and keep the beat, and thick chords mustn't clip. The samples are rendered offline, and of the browser's live output it only checks that there's sound.
-- **Gestures, keys, undo, saving and links.** That includes which cells a drag reaches, that each kind of drag is kept whole or leaves nothing behind, that the keyboard brings up every tooltip, and that nothing done to other pieces, in two tabs, loses your own. The list of pieces is also compared with a plain model of its rules, over random runs.
+- **Gestures, keys, undo, saving and links.** That includes which cells a drag reaches, that each kind of drag is kept whole or leaves nothing behind, that the keyboard brings up every tooltip, and that work on other pieces, in two tabs, doesn't lose your own, apart from the exact match in rule 9. The list of pieces is also compared with a plain model of its rules, over random runs.
 
 ## Where the brief left a choice
 
