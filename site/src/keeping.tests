@@ -196,3 +196,43 @@ test "putting a piece back keeps what another tab has made meanwhile" {
   first.click("Put it back")
   expect own_pieces(second) == ["4 notes at 77: C4 C4 D4 C4", "3 notes at 77: C4 C4 C4"]
 }
+
+const c_d_e = ["C4 at step 1", "D4 at step 3", "E4 at step 5"]
+const three_listed = "3 notes at 130: C4 D4 E4"
+const five_listed = "5 notes at 130: C4 D4 E4 G4…"
+
+fn press_each(tab: BrowserTab, labels: [Str]) {
+  for label in labels { tab.press_in(label, "enter") }
+}
+
+fn draw_new_tune(tab: BrowserTab) {
+  tab.press_in("Clear the phrase", "enter")
+  press_each(tab, c_d_e)
+}
+
+test "a new tune leaves alone a saved one that it begins with" {
+  set_time_limit(120s)
+  tab = open_tab("/")
+  for _ in 0..2 { draw_new_tune(tab) }
+  expect own_pieces(tab) == [three_listed]
+  press_each(tab, ["G4 at step 7", "A4 at step 9"])
+  expect own_pieces(tab) == [five_listed, three_listed]
+  for _ in 0..5 { tab.press("ctrl+z") }
+  expect own_pieces(tab) == [three_listed]
+  for _ in 0..5 { tab.press("ctrl+shift+z") }
+  expect own_pieces(tab) == [five_listed, three_listed]
+
+  press_each(tab, ["Spellbook", three_listed, "C5 at step 7"])
+  expect own_pieces(tab) == ["4 notes at 130: C4 D4 E4 C5", five_listed]
+  tab.reload()
+  tab.press_in("C4 at step 1", "enter")
+  expect own_pieces(tab) == ["3 notes at 130: D4 E4 C5", five_listed]
+}
+
+test "going through the scales leaves alone a saved piece that's passed on the way" {
+  tab = open_tab("/")
+  tab.type("Scale", "Major")
+  press_each(tab, ["Spellbook", "First lesson"])
+  for _ in 0..4 { tab.press_in("Scale", "down") }
+  expect own_pieces(tab) == ["15 notes at 130: F4 A♭4 E♭4 B♭4…", "15 notes at 130: F4 A4 E4 B4…"]
+}
