@@ -236,3 +236,65 @@ test "going through the scales leaves alone a saved piece that's passed on the w
   for _ in 0..4 { tab.press_in("Scale", "down") }
   expect own_pieces(tab) == ["15 notes at 130: F4 A♭4 E♭4 B♭4…", "15 notes at 130: F4 A4 E4 B4…"]
 }
+
+const c_c = "2 notes at 100: C4 C4"
+
+// The ways for a second piece to become just like `two_notes`.
+type Likening = by_link | by_drawing | by_undo | by_redo
+
+fn make_double(likening: Likening, tab: BrowserTab) {
+  if likening == :by_link { return tab.visit(two_notes) }
+  press_each(tab, ["Clear the phrase", "C4 at step 1", "C4 at step 2"])
+  if likening == :by_undo { press_each(tab, ["D4 at step 8", "Undo"]) }
+  if likening == :by_redo { press_each(tab, ["Undo", "Redo"]) }
+}
+
+fn list_two_notes() -> BrowserTab {
+  tab = open_tab(two_notes.replace("0,0,", "0,.,"))
+  tab.press_in("C4 at step 2", "enter")
+  tab
+}
+
+test "however two pieces come to match, they're shown once, and an edit to one leaves the other" {
+  set_time_limit(120s)
+  tab = list_two_notes()
+  likening = Likening.all[each(0..Likening.all.size)]
+  make_double(likening, tab)
+  expect own_pieces(tab) == [c_c]
+
+  // A link has no entry to pick, so for that one these would pick the first piece.
+  if likening != :by_link {
+    match each("stay", "reload", "pick") {
+      "reload" => tab.reload()
+      "pick" => press_each(tab, ["Clear the phrase", "Spellbook", c_c])
+      else => {}
+    }
+  }
+
+  tab.press_in("E4 at step 3", "enter")
+  expect own_pieces(tab) == ["3 notes at 100: C4 C4 E4", c_c]
+}
+
+test "picking the listed piece that a link matches makes the next edit replace it" {
+  tab = list_two_notes()
+  tab.visit(two_notes)
+  press_each(tab, ["Spellbook", c_c, "E4 at step 3"])
+  expect own_pieces(tab) == ["3 notes at 100: C4 C4 E4"]
+}
+
+test "a tab whose piece was edited elsewhere leaves alone a new one that's like it" {
+  (first, forgotten) = (list_two_notes(), open_tab("/"))
+  first.press_in("D4 at step 3", "enter")
+  make_double(:by_drawing, first)
+  forgotten.press_in("E4 at step 3", "enter")
+  expect own_pieces(first) == ["3 notes at 100: C4 C4 E4", c_c, "3 notes at 100: C4 C4 D4"]
+}
+
+test "removing two pieces that match takes off their one row, and both are put back" {
+  tab = list_two_notes()
+  make_double(:by_drawing, tab)
+  press_each(tab, ["Spellbook", "Remove {c_c}"])
+  expect own_pieces(tab) == []
+  press_each(tab, ["Put it back", "E4 at step 3"])
+  expect own_pieces(tab) == ["3 notes at 100: C4 C4 E4", c_c]
+}
