@@ -21,6 +21,13 @@ It's written in Stet, whose pages are experimental. It has only been tried in Ch
 - **Overrule it.** Pick "Pin a flick" or "Ban a note" above the grid (F or B, and D to draw again), and press a cell. Or press a flick's star to pin it, or a stray in the Misses lane to ban it, which also reaches those beyond the grid. A second press unpins or lifts. On a mark, a finger's tap tells its story, and offers the rest as a button.
 - **The Spellbook** has six pieces, can conjure new ones, and lists each piece that you've edited. "Clear the phrase" begins a new one. The × beside a piece removes it, and a notice offers for ten seconds to put it back, which the keyboard reaches by F8. The link button shares the piece that's on the grid.
 
+## Your pieces
+
+- **A piece leaves the list only when you remove it, or edit that very piece,** however alike two pieces become.
+- **An edit replaces only the piece's own entry:** the one that you picked it from, or that its own edits made. When the page opens on your last piece, that counts as picking it.
+- **A piece that began by Clear, by a link, by conjuring or from one of the six** has no entry until it makes one.
+- **Pieces that match are shown once.** When one changes again, by an edit, Undo or Redo, the other stays listed. Picking their row picks the one that was edited last, and its × removes them all.
+
 ## Bans and pins
 
 - **A ban** is on a note: any cell of the grid, or a stray beyond it. No flick in any plan or bar sounds it. Banning a drawn note erases it, drawing on a banned cell lifts its ban, and erasing leaves bans alone.
@@ -51,7 +58,7 @@ These rules are proved for every phrase and wand, whatever flicks the search pro
 6. **The chosen plan keeps to the flick limit,** unless it's just the awake pins, and no bar within that limit beats it.
 7. **Marking a step silent makes it silent,** unmarking it frees it, and neither changes another step. Drawing and erasing leave the silent steps alone. A drag that draws erases nothing, and one that erases draws nothing. A change of length keeps the notes and silences that still fit, and repeats them to fill a longer loop. That's for one change: going from 8 steps to 16 by way of 12, as the arrow keys do, repeats the 12.
 8. **A fitted wand is never worse.** With your aim, pins, bans and flick limit, its plan beats your own wand's, or ties with it and has fewer flicks. Every pin that was awake stays so.
-9. **Saving an edit replaces only the listed piece that matches the grid as it was before that edit.** So if a new piece comes to match an older one exactly, its next edit replaces the older one. Removing a piece takes off just that one, and putting it back adds just that one, unless it's there already. Telling an edit from Clear, or from the opening of another piece, is only tested.
+9. **Saving an edit replaces at most one entry: the edited piece's own, as it was before that edit.** Every other entry stays, even one that matches it exactly. Removing a row takes off just the pieces that it shows, and putting them back adds just those that aren't there already. Knowing which piece is on the grid, telling an edit from the opening of another piece, and showing matching pieces once are only tested.
 10. **A missing note gives the right reason.** It blames the silent steps just when they rule out every flick that would reach it, and your bans just when those rule out all that are left. Otherwise it suggests one more flick, whatever your aim or limit, unless the plan has 16 already. The number of strays that it quotes is only tested.
 11. **Every plan has each awake pin and no resting one,** and no more than 16 flicks. The first plan is the awake pins alone. Each resting pin is listed with a true reason: a note that it would sound, which is in a silent step, banned or, under "No strays", undrawn. Putting that into words is only tested.
 12. **Pins and bans change only as "Bans and pins" says,** when you draw, erase, silence a step, pin, ban or choose a new length. No note is both drawn and banned, and a pin at a cell of the grid is refused just when there are 16.
@@ -66,7 +73,7 @@ These are only tested:
 - **That the page draws and prints what the plan says,** and sends its tones to the synthesizer at the right times, lengths and frequencies. The echoes are measured in windows 1280 and 390 pixels wide, where each has to keep to its step's column and touch no other.
 - **The rest of a solo:** that it cuts off what's ringing or queued, stays and ends when it should, is named and lit rightly, and leaves the piece, its plan and its counts alone.
 - **The sound itself.** `test/sound.py` plays a few pieces on the built page in Chromium, and measures the samples. Notes have to be audible, on their steps and at their pitches. Silent steps have to stay 80 dB below full scale, even after an edit during play. Stop has to silence the loop, a solo has to silence the other flicks and keep the beat, and thick chords mustn't clip. The samples are rendered offline, and of the browser's live output it only checks that there's sound.
-- **Gestures, keys, undo, saving and links.** That includes which cells a drag reaches, that each kind of drag is kept whole or leaves nothing behind, that the keyboard brings up every tooltip, and that work on other pieces, in two tabs, doesn't lose your own, apart from the exact match in rule 9. The list of pieces is also compared with a plain model of its rules, over random runs.
+- **Gestures, keys, undo, saving and links.** That includes which cells a drag reaches, that each kind of drag is kept whole or leaves nothing behind, that the keyboard brings up every tooltip, and that work on other pieces, in two tabs, doesn't lose your own. The list of pieces is also compared with a plain model of its rules, over random runs.
 
 ## Where the brief left a choice
 
@@ -84,7 +91,7 @@ These are only tested:
 - A beat is two steps. Sound is queued a fifth of a second ahead, and an edit doesn't reach sound that's already queued. Nor does ending a solo, but beginning one does. A note that's still ringing is damped at the next silent step that's queued.
 - A drag on the grid, the wand or Tempo belongs to the pointer that began it. Until that lets go, Redo, other fingers and other edits do nothing. Undo takes back just the drag, and clearing or opening a piece drops it.
 - The page opens on the piece that was last changed, picked, undone or redone, in any tab. Just opening a link doesn't count.
-- The Spellbook keeps the latest version of each piece that you edit, unless it has neither notes nor pins (bans alone don't count), or is just one of the six. So removing the last of those takes it off the list, but Clear begins a new piece and leaves the list alone. Identical pieces count as one, so a new piece that comes to match a listed one is that piece from then on. If two tabs edit one piece, both versions are kept. Undo doesn't outlast a reload.
+- The Spellbook keeps the latest version of each piece that you edit, unless it has neither notes nor pins (bans alone don't count), or is just one of the six. So removing the last of those takes it off the list, but Clear begins a new piece and leaves the list alone. If two tabs edit one piece, both versions are kept. Undo doesn't outlast a reload.
 - Removing a piece leaves the grid, the sound and Undo alone. If it's the piece on the grid, it stays off the list until it's edited again, and undoing or redoing an edit counts as editing it. A piece that's put back returns to its old place.
 
 ## The code

@@ -1,41 +1,64 @@
 // What the browser remembers: the piece to open next time, and each piece that the player has made.
+import clock
 import json { Json }
 import storage
 import widgets/toasts
 import ./rules/examples { examples }
 import ./rules/notation
 import ./rules/piece { Piece }
-import ./rules/shelf
+import ./rules/shelf { Entry }
 import ./rules/words
 
-data Made { pieces: List<Text> = [] }
+// Each piece's id is at the same place in `ids`. An older page saved none, and then the place will
+// do.
+data Made { pieces: List<Text> = [], ids: List<Int> = [] }
 Made is Json
+
+fn Made.of(entries: [Entry]) -> Made {
+  Made { pieces: entries.map(entry => entry.text), ids: entries.map(entry => entry.id) }
+}
+
+fn Made.entries(self) -> List<Entry> {
+  List.filled_by(@pieces.size, at => Entry { id: @ids.get(at) else at, text: @pieces[at] })
+}
 
 live last = storage.slot<Text>("piece", "")
 live made = storage.slot("made", Made {})
 
 // A browser that has no list yet may still have a piece.
-live texts: List<Text> = if @made.found is none and not @last.value.is_empty() {
-  [@last.value]
+live entries: List<Entry> = if @made.found is none and not @last.value.is_empty() {
+  Made { pieces: [@last.value] }.entries()
 } else {
-  @made.value.pieces
+  @made.value.entries()
 }
 
-pub live own_pieces = @texts.filter_map(text => notation.parse(text))
+// Pieces that match are shown once.
+pub live own_pieces =
+  Set.of(@entries.map(entry => entry.text)).keys().filter_map(text => notation.parse(text))
 
 pub fn last_piece() -> Piece? { notation.parse(@last.value) }
 
+// It's random, so that no other tab or visit gives out the same one.
+pub fn new_id() -> Int { clock.random_id(1 << 48) }
+
+// The id of the listed piece that's just like this one, or a new one if there's none.
+pub fn id_of(piece: Piece) -> Int {
+  text = notation.write(piece)
+  @entries.first_where(entry => entry.text == text)?.id else new_id()
+}
+
+pub fn entry_for(id: Int, piece: Piece) -> Entry { Entry { id, text: notation.write(piece) } }
+
 fn start_list() {
-  if @made.found is none { @made.set(Made { pieces: @texts }) }
+  if @made.found is none { @made.set(Made.of(@entries)) }
 }
 
 // `edited_from` is none if the piece was only opened.
-pub fn save(piece: Piece, edited_from: Piece?) {
+pub fn save(id: Int, piece: Piece, edited_from: Entry?) {
   start_list()
-  if edited_from is some(original) {
-    before = notation.write(original)
-    after: Text? = if is_worth_listing(piece) { notation.write(piece) } else { none }
-    @made.change(it => it.pieces = shelf.revised(it.pieces, before, after))
+  if edited_from is some(before) {
+    after: Entry? = if is_worth_listing(piece) { entry_for(id, piece) } else { none }
+    @made.change(it => it = Made.of(shelf.revised(it.entries(), before, after)))
   }
 
   @last.set(notation.write(piece))
@@ -46,12 +69,14 @@ pub action remove(piece: Piece) {
   overlap if running
 
   text = notation.write(piece)
-  older = @texts.reversed().find(text) else return
+  at = @entries.find_where(entry => entry.text == text) else return
+  removed = @entries.filter(entry => entry.text == text)
+  older = @entries.size - at - removed.size
   start_list()
-  @made.change(it => it.pieces = shelf.without(it.pieces, text))
+  @made.change(it => it = Made.of(shelf.without(it.entries(), text)))
 
   if await toasts.show_with_button("Removed “{words.title(piece)}”.", "Put it back") {
-    @made.change(it => it.pieces = shelf.restored(it.pieces, text, older))
+    @made.change(it => it = Made.of(shelf.restored(it.entries(), removed, older)))
   }
 }
 

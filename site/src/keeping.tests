@@ -177,15 +177,15 @@ test "a removed piece stays on the grid and off the list until it's edited, or p
 test "a finger removes just one of two pieces with the same title, and puts it back in its place" {
   tab = open_blank_tab()
   pieces = ["0,.", ".,0", "1,."].map(it => "\"1:0,2:0/{it},.,.,.,.,.,./major/77/every_note/any\"")
-  all = "\{\"pieces\":[{pieces.join(",")}]}"
-  tab.store(:local, "made", all)
+  all = "\"pieces\":[{pieces.join(",")}]"
+  tab.store(:local, "made", "\{{all}}")
   tab.visit("/")
   tab.tap("Spellbook")
   tab.tap(css(".own-piece:nth-of-type(2) > :last-child"))
-  expect tab.stored(:local, "made") == all.replace("{pieces[1]},", "")
+  expect tab.stored(:local, "made") == "\{{all.replace("{pieces[1]},", "")},\"ids\":[0,2]}"
   expect figures(tab)[0] == "15 notes" and tab.is_disabled("Undo")
   tab.tap("Put it back")
-  expect tab.stored(:local, "made") == all
+  expect tab.stored(:local, "made") == "\{{all},\"ids\":[0,1,2]}"
 }
 
 test "putting a piece back keeps what another tab has made meanwhile" {
@@ -297,4 +297,16 @@ test "removing two pieces that match takes off their one row, and both are put b
   expect own_pieces(tab) == []
   press_each(tab, ["Put it back", "E4 at step 3"])
   expect own_pieces(tab) == ["3 notes at 100: C4 C4 E4", c_c]
+}
+
+test "the pieces that an older page saved, with no ids, are each their own" {
+  tab = open_blank_tab()
+  pieces = ["0,.", "0,0"].map(it => "\"1:0,2:0/{it},.,.,.,.,.,./major/100/every_note/any\"")
+  tab.store(:local, "made", "\{\"pieces\":[{pieces.join(",")}]}")
+  tab.store(:local, "piece", pieces[0])
+  tab.visit("/")
+  press_each(tab, ["C4 at step 2", "E4 at step 3"])
+  expect own_pieces(tab) == ["3 notes at 100: C4 C4 E4", c_c]
+  press_each(tab, ["Spellbook", c_c, "D4 at step 3"])
+  expect own_pieces(tab) == ["3 notes at 100: C4 C4 D4", "3 notes at 100: C4 C4 E4"]
 }

@@ -13,9 +13,16 @@ import ./rules/words
 import ./solo
 
 // `opening` goes up whenever another piece is opened, so versions that share it are of one piece.
-type Version { piece: Piece, opening: Int }
+// `id` is that of the piece's own entry in the Spellbook, which it may not have made yet.
+type Version { piece: Piece, opening: Int, id: Int }
 
-var kept = Version { piece: keeping.last_piece() else examples[0].piece, opening: 0 }
+// When the page opens on the last piece, that counts as picking it.
+fn first_version() -> Version {
+  last = keeping.last_piece() else examples[0].piece
+  Version { piece: last, opening: 0, id: keeping.id_of(last) }
+}
+
+var kept = first_version()
 var history = History<Version>.new()
 
 pub type Control = grid | wand | tempo
@@ -63,7 +70,12 @@ fn end_lost_solo(before: Version) {
 // Makes a step that can be undone, and drops any gesture. Returns false if nothing changed.
 fn step_to(take next: Version) -> Bool {
   @gesture = none
-  if next.piece == @kept.piece { return false }
+  if next.piece == @kept.piece {
+    // It may be another piece that only looks the same.
+    @kept.id = next.id
+    return false
+  }
+
   @history.record(replace(edit @kept, next))
   true
 }
@@ -71,7 +83,9 @@ fn step_to(take next: Version) -> Bool {
 // What follows each change, and each Undo or Redo.
 fn settle(before: Version) {
   end_lost_solo(before)
-  keeping.save(@kept.piece, if before.opening == @kept.opening { copy before.piece } else { none })
+  is_edit = before.opening == @kept.opening
+  edited_from = if is_edit { some(keeping.entry_for(before.id, before.piece)) } else { none }
+  keeping.save(@kept.id, @kept.piece, edited_from)
 }
 
 fn change(take next: Piece) {
@@ -81,16 +95,20 @@ fn change(take next: Piece) {
 }
 
 // This ends a solo even if it changes nothing, as when an empty grid is cleared.
-pub fn open(take other: Piece) {
+fn open(id: Int, take other: Piece) {
   solo.end()
   before = @kept
-  if step_to(Version { piece: other, opening: before.opening + 1 }) { settle(before) }
+  if step_to(Version { piece: other, opening: before.opening + 1, id }) { settle(before) }
 }
+
+// A new piece has no entry until it's edited, even if it's just like a listed one.
+pub fn open_new(take other: Piece) { open(keeping.new_id(), other) }
+pub fn open_listed(take own: Piece) { open(keeping.id_of(own), own) }
 
 // Shows someone else's piece. Until it's changed, the next visit still opens on the player's.
 pub fn visit(take shared: Piece) {
   solo.end()
-  _ = step_to(Version { piece: shared, opening: @kept.opening + 1 })
+  _ = step_to(Version { piece: shared, opening: @kept.opening + 1, id: keeping.new_id() })
 }
 
 // In the middle of a gesture, this takes back only the gesture.
@@ -148,7 +166,7 @@ pub fn set_scale(next: Scale) { change(Piece { ..@piece, scale: next }) }
 
 // This begins a new piece, so the one that was on the grid keeps its place in the Spellbook.
 pub fn clear_phrase() {
-  open(Piece { ..@kept.piece, phrase: Phrase(@phrase.steps), flick_limit: none })
+  open_new(Piece { ..@kept.piece, phrase: Phrase(@phrase.steps), flick_limit: none })
 }
 
 pub fn set_loop_length(steps: LoopLength) {

@@ -1,35 +1,46 @@
-// The pieces that the player has worked on, with the latest first. Each is as notation.stet writes
-// it, so one that this version of the page can't read is still kept.
+// The pieces that the player has worked on, with the latest first.
+
+// `id` says which piece it is, since two may be alike. `text` is as notation.stet writes it, so a
+// piece that this version of the page can't read is still kept.
+pub data Entry { id: Int, text: Text }
+
+spec fn copies(shelf: [Entry], entry: Entry) -> Int { shelf.count(it => it == entry) }
 
 // Puts an edited piece in place of what it was. `after` is none if there's nothing left to keep.
-pub fn revised(shelf: [Text], before: Text, after: Text?) -> List<Text> {
+pub fn revised(shelf: [Entry], before: Entry, after: Entry?) -> List<Entry> {
   // An edit costs no piece but the one that was edited. If another tab has edited that one since,
   // both tabs' versions are kept.
-  claim every piece in shelf { piece == before or result.has(piece) }
-  claim if after is some(piece) { result.first() == piece }
-  claim every piece in result { after == piece or (piece != before and shelf.has(piece)) }
+  claim every entry in shelf { entry == before or result.has(entry) }
+  claim if after is some(entry) { result.first() == entry }
+  claim every entry: Entry {
+    copies(result, entry)
+      == copies(shelf, entry)
+        - (if entry == before and shelf.has(before) { 1 } else { 0 })
+        + (if after == entry { 1 } else { 0 })
+  }
 
-  others = shelf.filter(piece => piece != before and after != piece)
-  if after is some(piece) { [piece] + others } else { others }
+  var entries: List<Entry> = shelf
+  if shelf.find(before) is some(own) { _ = entries.remove(own) }
+  if after is some(entry) { [entry] + entries } else { entries }
 }
 
-expect revised(["a", "b", "c"], "b", "c") == ["c", "a"]
+// Pieces that match share a row of the Spellbook, so they're removed together.
+pub fn without(shelf: [Entry], removed: Text) -> List<Entry> {
+  claim every entry: Entry {
+    result.has(entry) == (shelf.has(entry) and entry.text != removed)
+  }
 
-pub fn without(shelf: [Text], removed: Text) -> List<Text> {
-  claim every piece: Text { result.has(piece) == (shelf.has(piece) and piece != removed) }
-
-  shelf.filter(piece => piece != removed)
+  shelf.filter(entry => entry.text != removed)
 }
 
-// Puts a removed piece back, ahead of the `older` pieces that came after it.
-pub fn restored(shelf: [Text], removed: Text, older: Size) -> List<Text> {
-  claim every piece: Text { result.has(piece) == (shelf.has(piece) or piece == removed) }
-  claim result.size == shelf.size + (if shelf.has(removed) { 0 } else { 1 })
+// Puts removed pieces back, ahead of the `older` pieces that came after them.
+pub fn restored(shelf: [Entry], removed: [Entry], older: Size) -> List<Entry> {
+  claim every entry: Entry {
+    result.has(entry) == (shelf.has(entry) or removed.has(entry))
+  }
 
-  var pieces: List<Text> = shelf
-  if not shelf.has(removed) { pieces.insert(max(0, shelf.size - older), removed) }
-  pieces
+  claim result.size == shelf.size + removed.count(entry => not shelf.has(entry))
+
+  at = max(0, shelf.size - older)
+  shelf[..at] + removed.filter(entry => not shelf.has(entry)) + shelf[at..]
 }
-
-expect restored(["new", "a", "c"], "b", 1) == ["new", "a", "b", "c"]
-expect restored(["c"], "a", 2) == ["a", "c"]

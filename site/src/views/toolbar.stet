@@ -49,10 +49,10 @@ view Spellbook() {
   <menus.Menu>
     view label() { <Icon name={icons.book_open}/>"Spellbook" }
     for example in examples {
-      <menus.MenuItem on.click={studio.open(example.piece)}>{example.title}</menus.MenuItem>
+      <menus.MenuItem on.click={studio.open_new(example.piece)}>{example.title}</menus.MenuItem>
     }
     <hr/>
-    <menus.MenuItem on.click={studio.open(conjure(Random.below(1_000_000_000)))}>
+    <menus.MenuItem on.click={studio.open_new(conjure(Random.below(1_000_000_000)))}>
       <Icon name={icons.sparkles}/>"Conjure a new one"
     </menus.MenuItem>
     if not keeping.own_pieces.is_empty() {
@@ -67,7 +67,7 @@ view OwnPiece(piece: Piece) {
   live title = words.title(piece)
 
   <div class="own-piece" role="none">
-    <menus.MenuItem on.click={studio.open(piece)}>{@title}</menus.MenuItem>
+    <menus.MenuItem on.click={studio.open_listed(piece)}>{@title}</menus.MenuItem>
     <menus.MenuItem aria-label="Remove {@title}" on.click={keeping.remove(piece)}>
       <Icon name={icons.x}/>
     </menus.MenuItem>

@@ -1,0 +1,12 @@
+// Each letter is a piece of its own.
+fn entries(letters: Str) -> List<Entry> {
+  letters.split(' ').list().map(text => Entry { id: text[0], text })
+}
+
+test "a piece that's edited to match another is kept beside it" {
+  double = Entry { id: 'b', text: "c" }
+  expect revised(entries("a b c"), entries("b")[0], double) == [double] + entries("a c")
+}
+
+expect restored(entries("n a c"), entries("b"), 1) == entries("n a b c")
+expect restored(entries("c"), entries("a"), 2) == entries("a c")
