@@ -60,3 +60,15 @@ fn named_marks(tab: BrowserTab, marks: Str, labels: Str) -> List<Text> {
   names = tab.texts(css(labels))
   List.filled_by(names.size, at => "{names[at]} at step {steps[at]}")
 }
+
+// It has 30 notes in 32 steps.
+pub const ode_to_joy =
+  "/#1:0,7:-1,8:-2,9:-2,16:0/2,2,3,4,4,3,2,1,0,0,1,2,2,1,1,.,2,2,3,4,4,3,2,1,0,0,1,2,1,0,0,."
+    + "/major/130/every_note/any"
+
+// The piece that's on the grid, as the address of its link.
+pub fn link_of(tab: BrowserTab) -> Text {
+  tab.press_in("Copy a link", "enter")
+  link = tab.copied() else panic("nothing was copied")
+  "/#{link.cut('#').1 else panic("the link has no piece")}"
+}

@@ -1,7 +1,7 @@
 import test_tabs { BrowserTab, css, open_blank_tab, open_tab }
 import ./listening { FakeSpeaker, chimes, listen_for }
 import ./reading {
-  flicks, is_pressed, own_pieces, press_with, steps_of, tally, three, wand_settings,
+  flicks, is_pressed, ode_to_joy, own_pieces, press_with, steps_of, tally, three, wand_settings,
 }
 import ./rules/examples { examples }
 import ./rules/scale { Scale }
@@ -180,10 +180,6 @@ test "the bar stays in view at the wand, clear of any notice, and moves nothing"
   expect not bar.overlaps(tab.bounding_box(css(".toast")))
   expect not tab.overflows_horizontally(css("html"))
 }
-
-const ode_to_joy =
-  "/#1:0,7:-1,8:-2,9:-2,16:0/2,2,3,4,4,3,2,1,0,0,1,2,2,1,1,.,2,2,3,4,4,3,2,1,0,0,1,2,1,0,0,."
-    + "/major/130/every_note/any"
 
 test "a shorter loop that cuts its step ends a solo, and Undo doesn't bring it back" {
   set_time_limit(120s)
