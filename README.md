@@ -28,6 +28,13 @@ It's written in Stet, whose pages are experimental. It has only been tried in Ch
 - **A piece that began by Clear, by a link, by conjuring or from one of the six** has no entry until it makes one.
 - **Pieces that match are shown once.** When one changes again, by an edit, Undo or Redo, the other stays listed. Picking their row picks the one that was edited last, and its × removes them all.
 
+## Loop length
+
+- **Lengths that you choose one after another,** by keys or by pointer, count as one choice of the last. Notes, silent steps, pins and bans come out as if you'd gone straight there, and one Undo takes back the whole run.
+- **The run ends** when the focus leaves Loop length, or anything else changes the piece, including Undo, Redo and opening another.
+- **A notice of what was cut** counts from before the run. A length on the way may still end a solo whose step it cuts.
+- **A run that comes back to where it began** leaves Undo, Redo and the Spellbook as they were.
+
 ## Bans and pins
 
 - **A ban** is on a note: any cell of the grid, or a stray beyond it. No flick in any plan or bar sounds it. Banning a drawn note erases it, drawing on a banned cell lifts its ban, and erasing leaves bans alone.
@@ -56,7 +63,7 @@ These rules are proved for every phrase and wand, whatever flicks the search pro
 4. **Each way of listening plays just its own notes.** With no solo, "With echoes" plays every echo once, "Without echoes" plays every release once, and "As drawn" plays each of your notes once.
 5. **Each bar has more flicks than those before it, and beats them.** For "Every note" that means fewer missing notes, or as many and fewer strays. For "Fewest misses" it means fewer of the two together. With "No strays", no bar has a stray, and each has fewer missing notes.
 6. **The chosen plan keeps to the flick limit,** unless it's just the awake pins, and no bar within that limit beats it.
-7. **Marking a step silent makes it silent,** unmarking it frees it, and neither changes another step. Drawing and erasing leave the silent steps alone. A drag that draws erases nothing, and one that erases draws nothing. A change of length keeps the notes and silences that still fit, and repeats them to fill a longer loop. That's for one change: going from 8 steps to 16 by way of 12, as the arrow keys do, repeats the 12.
+7. **Marking a step silent makes it silent,** unmarking it frees it, and neither changes another step. Drawing and erasing leave the silent steps alone. A drag that draws erases nothing, and one that erases draws nothing. A change of length keeps the notes and silences that still fit, and repeats them to fill a longer loop. That a run of lengths counts as one such change is only tested.
 8. **A fitted wand is never worse.** With your aim, pins, bans and flick limit, its plan beats your own wand's, or ties with it and has fewer flicks. Every pin that was awake stays so.
 9. **Saving an edit replaces at most one entry: the edited piece's own, as it was before that edit.** Every other entry stays, even one that matches it exactly. Removing a row takes off just the pieces that it shows, and putting them back adds just those that aren't there already. Knowing which piece is on the grid, telling an edit from the opening of another piece, and showing matching pieces once are only tested.
 10. **A missing note gives the right reason.** It blames the silent steps just when they rule out every flick that would reach it, and your bans just when those rule out all that are left. Otherwise it suggests one more flick, whatever your aim or limit, unless the plan has 16 already. The number of strays that it quotes is only tested.
@@ -73,7 +80,7 @@ These are only tested:
 - **That the page draws and prints what the plan says,** and sends its tones to the synthesizer at the right times, lengths and frequencies. The echoes are measured in windows 1280 and 390 pixels wide, where each has to keep to its step's column and touch no other.
 - **The rest of a solo:** that it cuts off what's ringing or queued, stays and ends when it should, is named and lit rightly, and leaves the piece, its plan and its counts alone.
 - **The sound itself.** `test/sound.py` plays a few pieces on the built page in Chromium, and measures the samples. Notes have to be audible, on their steps and at their pitches. Silent steps have to stay 80 dB below full scale, even after an edit during play. Stop has to silence the loop, a solo has to silence the other flicks and keep the beat, and thick chords mustn't clip. The samples are rendered offline, and of the browser's live output it only checks that there's sound.
-- **Gestures, keys, undo, saving and links.** That includes which cells a drag reaches, that each kind of drag is kept whole or leaves nothing behind, that the keyboard brings up every tooltip, and that work on other pieces, in two tabs, doesn't lose your own. The list of pieces is also compared with a plain model of its rules, over random runs.
+- **Gestures, keys, undo, saving and links.** That includes which cells a drag reaches, that each kind of drag is kept whole or leaves nothing behind, that the keyboard brings up every tooltip, and that work on other pieces, in two tabs, doesn't lose your own. The list of pieces, and runs of loop lengths, are also compared with plain models of their rules, over random moves.
 
 ## Where the brief left a choice
 

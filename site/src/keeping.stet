@@ -64,6 +64,14 @@ pub fn save(id: Int, piece: Piece, edited_from: Entry?) {
   @last.set(notation.write(piece))
 }
 
+// How many entries come after this one, if it's listed.
+pub fn place_of(entry: Entry) -> Size? { @entries.reversed().find(entry) }
+
+// Returns an entry that was just saved to the place that it had, or takes it off if it had none.
+pub fn move_back(entry: Entry, place: Size?) {
+  @made.change(it => it = Made.of(shelf.moved(it.entries(), entry, place)))
+}
+
 // Takes a piece off the list, and offers to put it back.
 pub action remove(piece: Piece) {
   overlap if running

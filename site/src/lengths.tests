@@ -13,7 +13,7 @@ fn press_on_length(tab: BrowserTab, keys: [Str]) {
 }
 
 fn newest_notice(tab: BrowserTab) -> Text? {
-  tab.texts(css(".toast")).last().map(text => text.replace(" ×", ""))
+  tab.texts(css(".toast")).first().map(text => text.replace(" ×", ""))
 }
 
 test "two presses of ↓ give the tune twice over, and are one step to undo" {

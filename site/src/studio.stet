@@ -8,6 +8,7 @@ import ./rules/piece { Piece, Tempo }
 import ./rules/pins { resting_pins }
 import ./rules/scale { Scale }
 import ./rules/search { Aim, FlickLimit, best_within, find_plans }
+import ./rules/shelf { Entry }
 import ./rules/wand { Wand }
 import ./rules/words
 import ./solo
@@ -15,6 +16,8 @@ import ./solo
 // `opening` goes up whenever another piece is opened, so versions that share it are of one piece.
 // `id` is that of the piece's own entry in the Spellbook, which it may not have made yet.
 type Version { piece: Piece, opening: Int, id: Int }
+
+fn Version.entry(self) -> Entry { keeping.entry_for(@id, @piece) }
 
 // When the page opens on the last piece, that counts as picking it.
 fn first_version() -> Version {
@@ -34,11 +37,17 @@ type Gesture { control: Control, pointer: Int, draft: Piece }
 
 var gesture: Gesture? = none
 
+// Loop lengths that are chosen one after another count as one choice of the last. So each is made
+// from the `start`, which goes in the history when the run ends. `place` is where that was listed.
+type LengthRun { start: Version, place: Size? }
+
+var length_run: LengthRun? = none
+
 pub live piece = @gesture?.draft else @kept.piece
 pub live opening = @kept.opening
 pub live is_in_gesture = @gesture is not none
-pub live can_undo = @history.can_undo()
-pub live can_redo = @history.can_redo()
+pub live can_undo = @length_run is not none or @history.can_undo()
+pub live can_redo = @length_run is none and @history.can_redo()
 
 pub live phrase = @piece.phrase
 pub live wand = @piece.wand
@@ -67,9 +76,14 @@ fn end_lost_solo(before: Version) {
   if is_cut or before.opening != @kept.opening { solo.end() }
 }
 
+pub fn end_length_run() {
+  if @length_run.take() is some(ended) { @history.record(ended.start) }
+}
+
 // Makes a step that can be undone, and drops any gesture. Returns false if nothing changed.
 fn step_to(take next: Version) -> Bool {
   @gesture = none
+  if next != @kept { end_length_run() }
   if next.piece == @kept.piece {
     // It may be another piece that only looks the same.
     @kept.id = next.id
@@ -83,8 +97,7 @@ fn step_to(take next: Version) -> Bool {
 // What follows each change, and each Undo or Redo.
 fn settle(before: Version) {
   end_lost_solo(before)
-  is_edit = before.opening == @kept.opening
-  edited_from = if is_edit { some(keeping.entry_for(before.id, before.piece)) } else { none }
+  edited_from: Entry? = if before.opening == @kept.opening { before.entry() } else { none }
   keeping.save(@kept.id, @kept.piece, edited_from)
 }
 
@@ -113,13 +126,15 @@ pub fn visit(take shared: Piece) {
 
 // In the middle of a gesture, this takes back only the gesture.
 pub fn undo() {
+  if @gesture.take() is not none { return }
+  end_length_run()
   before = @kept
-  if @gesture.take() is none and @history.undo(edit @kept) { settle(before) }
+  if @history.undo(edit @kept) { settle(before) }
 }
 
 pub fn redo() {
   before = @kept
-  if not @is_in_gesture and @history.redo(edit @kept) { settle(before) }
+  if not @is_in_gesture and @can_redo and @history.redo(edit @kept) { settle(before) }
 }
 
 // Returns false if the press isn't the main button's, or another pointer is in a gesture.
@@ -170,9 +185,18 @@ pub fn clear_phrase() {
 }
 
 pub fn set_loop_length(steps: LoopLength) {
-  lost = words.cut_off(@phrase, steps)
-  change(Piece { ..@piece, phrase: @phrase.resized(steps) })
-  if lost is some(things) and @phrase.steps == steps {
+  if @is_in_gesture or steps == @phrase.steps { return }
+  before = @kept
+  ongoing = @length_run else LengthRun { start: before, place: keeping.place_of(before.entry()) }
+  LengthRun { start, place } = ongoing
+  @kept.piece.phrase = start.piece.phrase.resized(steps)
+  settle(before)
+
+  // A run that comes back to its start has changed nothing.
+  @length_run = if @kept == start { none } else { copy ongoing }
+  if @length_run is none { keeping.move_back(start.entry(), place) }
+
+  if words.cut_off(start.piece.phrase, steps) is some(things) {
     toasts.show("That cut off {things}, which Undo will bring back.")
   }
 }

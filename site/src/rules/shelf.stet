@@ -24,6 +24,16 @@ pub fn revised(shelf: [Entry], before: Entry, after: Entry?) -> List<Entry> {
   if after is some(entry) { [entry] + entries } else { entries }
 }
 
+// Moves an entry to just ahead of the `older` ones, or off the list if that's none.
+pub fn moved(shelf: [Entry], entry: Entry, older: Size?) -> List<Entry> {
+  claim every other: Entry { other == entry or copies(result, other) == copies(shelf, other) }
+  claim older is none or result.has(entry)
+
+  var entries = revised(shelf, entry, none)
+  if older is some(count) { entries.insert(max(0, entries.size - count), entry) }
+  entries
+}
+
 // Pieces that match share a row of the Spellbook, so they're removed together.
 pub fn without(shelf: [Entry], removed: Text) -> List<Entry> {
   claim every entry: Entry {

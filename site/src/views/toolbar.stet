@@ -20,6 +20,7 @@ pub view Toolbar() {
       aria-label="Loop length"
       value={studio.phrase.steps}
       on.change={studio.set_loop_length(value)}
+      on.blur={studio.end_length_run()}
     >
       for steps in loop_lengths { <option value="{steps}">"{steps} steps"</option> }
     </select>
