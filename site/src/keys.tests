@@ -1,5 +1,5 @@
 import test_tabs { css, open_tab, role }
-import ./reading { figures, is_pressed, wand_settings }
+import ./reading { figures, is_pressed, ode_to_joy, own_pieces, three, wand_settings }
 
 with test_tabs
 
@@ -66,4 +66,23 @@ test "no shortcut reaches the page behind an open menu or dialog" {
   tab.press(commands[each(0..commands.size)].keys.replace("mod", "ctrl"))
   expect tab.is_visible("Play") and is_pressed(tab, "With echoes")
   expect tab.is_enabled("Undo") and not wand_settings(tab).starts_with("4 late")
+}
+
+test "on Scale, P plays and leaves the scale alone" {
+  set_time_limit(120s)
+  tab = open_tab(ode_to_joy)
+  for _ in 0..3 { tab.press("tab") }
+  expect tab.is_focused("Scale")
+  tab.press("p")
+  expect (tab.value("Scale"), tab.is_visible("Stop")) == ("major", true)
+  expect own_pieces(tab) == []
+}
+
+test "on Loop length, S, E and B do what the help says" {
+  tab = open_tab(three)
+  tab.press_in("Solo Flick 2 (E4 at step 3)", "enter")
+  expect tab.is_visible("End solo")
+  for key in ["s", "e", "b"] { tab.press_in("Loop length", key) }
+  expect not tab.is_visible("End solo") and tab.value("Loop length") == "8"
+  expect is_pressed(tab, "Without echoes") and is_pressed(tab, "Ban a note")
 }
