@@ -1,4 +1,4 @@
-import test_tabs { css, open_tab, role }
+import test_tabs { BrowserTab, css, open_tab, role }
 import ./reading { figures, is_pressed, ode_to_joy, own_pieces, three, wand_settings }
 
 with test_tabs
@@ -85,4 +85,42 @@ test "on Loop length, S, E and B do what the help says" {
   for key in ["s", "e", "b"] { tab.press_in("Loop length", key) }
   expect not tab.is_visible("End solo") and tab.value("Loop length") == "8"
   expect is_pressed(tab, "Without echoes") and is_pressed(tab, "Ban a note")
+}
+
+const letters: List<Text> = commands.filter(it => it.keys.size == 1).map(it => "{it.keys}")
+
+// What the letters act on, and then the piece.
+fn settings(tab: BrowserTab) -> (Bool, Bool, List<Text>, Text?) {
+  pressed = tab.texts(css(".segmented [aria-pressed='true']"))
+  (tab.is_visible("Stop"), tab.is_visible("End solo"), pressed, tab.stored(:local, "piece"))
+}
+
+test "each letter in the help does the same on every kind of control, and leaves the piece alone" {
+  set_time_limit(120s)
+  letter = letters[each(0..letters.size)]
+  tab = open_tab(three)
+  var outcomes = Set<(Bool, Bool, List<Text>, Text?)>()
+  for control in ["Spellbook", "Loop length", "Scale", "Copy a link", "Tempo", "C4 at step 1"] {
+    if tab.is_visible("Stop") { tab.press_in("Stop", "enter") }
+    if not tab.is_visible("End solo") { tab.press_in("Solo Flick 2 (E4 at step 3)", "enter") }
+    for label in ["With echoes", if letter == "d" { "Ban a note" } else { "Draw" }] {
+      tab.press_in(label, "enter")
+    }
+
+    before = settings(tab)
+    tab.press_in(control, letter)
+    after = settings(tab)
+    expect (control, after != before, after.3) == (control, true, none)
+    outcomes.add(after)
+  }
+
+  expect outcomes.size == 1
+}
+
+test "on a list, other letters still choose, and Space doesn't play" {
+  tab = open_tab(three)
+  tab.press_in("Scale", "h")
+  expect tab.value("Scale") == "hirajoshi"
+  tab.press_in(each("Scale", "Loop length"), "space")
+  expect tab.is_visible("Play")
 }

@@ -26,7 +26,10 @@ pub fn revised(shelf: [Entry], before: Entry, after: Entry?) -> List<Entry> {
 
 // Moves an entry to just ahead of the `older` ones, or off the list if that's none.
 pub fn moved(shelf: [Entry], entry: Entry, older: Size?) -> List<Entry> {
-  claim every other: Entry { other == entry or copies(result, other) == copies(shelf, other) }
+  claim every other: Entry {
+    other == entry or copies(result, other) == copies(shelf, other)
+  }
+
   claim older is none or result.has(entry)
 
   var entries = revised(shelf, entry, none)
