@@ -95,6 +95,7 @@ These are only tested:
 - A fitted wand may wake a resting pin, even if the pins then outnumber your limit.
 - A link may have a pin up to 5 notes beyond the grid, and a ban up to 10, which is as far as a flick and a stray can be. A piece with neither has the same link as it always had.
 - Marking a step silent erases its notes. A longer loop repeats the phrase. A shorter one cuts its end, says how many notes went, and can be undone.
+- On Scale and Loop length, while the list is closed, P, E, S, D, F and B do what the help says, and choose nothing, even with Shift. The arrows, Space, digits and other letters belong to the list.
 - A beat is two steps. Sound is queued a fifth of a second ahead, and an edit doesn't reach sound that's already queued. Nor does ending a solo, but beginning one does. A note that's still ringing is damped at the next silent step that's queued.
 - A drag on the grid, the wand or Tempo belongs to the pointer that began it. Until that lets go, Redo, other fingers and other edits do nothing. Undo takes back just the drag, and clearing or opening a piece drops it.
 - The page opens on the piece that was last changed, picked, undone or redone, in any tab. Just opening a link doesn't count.

@@ -30,13 +30,25 @@ pub fn notice_pointer() { @is_tabbing = false }
 // F8 goes to a notice's button, and this page doesn't hear that key.
 fn is_on_notice() -> Bool { not Window.find(".toast button:focus", "").is_empty() }
 
+// The list is closed, since an open one keeps its keys to itself.
+fn is_own_letter_on_select(event: KeyEvent) -> Bool {
+  commands.any(command => command.keys == event.key.lower_ascii())
+    and not (event.ctrl or event.alt or event.meta)
+    and not Window.find("select:focus", "").is_empty()
+}
+
 pub fn press(event: KeyEvent) {
   if event.key == "Tab" { @is_tabbing = true }
   if event.key == " " and (@is_tabbing or is_on_notice()) { return }
 
   // A dialog keeps its keys to itself, but a menu doesn't.
   if not Window.find("[role=menu]", "role").is_empty() { return }
-  shortcut = @listener.press(event, commands) else return
+
+  // The listener takes a select for a text field, and would let it choose an option by any letter.
+  is_ours = is_own_letter_on_select(event)
+  if is_ours { event.prevent_default() }
+  in_text_field = event.in_text_field and not is_ours
+  shortcut = @listener.press(KeyEvent { ..event, in_text_field }, commands) else return
   match shortcut {
     :play | :toggle_echoes if event.repeat => {}
     :play => player.play_or_stop()

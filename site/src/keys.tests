@@ -117,9 +117,11 @@ test "each letter in the help does the same on every kind of control, and leaves
   expect outcomes.size == 1
 }
 
-test "on a list, other letters still choose, and Space doesn't play" {
+test "on a list, only other letters choose, and Space doesn't play" {
   tab = open_tab(three)
-  tab.press_in("Scale", "h")
+  tab.press_in("Scale", "shift+p")
+  expect tab.value("Scale") == "major"
+  tab.press("h")
   expect tab.value("Scale") == "hirajoshi"
   tab.press_in(each("Scale", "Loop length"), "space")
   expect tab.is_visible("Play")
