@@ -98,6 +98,7 @@ These are only tested:
 - On Scale and Loop length, while the list is closed, P, E, S, D, F and B do what the help says, and choose nothing, even with Shift. The arrows, Space, digits and other letters belong to the list.
 - A beat is two steps. Sound is queued a fifth of a second ahead, and an edit doesn't reach sound that's already queued. Nor does ending a solo, but beginning one does. A note that's still ringing is damped at the next silent step that's queued.
 - A drag on the grid, the wand or Tempo belongs to the pointer that began it. Until that lets go, Redo, other fingers and other edits do nothing. Undo takes back just the drag, and clearing or opening a piece drops it.
+- The second click of a double click that began in the Spellbook does nothing, whatever is under the menu. For a finger, that's a tap in the same place within half a second. Two quick clicks that both land on the grid draw and then erase.
 - The page opens on the piece that was last changed, picked, undone or redone, in any tab. Just opening a link doesn't count.
 - The Spellbook keeps the latest version of each piece that you edit, unless it has neither notes nor pins (bans alone don't count), or is just one of the six. So removing the last of those takes it off the list, but Clear begins a new piece and leaves the list alone. If two tabs edit one piece, both versions are kept. Undo doesn't outlast a reload.
 - Removing a piece leaves the grid, the sound and Undo alone. If it's the piece on the grid, it stays off the list until it's edited again, and undoing or redoing an edit counts as editing it. A piece that's put back returns to its old place.

@@ -2,6 +2,7 @@ import widgets/toasts
 import widgets/tooltips
 import ./keys
 import ./player
+import ./second_click
 import ./solo
 import ./speaker { Speaker, WebAudio }
 import ./studio
@@ -55,6 +56,7 @@ view Page() {
       </aside>
     </main>
     <SoloBar/>
+    <second_click.Cover/>
     <toasts.ToastList/>
   </div>
 }

@@ -8,6 +8,7 @@ import ../rules/echoes { Flick }
 import ../rules/phrase { Note, Phrase, pitch_count }
 import ../rules/stroke { Stroke }
 import ../rules/words
+import ../second_click
 import ../solo
 import ../spotlight
 import ../studio
@@ -27,6 +28,15 @@ live pins = studio.phrase.pins
 
 // The latest stroke, which only drawing has. The studio knows whether it's still going on.
 var stroke: Stroke? = none
+
+// A mouse's press that may be the second of a double click in the Spellbook. It waits for the
+// `mousedown`, which only gets here if it isn't.
+var doubtful_press: PointerEvent? = none
+
+fn press_by_pointer(event: PointerEvent, cell: Note) {
+  @doubtful_press = if second_click.is_possible_by_mouse { event } else { none }
+  if @doubtful_press is none { begin_stroke(event, cell) }
+}
 
 fn begin_stroke(event: PointerEvent, cell: Note) {
   if not studio.begin_gesture(:grid, event) { return }
@@ -155,7 +165,8 @@ view Cell(cell: Note) {
     aria-label={words.note(cell, studio.scale)}
     aria-description={describe(@is_banned, @is_pinned, @is_resting)}
     aria-pressed={studio.phrase.notes.has(cell)}
-    on.pointerdown={begin_stroke(event, cell)}
+    on.pointerdown={press_by_pointer(event, cell)}
+    on.mousedown={if @doubtful_press.take() is some(press) { begin_stroke(press, cell) }}
     on.click={
       // A pointer's click has already been handled as a stroke, so this is only for a key's.
       if event.click_count > 0 { return }
