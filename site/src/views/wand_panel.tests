@@ -1,4 +1,4 @@
-import test_tabs { css, open_tab }
+import test_tabs { BrowserTab, css, open_tab }
 import ../reading { steps_of, wand_settings }
 
 with test_tabs
@@ -51,4 +51,27 @@ test "a repeat goes back if its drag is interrupted" {
   expect wand_settings(tab) != before
   tab.cancel_touch()
   expect wand_settings(tab) == before and tab.is_disabled("Undo")
+}
+
+// Drags from a point of the chart, four steps to the right.
+fn drag_later(tab: BrowserTab, x: F64, y: F64, is_touch: Bool) {
+  chart = css("#wand-chart")
+  if is_touch {
+    tab.finger_down(chart, x, y)
+    tab.finger_move(chart, x + 60.0, y)
+    tab.finger_up()
+  } else {
+    tab.point_at(chart, x, y)
+    tab.pointer_down()
+    tab.point_at(chart, x + 60.0, y)
+    tab.pointer_up()
+  }
+}
+
+test "the middle one of three stacked repeats is dragged by its center" {
+  (width, is_touch) = each((1280, false), (390, true))
+  tab = open_tab("/#1:0,8:0,8:1,8:-1/.,0,.,2,.,4,.,./major/130/every_note/any")
+  tab.resize(width, 800)
+  drag_later(tab, 170.0, 71.0, is_touch)
+  expect wand_settings(tab) == "1 late, 12 late, level, 8 late, 1 up, 8 late, 1 down"
 }
