@@ -1,3 +1,4 @@
+import random
 import test_tabs { BrowserTab, css, open_tab }
 import ../reading { steps_of, wand_settings }
 
@@ -74,4 +75,39 @@ test "the middle one of three stacked repeats is dragged by its center" {
   tab.resize(width, 800)
   drag_later(tab, 170.0, 71.0, is_touch)
   expect wand_settings(tab) == "1 late, 12 late, level, 8 late, 1 up, 8 late, 1 down"
+}
+
+// Each wand's discs crowd together, as (steps, shift), with the release first.
+const crowded: List<List<(Int, Int)>> = [
+  [(1, 0), (8, 0), (8, 1), (8, -1), (9, 0)],
+  [(3, 0), (5, 1), (4, 1), (4, 0), (4, -1)],
+]
+
+fn link_to(delays: [(Int, Int)]) -> Text {
+  wand = delays.map(((steps, shift)) => "{steps}:{shift}").join(",")
+  "/#{wand}/.,0,.,.,.,.,.,./major/130/every_note/any"
+}
+
+// A step is 15 wide and a shift is 12 high, so each of these points is nearest to its own center.
+test "among crowded discs, a press by mouse or finger grabs the one whose center is nearest" {
+  set_time_limit(120s)
+  (width, is_touch) = each((1280, false), (390, true), (800, false))
+  delays = crowded[each(0..crowded.size)]
+  var rng = random.new(width)
+  tab = open_tab(link_to(delays))
+  tab.resize(width, 800)
+  for index, (steps, shift) in delays {
+    for _ in 0..3 {
+      (right, down) = (rng.below(11) - 5, rng.below(9) - 4)
+      drag_later(tab, F64(50 + 15 * steps + right), F64(71 - 12 * shift + down), is_touch)
+
+      // The release stops short of the first repeat.
+      first_repeat = delays[1..].map(it => it.0).min() else panic("a wand has a repeat")
+      var moved = copy delays
+      moved[index].0 = if index == 0 { min(steps + 4, first_repeat - 1) } else { steps + 4 }
+      shown = tab.texts(css("#wand output")).filter(text => text.ends_with("late"))
+      expect (index, right, down, shown) == (index, right, down, moved.map(it => "{it.0} late"))
+      if moved != delays { tab.press("ctrl+z") }
+    }
+  }
 }
