@@ -14,7 +14,7 @@ It's written in Stet, whose pages are experimental. It has only been tried in Ch
 
 - **Press Play.** "Without echoes" leaves only each flick's late release. "As drawn" plays your phrase with no wand, for comparison.
 - **Draw a phrase** by clicking or dragging, or with the arrow keys and Enter. Press a step's number to keep it silent.
-- **Set the wand** by dragging its release and its one to four repeats. "Fit to my phrase" looks for a better wand.
+- **Set the wand** by dragging its release and its one to four repeats. Where their discs touch or overlap, a press grabs the one whose center is nearest. "Fit to my phrase" looks for a better wand.
 - **Read the lanes** of flicks, echoes and misses. Echoes that share a note are stacked in a capsule. Point at or tap an echo to trace it, or a miss to see why it happens. Or Tab to a lane, and go from mark to mark with ← and →.
 - **Solo a flick** by pressing its name in the Flicks lane, or Tab to the names and use ↑, ↓ and Enter. A bar at the foot of the window names it. "End solo" there, a second press on the name or S ends it.
 - **Steer the search.** Aim for every note, the fewest misses or no strays, and pick a bar to use fewer flicks.

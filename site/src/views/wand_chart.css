@@ -30,9 +30,10 @@ path { fill: none }
 .leg { stroke: #d9d1ff80; stroke-width: 1.25 }
 
 .delay { color: #d9d1ff; cursor: grab }
-.delay.release { color: var(--primary); cursor: ew-resize }
+.delay.release { color: var(--primary) }
+svg:has(.release.aimed) .delay { cursor: ew-resize }
 .delay circle { fill: currentColor; stroke: currentColor; stroke-opacity: 0.16; stroke-width: 6 }
-.delay:hover circle { stroke-opacity: 0.4 }
+svg:has(.delay:hover) .aimed circle { stroke-opacity: 0.4 }
 .delay text { fill: var(--sky); font-weight: 700 }
 
 @media (prefers-reduced-motion: no-preference) {

@@ -1,4 +1,5 @@
 // The wand and its delays, which can be dragged. Time runs to the right, and pitch upward.
+import page
 import ../player
 import ../rules/wand { Delay, longest_delay, widest_shift }
 import ../solo
@@ -17,11 +18,26 @@ type Grip { index: Int, delay: Delay, client_x: F64, client_y: F64 }
 
 var grip: Grip? = none
 
+// The delay that a press would grab, while the pointer is on a disc.
+var aimed = 0
+
 fn x_of(steps: Int) -> Int { tip_x + steps * step_width }
 fn y_of(shift: Int) -> Int { tip_y - shift * shift_height }
 
-fn grab(event: PointerEvent, index: Int) {
+// Discs may overlap, so the one that hears the pointer may not be the one whose center is nearest.
+fn nearest_delay(event: PointerEvent) -> Int {
+  chart = page.rect("#wand-chart") else panic("the chart has heard a pointer")
+  scale = F64(width) / chart.width
+  (x, y) = ((event.client_x - chart.x) * scale, (event.client_y - chart.y) * scale)
+  distances = studio.wand.delays.map(it => (F64(x_of(it.steps)) - x).hypot(F64(y_of(it.shift)) - y))
+  distances.find_where(distance => distances.all(other => distance <= other))
+    else panic("a wand has delays")
+}
+
+fn grab(event: PointerEvent) {
   if not studio.begin_gesture(:wand, event) { return }
+  index = nearest_delay(event)
+  @aimed = index
   @grip = Grip {
     index,
     delay: studio.wand.delays[index],
@@ -67,9 +83,10 @@ pub view WandChart() {
       <g
         class="delay"
         class.release={index == 0}
+        class.aimed={index == @aimed}
         transform="translate({x_of(delay.steps)} {y_of(delay.shift)})"
-        on.pointerdown={grab(event, index)}
-        on.pointermove={}
+        on.pointerdown={grab(event)}
+        on.pointermove={if not studio.is_in_gesture { @aimed = nearest_delay(event) }}
       >
         <circle r="9" class.ringing={player.tones.any(tone => tone.delay == index)}/>
         <text>

@@ -77,6 +77,14 @@ test "the middle one of three stacked repeats is dragged by its center" {
   expect wand_settings(tab) == "1 late, 12 late, level, 8 late, 1 up, 8 late, 1 down"
 }
 
+test "pointing at stacked repeats picks out the one that a press would grab" {
+  tab = open_tab("/#1:0,8:0,8:1,8:-1/.,0,.,2,.,4,.,./major/130/every_note/any")
+  for (y, name) in [(71.0, "1"), (64.0, "2"), (78.0, "3")] {
+    tab.point_at(css("#wand-chart"), 170.0, y)
+    expect tab.texts(css(".delay.aimed")) == [name]
+  }
+}
+
 // Each wand's discs crowd together, as (steps, shift), with the release first.
 const crowded: List<List<(Int, Int)>> = [
   [(1, 0), (8, 0), (8, 1), (8, -1), (9, 0)],
