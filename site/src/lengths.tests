@@ -135,6 +135,16 @@ test "a link or a finger ends a run, though the focus stays on Loop length" {
   expect link_of(tab) == changed
 }
 
+test "a reload ends a run, so the next length repeats the one that was reached" {
+  tab = open_tab(three)
+  press_on_length(tab, ["down"])
+  expect tab.value("Loop length") == "12"
+  tab.reload()
+  press_on_length(tab, ["down"])
+  expect link_of(tab) == three.replace("4,.,./", "4,.,.,.,0,.,2,.,0,.,2/")
+  expect own_pieces(tab) == ["7 notes at 130: C4 E4 G4 C4…"]
+}
+
 test "a run that comes back to where it began leaves the Spellbook as it was" {
   tab = open_tab(three)
   press_on_length(tab, ["down", "up"])

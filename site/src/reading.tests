@@ -40,6 +40,9 @@ pub const three = "/#1:0,3:2/.,0,.,2,.,4,.,./major/130/every_note/any"
 
 pub fn tally(tab: BrowserTab) -> Text { tab.texts(css("#search [role='status']")).join("") }
 
+// What a lane's heading says about it. `lane` is the lane's id.
+pub fn hint(tab: BrowserTab, lane: Str) -> Text { tab.texts(css("#{lane} .hint")).join("") }
+
 // Picks a brush, and presses cells of the grid. The simulated browser can follow the keyboard.
 pub fn press_with(tab: BrowserTab, brush: Str, cells: [Str]) {
   tab.press_in(brush, "enter")

@@ -1,5 +1,5 @@
 import test_tabs { css, open_tab, role, wait }
-import ../reading { figures, steps_of }
+import ../reading { figures, hint, steps_of, tally }
 
 with test_tabs
 
@@ -54,4 +54,25 @@ test "a miss doesn't ask for one more flick when the search has used all 16" {
   expect tab.count(
     css(".miss-missing[data-tip$='. It would take one more flick, and add 1 stray.']")
   ) == 2
+}
+
+test "a stray that two echoes sound names both" {
+  tab = open_tab("/#1:0,3:2/.p0,.,.p2,.,.,.,.,./major/130/every_note/any")
+  expect tally(tab) == "2 flicks: 0 missing, 3 strays"
+  expect hint(tab, "misses") == "Point at a miss to see why it happens. Press a stray to ban it."
+  tab.hover(css(".miss-stray text", text: "E4"))
+  wait(1s)
+  expect tab.texts(role(:tooltip)) == [
+    "Stray: Flick 1 (C4 at step 1) + Repeat 1 (3 steps late, 2 up) = E4 at step 4."
+      + " Also Flick 2 (E4 at step 3) + Release (1 step late, same pitch) = E4 at step 4",
+  ]
+}
+
+test "when no flick helps, the advice names bans only if there are any" {
+  (steps, fewer) =
+    each((".,0,.,.x2,.,.,.,.x-2", "bans or silent steps"), (".,0,.,_,.,.,.,_", "silent steps"))
+  tab = open_tab("/#1:0,3:2/{steps}/major/130/every_note/any")
+  expect tab.texts(css("#flicks .nothing"))
+    == ["No flick helps. Try another aim or wand, or fewer {fewer}."]
+  expect hint(tab, "misses") == "Point at a miss to see why it happens."
 }

@@ -1,5 +1,5 @@
 import test_tabs { BrowserTab, css, open_tab, wait }
-import ../reading { figures, is_pressed, steps_of }
+import ../reading { figures, is_pressed, link_of, own_pieces, steps_of, three }
 
 with test_tabs
 
@@ -35,6 +35,12 @@ test "a silent step takes no note, and says how to allow one" {
   tab.click("Keep step 8 silent")
   tab.click("C4 at step 8")
   expect note_count(tab) == "16 notes"
+}
+
+test "a right click neither draws nor erases" {
+  tab = open_tab(three)
+  for cell in ["D4 at step 1", "C4 at step 2"] { tab.right_click(cell) }
+  expect link_of(tab) == three and own_pieces(tab) == []
 }
 
 fn start_dragging(tab: BrowserTab, from: Str, to: Str) {

@@ -1,5 +1,8 @@
-import test_tabs { css, open_tab }
-import ../reading { figures, is_pressed, steps_of, wand_settings }
+import test_tabs { BrowserTab, css, open_tab }
+import ../reading {
+  figures, hint, is_pressed, link_of, own_pieces, press_with, shows_ban, steps_of, three,
+  wand_settings,
+}
 
 with test_tabs
 
@@ -35,6 +38,34 @@ test "a cleared phrase invites a note, and one note costs a flick and three stra
   expect tab.texts(css("#echoes .row-label")).first() == "A6"
   tab.click("No strays")
   expect tab.has_text(css("#flicks"), "No flick helps.")
+}
+
+fn clear_steered_three() -> BrowserTab {
+  tab = open_tab(three)
+  expect tab.is_visible("Pick a bar to make do with fewer flicks.")
+  for label in ["Keep step 8 silent", "No strays", "1 flick: 1 missing, 0 strays"] {
+    tab.click(label)
+  }
+
+  expect tab.has_text(css("#search"), "Held to 1 flick.")
+  tab.click("Clear the phrase")
+  tab
+}
+
+test "Clear keeps the wand, length, scale, tempo and aim, and drops the silent steps and the limit" {
+  tab = clear_steered_three()
+  expect link_of(tab) == "/#1:0,3:2/.,.,.,.,.,.,.,./major/130/no_strays/any"
+  expect hint(tab, "misses") == "There's nothing to miss yet."
+}
+
+test "after Clear, a ban alone is remembered but not listed, and a resting pin is listed" {
+  tab = clear_steered_three()
+  press_with(tab, "Ban a note", ["C4 at step 1"])
+  tab.reload()
+  expect shows_ban(tab, "C4 at step 1") and own_pieces(tab) == ["3 notes at 130: C4 E4 G4"]
+  press_with(tab, "Pin a flick", ["D4 at step 3"])
+  expect tab.attribute("D4 at step 3", "aria-description") == "Resting pin"
+  expect own_pieces(tab) == ["1 pin at 130", "3 notes at 130: C4 E4 G4"]
 }
 
 test "a longer loop repeats the phrase, and a shorter one says what it cut" {

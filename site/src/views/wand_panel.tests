@@ -1,6 +1,6 @@
 import random
 import test_tabs { BrowserTab, css, open_tab }
-import ../reading { steps_of, wand_settings }
+import ../reading { steps_of, three, wand_settings }
 
 with test_tabs
 
@@ -42,6 +42,24 @@ test "a dragged repeat snaps to whole steps, and the release stops short of it" 
 
   for _ in 0..2 { tab.click("Undo") }
   expect tab.is_disabled("Undo")
+}
+
+test "a repeat that's dragged past a corner of the chart stops at the wand's limits" {
+  tab = open_tab(three)
+  chart = css("#wand-chart")
+  tab.point_at(chart, 95.0, 47.0)
+  tab.pointer_down()
+  tab.point_at(chart, 320.0, -20.0)
+  tab.pointer_up()
+  expect wand_settings(tab) == "1 late, 16 late, 5 up"
+
+  tab.point_at(chart, 290.0, 11.0)
+  tab.pointer_down()
+  tab.point_at(chart, -20.0, 180.0)
+  tab.pointer_up()
+  expect wand_settings(tab) == "1 late, 2 late, 5 down"
+  tab.click("Undo")
+  expect wand_settings(tab) == "1 late, 16 late, 5 up"
 }
 
 test "a repeat goes back if its drag is interrupted" {
