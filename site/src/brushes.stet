@@ -1,5 +1,5 @@
 // What a press on the grid does.
-import ./studio
+import ./history
 
 pub table Brush | label: Str    | hint: Str {
   draw          | "Draw"        | "Click or drag to draw. Press a step's number to keep it silent."
@@ -13,7 +13,7 @@ pub fn pick(choice: Brush) { @brush = choice }
 
 // Another piece, such as the empty one that Clear begins, is ready to be drawn on.
 task start_by_drawing {
-  restart on studio.opening
+  restart on history.opening
 
   @brush = :draw
 }

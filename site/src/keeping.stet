@@ -7,6 +7,7 @@ import ./rules/examples { examples }
 import ./rules/notation
 import ./rules/piece { Piece }
 import ./rules/shelf { Entry }
+import ./rules/timeline { Version }
 import ./rules/words
 
 // Each piece's id is at the same place in `ids`. An older page saved none, and then the place will
@@ -47,29 +48,37 @@ pub fn id_of(piece: Piece) -> Int {
   @entries.first_where(entry => entry.text == text)?.id else new_id()
 }
 
-pub fn entry_for(id: Int, piece: Piece) -> Entry { Entry { id, text: notation.write(piece) } }
+fn entry_for(version: Version) -> Entry {
+  Entry { id: version.id, text: notation.write(version.piece) }
+}
 
 fn start_list() {
   if @made.found is none { @made.set(Made.of(@entries)) }
 }
 
-// `edited_from` is none if the piece was only opened.
-pub fn save(id: Int, piece: Piece, edited_from: Entry?) {
+// Makes this the piece that the next visit opens on.
+pub fn remember(piece: Piece) {
   start_list()
-  if edited_from is some(before) {
-    after: Entry? = if is_worth_listing(piece) { entry_for(id, piece) } else { none }
-    @made.change(it => it = Made.of(shelf.revised(it.entries(), before, after)))
-  }
-
   @last.set(notation.write(piece))
 }
 
-// How many entries come after this one, if it's listed.
-pub fn place_of(entry: Entry) -> Size? { @entries.reversed().find(entry) }
+pub fn save_edit(before: Version, after: Version) {
+  replaced = entry_for(before)
+  latest: Entry? = if is_worth_listing(after.piece) { entry_for(after) } else { none }
+  start_list()
+  @made.change(it => it = Made.of(shelf.revised(it.entries(), replaced, latest)))
+  remember(after.piece)
+}
 
-// Returns an entry that was just saved to the place that it had, or takes it off if it had none.
-pub fn move_back(entry: Entry, place: Size?) {
-  @made.change(it => it = Made.of(shelf.moved(it.entries(), entry, place)))
+// How many entries come after this one, if it's listed.
+pub fn place_of(version: Version) -> Size? { @entries.reversed().find(entry_for(version)) }
+
+// Saves a return to an earlier version, which is listed where it was then, or not at all.
+pub fn save_reversion(before: Version, after: Version, place: Size?) {
+  (replaced, original) = (entry_for(before), entry_for(after))
+  start_list()
+  @made.change(it => it = Made.of(shelf.reverted(it.entries(), replaced, original, place)))
+  remember(after.piece)
 }
 
 // Takes a piece off the list, and offers to put it back.

@@ -22,7 +22,7 @@ task open_link {
   text = router.fragment()
   if text.is_empty() { return }
   if notation.parse(text) is some(piece) {
-    studio.visit(piece)
+    studio.open(piece, :link)
   } else {
     toasts.show("That link is damaged, so it wasn't opened.", kind: :error)
   }

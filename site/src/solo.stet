@@ -10,4 +10,7 @@ pub fn toggle(pressed: Flick) {
 
 pub fn end() { @flick = none }
 
+// Whether a loop of this many steps would leave out the solo's step.
+pub fn is_beyond(steps: Int) -> Bool { @flick is some(soloed) and soloed.step >= steps }
+
 pub fn mutes(other: Flick) -> Bool { @flick is some(soloed) and soloed != other }

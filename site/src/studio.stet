@@ -1,32 +1,12 @@
-// The piece that's being worked on, its history, and the plan that follows from it.
-import extra/undo { History }
-import widgets/toasts
-import ./keeping
-import ./rules/examples { examples }
-import ./rules/phrase { LoopLength, Phrase }
+// The piece that's being worked on, the plan that follows from it, and the ways to change it.
+import ./history { Origin }
+import ./rules/phrase { Phrase }
 import ./rules/piece { Piece, Tempo }
 import ./rules/pins { resting_pins }
 import ./rules/scale { Scale }
 import ./rules/search { Aim, FlickLimit, best_within, find_plans }
-import ./rules/shelf { Entry }
 import ./rules/wand { Wand }
-import ./rules/words
 import ./solo
-
-// `opening` goes up whenever another piece is opened, so versions that share it are of one piece.
-// `id` is that of the piece's own entry in the Spellbook, which it may not have made yet.
-type Version { piece: Piece, opening: Int, id: Int }
-
-fn Version.entry(self) -> Entry { keeping.entry_for(@id, @piece) }
-
-// When the page opens on the last piece, that counts as picking it.
-fn first_version() -> Version {
-  last = keeping.last_piece() else examples[0].piece
-  Version { piece: last, opening: 0, id: keeping.id_of(last) }
-}
-
-var kept = first_version()
-var history = History<Version>.new()
 
 pub type Control = grid | wand | tempo
 
@@ -37,17 +17,8 @@ type Gesture { control: Control, pointer: Int, draft: Piece }
 
 var gesture: Gesture? = none
 
-// Loop lengths that are chosen one after another count as one choice of the last. So each is made
-// from the `start`, which goes in the history when the run ends. `place` is where that was listed.
-type LengthRun { start: Version, place: Size? }
-
-var length_run: LengthRun? = none
-
-pub live piece = @gesture?.draft else @kept.piece
-pub live opening = @kept.opening
+pub live piece = @gesture?.draft else history.piece
 pub live is_in_gesture = @gesture is not none
-pub live can_undo = @length_run is not none or @history.can_undo()
-pub live can_redo = @length_run is none and @history.can_redo()
 
 pub live phrase = @piece.phrase
 pub live wand = @piece.wand
@@ -70,71 +41,22 @@ tested claim if @piece.aim == :no_strays { @plan.strays.is_empty() }
 tested claim @phrase.pins.all(pin => @plan.flicks.has(pin) != @resting.any(it => it.pin == pin))
 tested claim if solo.flick is some(flick) { flick.step < @phrase.steps }
 
-// A solo doesn't outlast its piece or its step.
-fn end_lost_solo(before: Version) {
-  is_cut = solo.flick is some(flick) and flick.step >= @kept.piece.phrase.steps
-  if is_cut or before.opening != @kept.opening { solo.end() }
-}
-
-pub fn end_length_run() {
-  if @length_run.take() is some(ended) { @history.record(ended.start) }
-}
-
-// Makes a step that can be undone, and drops any gesture. Returns false if nothing changed.
-fn step_to(take next: Version) -> Bool {
-  @gesture = none
-  if next != @kept { end_length_run() }
-  if next.piece == @kept.piece {
-    // It may be another piece that only looks the same.
-    @kept.id = next.id
-    return false
-  }
-
-  @history.record(replace(edit @kept, next))
-  true
-}
-
-// What follows each change, and each Undo or Redo.
-fn settle(before: Version) {
-  end_lost_solo(before)
-  edited_from: Entry? = if before.opening == @kept.opening { before.entry() } else { none }
-  keeping.save(@kept.id, @kept.piece, edited_from)
-}
-
 fn change(take next: Piece) {
-  if @is_in_gesture { return }
-  before = @kept
-  if step_to(Version { ..before, piece: next }) { settle(before) }
+  if not @is_in_gesture { history.revise(next) }
 }
 
-// This ends a solo even if it changes nothing, as when an empty grid is cleared.
-fn open(id: Int, take other: Piece) {
-  solo.end()
-  before = @kept
-  if step_to(Version { piece: other, opening: before.opening + 1, id }) { settle(before) }
-}
-
-// A new piece has no entry until it's edited, even if it's just like a listed one.
-pub fn open_new(take other: Piece) { open(keeping.new_id(), other) }
-pub fn open_listed(take own: Piece) { open(keeping.id_of(own), own) }
-
-// Shows someone else's piece. Until it's changed, the next visit still opens on the player's.
-pub fn visit(take shared: Piece) {
-  solo.end()
-  _ = step_to(Version { piece: shared, opening: @kept.opening + 1, id: keeping.new_id() })
+pub fn open(take other: Piece, origin: Origin) {
+  @gesture = none
+  history.open(other, origin)
 }
 
 // In the middle of a gesture, this takes back only the gesture.
 pub fn undo() {
-  if @gesture.take() is not none { return }
-  end_length_run()
-  before = @kept
-  if @history.undo(edit @kept) { settle(before) }
+  if @is_in_gesture { @gesture = none } else { history.undo() }
 }
 
 pub fn redo() {
-  before = @kept
-  if not @is_in_gesture and @can_redo and @history.redo(edit @kept) { settle(before) }
+  if not @is_in_gesture { history.redo() }
 }
 
 // Returns false if the press isn't the main button's, or another pointer is in a gesture.
@@ -144,7 +66,7 @@ pub fn begin_gesture(control: Control, event: PointerEvent) -> Bool {
   // If this pointer's last gesture is still going on, it was let go where the page couldn't see.
   end_gesture(event.id, true)
   if @is_in_gesture { return false }
-  @gesture = Gesture { control, pointer: event.id, draft: @kept.piece }
+  @gesture = Gesture { control, pointer: event.id, draft: history.piece }
   true
 }
 
@@ -181,22 +103,5 @@ pub fn set_scale(next: Scale) { change(Piece { ..@piece, scale: next }) }
 
 // This begins a new piece, so the one that was on the grid keeps its place in the Spellbook.
 pub fn clear_phrase() {
-  open_new(Piece { ..@kept.piece, phrase: Phrase(@phrase.steps), flick_limit: none })
-}
-
-pub fn set_loop_length(steps: LoopLength) {
-  if @is_in_gesture or steps == @phrase.steps { return }
-  before = @kept
-  ongoing = @length_run else LengthRun { start: before, place: keeping.place_of(before.entry()) }
-  LengthRun { start, place } = ongoing
-  @kept.piece.phrase = start.piece.phrase.resized(steps)
-  settle(before)
-
-  // A run that comes back to its start has changed nothing.
-  @length_run = if @kept == start { none } else { copy ongoing }
-  if @length_run is none { keeping.move_back(start.entry(), place) }
-
-  if words.cut_off(start.piece.phrase, steps) is some(things) {
-    toasts.show("That cut off {things}, which Undo will bring back.")
-  }
+  open(Piece { ..history.piece, phrase: Phrase(@phrase.steps), flick_limit: none }, :fresh)
 }

@@ -24,16 +24,18 @@ pub fn revised(shelf: [Entry], before: Entry, after: Entry?) -> List<Entry> {
   if after is some(entry) { [entry] + entries } else { entries }
 }
 
-// Moves an entry to just ahead of the `older` ones, or off the list if that's none.
-pub fn moved(shelf: [Entry], entry: Entry, older: Size?) -> List<Entry> {
-  claim every other: Entry {
-    other == entry or copies(result, other) == copies(shelf, other)
+// Takes off an edited piece, and returns the original to just ahead of the `older` ones. That's
+// none if the original wasn't listed.
+pub fn reverted(shelf: [Entry], edited: Entry, original: Entry, older: Size?) -> List<Entry> {
+  claim every entry: Entry {
+    copies(result, entry)
+      == copies(shelf, entry)
+        - (if entry == edited and shelf.has(edited) { 1 } else { 0 })
+        + (if entry == original and older is not none { 1 } else { 0 })
   }
 
-  claim older is none or result.has(entry)
-
-  var entries = revised(shelf, entry, none)
-  if older is some(count) { entries.insert(max(0, entries.size - count), entry) }
+  var entries = revised(shelf, edited, none)
+  if older is some(count) { entries.insert(max(0, entries.size - count), original) }
   entries
 }
 

@@ -10,3 +10,9 @@ test "a piece that's edited to match another is kept beside it" {
 
 expect restored(entries("n a c"), entries("b"), 1) == entries("n a b c")
 expect restored(entries("c"), entries("a"), 2) == entries("a c")
+
+test "an edit that's reverted gives way to the original, where that was listed" {
+  (edited, original) = (Entry { id: 'b', text: "x" }, entries("b")[0])
+  expect reverted([edited] + entries("a c"), edited, original, 1) == entries("a b c")
+  expect reverted([edited] + entries("a c"), edited, original, none) == entries("a c")
+}

@@ -1,7 +1,9 @@
 // The controls for the piece as a whole.
 import icons { Icon }
 import widgets/menus
+import ../history
 import ../keeping
+import ../lengths
 import ../rules/conjure { conjure }
 import ../rules/examples { examples }
 import ../rules/piece { Piece, loop_lengths }
@@ -19,8 +21,8 @@ pub view Toolbar() {
     <select
       aria-label="Loop length"
       value={studio.phrase.steps}
-      on.change={studio.set_loop_length(value)}
-      on.blur={studio.end_length_run()}
+      on.change={lengths.choose(value)}
+      on.blur={lengths.end_run()}
     >
       for steps in loop_lengths { <option value="{steps}">"{steps} steps"</option> }
     </select>
@@ -31,10 +33,10 @@ pub view Toolbar() {
       <Tool label="Clear the phrase" on.click={studio.clear_phrase()}>
         <Icon name={icons.eraser}/>
       </Tool>
-      <Tool label="Undo" disabled={not studio.can_undo} on.click={studio.undo()}>
+      <Tool label="Undo" disabled={not history.can_undo} on.click={studio.undo()}>
         <Icon name={icons.undo_2}/>
       </Tool>
-      <Tool label="Redo" disabled={not studio.can_redo} on.click={studio.redo()}>
+      <Tool label="Redo" disabled={not history.can_redo} on.click={studio.redo()}>
         <Icon name={icons.redo_2}/>
       </Tool>
       <Tool label="Copy a link" on.click={sharing.copy_link()}><Icon name={icons.link}/></Tool>
@@ -50,10 +52,10 @@ view Spellbook() {
   <menus.Menu>
     view label() { <Icon name={icons.book_open}/>"Spellbook" }
     for example in examples {
-      <menus.MenuItem on.click={studio.open_new(example.piece)}>{example.title}</menus.MenuItem>
+      <menus.MenuItem on.click={studio.open(example.piece, :fresh)}>{example.title}</menus.MenuItem>
     }
     <hr/>
-    <menus.MenuItem on.click={studio.open_new(conjure(Random.below(1_000_000_000)))}>
+    <menus.MenuItem on.click={studio.open(conjure(Random.below(1_000_000_000)), :fresh)}>
       <Icon name={icons.sparkles}/>"Conjure a new one"
     </menus.MenuItem>
     if not keeping.own_pieces.is_empty() {
@@ -68,7 +70,7 @@ view OwnPiece(piece: Piece) {
   live title = words.title(piece)
 
   <div class="own-piece" role="none">
-    <menus.MenuItem on.click={studio.open_listed(piece)}>{@title}</menus.MenuItem>
+    <menus.MenuItem on.click={studio.open(piece, :listed)}>{@title}</menus.MenuItem>
     <menus.MenuItem aria-label="Remove {@title}" on.click={keeping.remove(piece)}>
       <Icon name={icons.x}/>
     </menus.MenuItem>
