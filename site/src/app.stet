@@ -1,11 +1,11 @@
 import widgets/toasts
 import widgets/tooltips
+import ./gestures
 import ./keys
 import ./player
 import ./second_click
 import ./solo
 import ./speaker { Speaker, WebAudio }
-import ./studio
 import ./views/score { Score }
 import ./views/search_panel { SearchPanel }
 import ./views/solo_bar { SoloBar }
@@ -26,14 +26,14 @@ view Page() {
   <div
     class="page dark"
     class.soloing={solo.flick is not none}
-    style.min-height={if studio.is_in_gesture { "{@height_at_press}px" } else { "auto" }}
+    style.min-height={if gestures.is_active { "{@height_at_press}px" } else { "auto" }}
     on.keydown={keys.press(event)}
     on.pointerdown={
       keys.notice_pointer()
       @height_at_press = event.height
     }
-    on.pointerup={studio.end_gesture(event.id, true)}
-    on.pointercancel={studio.end_gesture(event.id, false)}
+    on.pointerup={gestures.finish(event.id)}
+    on.pointercancel={gestures.cancel(event.id)}
   >
     <header>
       <hgroup>

@@ -1,9 +1,9 @@
 // Loop lengths that are chosen one after another are a run, and count as one choice of the last.
 import widgets/toasts
+import ./gestures
 import ./history { Checkpoint }
 import ./rules/phrase { LoopLength }
 import ./rules/words
-import ./studio
 
 // Each length is made afresh from `start`. `revision` is the history's after the latest length, so
 // the run is over once anything else has changed the piece.
@@ -22,7 +22,7 @@ fn start_of_run() -> Checkpoint {
 }
 
 pub fn choose(steps: LoopLength) {
-  if studio.is_in_gesture or steps == history.piece.phrase.steps { return }
+  if gestures.is_active or steps == history.piece.phrase.steps { return }
   start = start_of_run()
   original = start.phrase()
   history.revise_from(start, original.resized(steps))

@@ -2,7 +2,7 @@
 // under the menu. This keeps that click from doing anything. Stet drops its `click` for half a
 // second, but that doesn't stop a drag's `pointerdown`, or a slower double click.
 import browser
-import ./studio
+import ./gestures
 
 // It's about as long as a browser waits for a double tap.
 const double_tap_time = 500ms
@@ -40,7 +40,7 @@ fn ignore_second(event: MouseEvent) -> Bool {
   if not @is_possible or event.detail < 2 { return false }
   event.prevent_default()
   event.stop_propagation()
-  studio.end_gesture(@pointer, false)
+  gestures.cancel(@pointer)
   true
 }
 

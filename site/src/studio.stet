@@ -1,4 +1,5 @@
 // The piece that's being worked on, the plan that follows from it, and the ways to change it.
+import ./gestures
 import ./history { Origin }
 import ./rules/phrase { Phrase }
 import ./rules/piece { Piece, Tempo }
@@ -8,18 +9,7 @@ import ./rules/search { Aim, FlickLimit, best_within, find_plans }
 import ./rules/wand { Wand }
 import ./solo
 
-pub type Control = grid | wand | tempo
-
-// One pointer's drag on one control. `draft` is what the piece will be if it's finished. So a whole
-// gesture is one step to undo, and one that's interrupted leaves nothing behind. While it goes on,
-// nothing else edits the piece.
-type Gesture { control: Control, pointer: Int, draft: Piece }
-
-var gesture: Gesture? = none
-
-pub live piece = @gesture?.draft else history.piece
-pub live is_in_gesture = @gesture is not none
-
+pub live piece = gestures.draft else history.piece
 pub live phrase = @piece.phrase
 pub live wand = @piece.wand
 pub live aim = @piece.aim
@@ -42,51 +32,26 @@ tested claim @phrase.pins.all(pin => @plan.flicks.has(pin) != @resting.any(it =>
 tested claim if solo.flick is some(flick) { flick.step < @phrase.steps }
 
 fn change(take next: Piece) {
-  if not @is_in_gesture { history.revise(next) }
+  if not gestures.is_active { history.revise(next) }
 }
 
 pub fn open(take other: Piece, origin: Origin) {
-  @gesture = none
+  gestures.cancel_any()
   history.open(other, origin)
 }
 
 // In the middle of a gesture, this takes back only the gesture.
 pub fn undo() {
-  if @is_in_gesture { @gesture = none } else { history.undo() }
+  if gestures.is_active { gestures.cancel_any() } else { history.undo() }
 }
 
 pub fn redo() {
-  if not @is_in_gesture { history.redo() }
+  if not gestures.is_active { history.redo() }
 }
 
-// Returns false if the press isn't the main button's, or another pointer is in a gesture.
-pub fn begin_gesture(control: Control, event: PointerEvent) -> Bool {
-  if event.button != 0 { return false }
-
-  // If this pointer's last gesture is still going on, it was let go where the page couldn't see.
-  end_gesture(event.id, true)
-  if @is_in_gesture { return false }
-  @gesture = Gesture { control, pointer: event.id, draft: history.piece }
-  true
-}
-
-// This turns false if the gesture is ended by something else, such as Undo.
-pub fn is_dragging(control: Control, pointer: Int) -> Bool {
-  @gesture is some(held) and held.control == control and held.pointer == pointer
-}
-
-fn preview(take next: Piece) {
-  if @gesture is some(held) and held.draft != next { @gesture = Gesture { ..held, draft: next } }
-}
-
-pub fn preview_phrase(take next: Phrase) { preview(Piece { ..@piece, phrase: next }) }
-pub fn preview_wand(take next: Wand) { preview(Piece { ..@piece, wand: next }) }
-pub fn preview_tempo(tempo: Tempo) { preview(Piece { ..@piece, tempo }) }
-
-pub fn end_gesture(pointer: Int, is_kept: Bool) {
-  if @gesture?.pointer != pointer { return }
-  if @gesture.take() is some(ended) and is_kept { change(ended.draft) }
-}
+pub fn preview_phrase(take next: Phrase) { gestures.preview(Piece { ..@piece, phrase: next }) }
+pub fn preview_wand(take next: Wand) { gestures.preview(Piece { ..@piece, wand: next }) }
+pub fn preview_tempo(tempo: Tempo) { gestures.preview(Piece { ..@piece, tempo }) }
 
 pub fn toggle_silence(step: Int) {
   var next = @piece

@@ -1,6 +1,7 @@
 // The grid on which the phrase is drawn, under a row of step numbers that mark silences.
 import icons { Icon }
 import widgets/toasts
+import ../gestures
 import ../brushes
 import ../overruling
 import ../player
@@ -26,7 +27,7 @@ live tab_stop = Note { ..@cursor, step: min(@cursor.step, studio.phrase.steps - 
 live bans = studio.phrase.bans
 live pins = studio.phrase.pins
 
-// The latest stroke, which only drawing has. The studio knows whether it's still going on.
+// The latest stroke, which only drawing has. gestures.stet knows whether it's still going on.
 var stroke: Stroke? = none
 
 // A mouse's press that may be the second of a double click in the Spellbook. It waits for the
@@ -39,7 +40,7 @@ fn press_by_pointer(event: PointerEvent, cell: Note) {
 }
 
 fn begin_stroke(event: PointerEvent, cell: Note) {
-  if not studio.begin_gesture(:grid, event) { return }
+  if not gestures.begin(:grid, event) { return }
   var phrase = studio.phrase
   @stroke = press(cell, edit phrase)
   studio.preview_phrase(phrase)
@@ -65,7 +66,7 @@ fn press(cell: Note, edit phrase: Phrase) -> Stroke? {
 }
 
 fn extend_stroke(event: PointerEvent) {
-  if not studio.is_dragging(:grid, event.id) { return }
+  if not gestures.is_dragging(:grid, event.id) { return }
   if edit @stroke is some(stroke) {
     var phrase = studio.phrase
     stroke.extend(edit phrase, cell_under(event))

@@ -1,5 +1,6 @@
 // The controls for listening.
 import icons { Icon }
+import ../gestures
 import ../player
 import ../rules/piece { Tempo, fastest_tempo, slowest_tempo }
 import ../rules/tones { Listening }
@@ -11,7 +12,7 @@ var holder: Int? = none
 fn slide(tempo: Tempo) {
   match @holder {
     none => studio.set_tempo(tempo)
-    some(pointer) => if studio.is_dragging(:tempo, pointer) { studio.preview_tempo(tempo) }
+    some(pointer) => if gestures.is_dragging(:tempo, pointer) { studio.preview_tempo(tempo) }
   }
 }
 
@@ -39,7 +40,7 @@ pub view Transport() {
         </button>
       }
     </div>
-    <label class.busy={studio.is_in_gesture}>
+    <label class.busy={gestures.is_active}>
       "Tempo"
       <input
         type="range"
@@ -48,7 +49,7 @@ pub view Transport() {
         max={fastest_tempo}
         value={studio.piece.tempo}
         on.input={slide(value)}
-        on.pointerdown={if studio.begin_gesture(:tempo, event) { @holder = event.id }}
+        on.pointerdown={if gestures.begin(:tempo, event) { @holder = event.id }}
         on.pointerup={let_go(event)}
         on.pointercancel={let_go(event)}
       />

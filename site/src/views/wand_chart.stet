@@ -1,5 +1,6 @@
 // The wand and its delays, which can be dragged. Time runs to the right, and pitch upward.
 import page
+import ../gestures
 import ../player
 import ../rules/wand { Delay, longest_delay, widest_shift }
 import ../solo
@@ -35,7 +36,7 @@ fn nearest_delay(event: PointerEvent) -> Int {
 }
 
 fn grab(event: PointerEvent) {
-  if not studio.begin_gesture(:wand, event) { return }
+  if not gestures.begin(:wand, event) { return }
   index = nearest_delay(event)
   @aimed = index
   @grip = Grip {
@@ -50,7 +51,7 @@ fn grab(event: PointerEvent) {
 // measured in the window, from where it began.
 fn drag(event: PointerEvent) {
   held = @grip else return
-  if not studio.is_dragging(:wand, event.id) { return }
+  if not gestures.is_dragging(:wand, event.id) { return }
   scale = F64(width) / event.width
   across = F64(held.delay.steps) + (event.client_x - held.client_x) * scale / F64(step_width)
   up = F64(held.delay.shift) + (held.client_y - event.client_y) * scale / F64(shift_height)
@@ -86,7 +87,7 @@ pub view WandChart() {
         class.aimed={index == @aimed}
         transform="translate({x_of(delay.steps)} {y_of(delay.shift)})"
         on.pointerdown={grab(event)}
-        on.pointermove={if not studio.is_in_gesture { @aimed = nearest_delay(event) }}
+        on.pointermove={if not gestures.is_active { @aimed = nearest_delay(event) }}
       >
         <circle r="9" class.ringing={player.tones.any(tone => tone.delay == index)}/>
         <text>
