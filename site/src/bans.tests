@@ -1,11 +1,9 @@
 import test_tabs { BrowserTab, css, open_blank_tab, open_tab, role, wait }
-import ./reading { bans, figures, is_pressed, press_with, shows_ban, strays, tally, three }
+import ./pressing { link_of, press_keys, press_with }
+import ./reading { bans, figures, is_pressed, shows_ban, strays, tally }
+import ./tunes { below_grid, ode_to_joy, three }
 
 with test_tabs
-
-const ode_to_joy =
-  "/#1:0,7:-1,8:-2,9:-2,16:0/2,2,3,4,4,3,2,1,0,0,1,2,2,1,1,.,2,2,3,4,4,3,2,1,0,0,1,2,1,0,0,."
-    + "/major/130/every_note/any"
 
 fn sounds(tab: BrowserTab, note: Str) -> Bool {
   tab.count(css(".echo[data-tip*='= {note},'], .echo[data-tip$='= {note}']")) > 0
@@ -85,9 +83,7 @@ test "strays on and beyond the grid can be banned, until the bans rule out every
     == "Missing: C4 at step 2. Your bans rule out the flicks that could reach it."
 
   tab.reload()
-  tab.click("Copy a link")
-  link = tab.copied() else panic("nothing was copied")
-  friend = open_tab("/#{link.cut('#').1 else ""}", browser: "friend")
+  friend = open_tab(link_of(tab), browser: "friend")
   for shown in [tab, friend] {
     expect bans(shown) == ["E4 at step 4", "A3 at step 8"] and shows_ban(shown, "E4 at step 4")
   }
@@ -96,21 +92,18 @@ test "strays on and beyond the grid can be banned, until the bans rule out every
   expect bans(tab) == ["A3 at step 8"] and tally(tab) == "1 flick: 0 missing, 0 strays"
 }
 
-// Its one stray is A3 at step 8.
-const stray_below = "/#1:0,3:2/.,0,.,.x2,.,.,.,./major/130/every_note/any"
-
 test "the keyboard bans a stray beyond the grid, and lifts that ban" {
-  tab = open_tab(stray_below)
+  tab = open_tab(below_grid)
   press = each("enter", "space")
   tab.focus("C4 at step 1")
-  for key in ["tab", "tab", "tab", "tab", "right", press] { tab.press(key) }
+  press_keys(tab, ["tab", "tab", "tab", "tab", "right", press])
   expect bans(tab) == ["E4 at step 4", "A3 at step 8"] and tab.is_visible("Play")
-  for key in ["left", press] { tab.press(key) }
+  press_keys(tab, ["left", press])
   expect bans(tab) == ["E4 at step 4"]
 }
 
 test "a tap on a stray or a ban only offers to change it" {
-  tab = open_tab(stray_below)
+  tab = open_tab(below_grid)
   tab.resize(390, 1200)
   tab.tap(css(".miss-stray text"))
   expect bans(tab) == ["E4 at step 4"] and tab.has_text(css(".toast"), "= A3 at step 8")
@@ -134,7 +127,7 @@ test "a tap doesn't also press the notice that it brings up under the finger" {
 }
 
 test "an offer goes when the piece changes" {
-  tab = open_tab(stray_below)
+  tab = open_tab(below_grid)
   tab.tap(css(".miss-banned text"))
   expect tab.is_visible("Lift the ban")
   tab.press_in("E4 at step 4", "enter")
@@ -159,7 +152,7 @@ test "a stray's tooltip doesn't keep the pointer from the ban below it" {
 }
 
 test "during a stroke, another brush changes nothing, and nor does a press on a mark" {
-  tab = open_tab(stray_below)
+  tab = open_tab(below_grid)
   tab.hover("F5 at step 1")
   tab.pointer_down()
   tab.press("b")

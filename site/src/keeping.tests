@@ -1,11 +1,12 @@
 // The player's own piece is told from the others by its tempo. All are small, to search quickly.
 import random
 import test_tabs { BrowserTab, css, open_blank_tab, open_tab }
-import ./reading { figures, mary, own_pieces }
+import ./pressing { click_each, own_pieces, press_each, press_keys }
+import ./reading { figures }
+import ./tunes { mary, two_notes }
 
 with test_tabs
 
-const two_notes = "/#1:0,2:0/0,0,.,.,.,.,.,./major/100/every_note/any"
 const own_tempo = "77"
 
 fn make_own_piece() -> BrowserTab {
@@ -56,7 +57,7 @@ type Act = open_example | open_link | open_own | change_other | clear_other | un
 
 fn perform(act: Act, tab: BrowserTab) {
   match act {
-    :open_example => for label in ["Spellbook", "Fate at the door"] { tab.click(label) }
+    :open_example => click_each(tab, ["Spellbook", "Fate at the door"])
     :open_link => tab.visit(two_notes)
     :open_own => expect find_own_piece(tab)
     :change_other | :clear_other if shows_own_piece(tab) => {}
@@ -99,7 +100,7 @@ test "the Spellbook lists each edited piece once, as it was left" {
   expect own_pieces(tab) == ["9 notes at 170: C4 G4 G4 G4…", own]
   tab.click("Undo")
   expect own_pieces(tab) == [own]
-  for label in ["Spellbook", own, "Clear the phrase"] { tab.click(label) }
+  click_each(tab, ["Spellbook", own, "Clear the phrase"])
   expect own_pieces(tab) == [own]
   tab.click("Undo")
   expect own_pieces(tab) == [own]
@@ -125,18 +126,18 @@ test "a tune that's begun after Clear is listed beside the last one" {
   expect own_pieces(first) == [mary_listed]
   first.click("Clear the phrase")
   expect own_pieces(first) == [mary_listed]
-  for cell in ["E4 at step 3", "G4 at step 5"] { first.click(cell) }
+  click_each(first, ["E4 at step 3", "G4 at step 5"])
   first.close()
 
   tab = open_tab("/")
   expect figures(tab)[0] == "2 notes" and own_pieces(tab) == ["2 notes at 120: E4 G4", mary_listed]
-  for label in ["Spellbook", mary_listed] { tab.click(label) }
+  click_each(tab, ["Spellbook", mary_listed])
   expect figures(tab)[0] == "26 notes"
 }
 
 test "undoing Clear returns to the earlier piece, and an edit then replaces its entry" {
   tab = edit_mary()
-  for label in ["Clear the phrase", "Undo", "E4 at step 1"] { tab.click(label) }
+  click_each(tab, ["Clear the phrase", "Undo", "E4 at step 1"])
   expect own_pieces(tab) == ["25 notes at 120: D4 C4 D4 E4…"]
 }
 
@@ -153,9 +154,7 @@ test "a new piece is listed from its first note until its last is erased" {
 test "a removed piece stays on the grid and off the list until it's edited, or put back" {
   set_time_limit(120s)
   tab = edit_mary()
-  for label in ["Clear the phrase", "E4 at step 3", "G4 at step 5", "Spellbook"] {
-    tab.click(label)
-  }
+  click_each(tab, ["Clear the phrase", "E4 at step 3", "G4 at step 5", "Spellbook"])
 
   tab.click("Remove 2 notes at 120: E4 G4")
   expect figures(tab)[0] == "2 notes" and own_pieces(tab) == [mary_listed]
@@ -165,10 +164,10 @@ test "a removed piece stays on the grid and off the list until it's edited, or p
   both: List<Text> = ["3 notes at 120: C4 E4 G4", mary_listed]
   expect own_pieces(tab) == both
 
-  for key in ["enter", "end", "enter"] { tab.press(key) }
+  press_keys(tab, ["enter", "end", "enter"])
   expect tab.has_text(css(".toast"), "Removed “{mary_listed}”.")
   expect own_pieces(tab) == [both[0]]
-  for key in ["f8", "space"] { tab.press(key) }
+  press_keys(tab, ["f8", "space"])
   expect own_pieces(tab) == both
   tab.reload()
   expect own_pieces(tab) == both
@@ -190,7 +189,7 @@ test "a finger removes just one of two pieces with the same title, and puts it b
 
 test "putting a piece back keeps what another tab has made meanwhile" {
   (first, second) = (make_own_piece(), open_tab("/"))
-  for label in ["Spellbook", "Remove 3 notes at 77: C4 C4 C4"] { first.click(label) }
+  click_each(first, ["Spellbook", "Remove 3 notes at 77: C4 C4 C4"])
   expect own_pieces(second) == []
   second.click("D4 at step 3")
   first.click("Put it back")
@@ -198,12 +197,8 @@ test "putting a piece back keeps what another tab has made meanwhile" {
 }
 
 const c_d_e = ["C4 at step 1", "D4 at step 3", "E4 at step 5"]
-const three_listed = "3 notes at 130: C4 D4 E4"
-const five_listed = "5 notes at 130: C4 D4 E4 G4…"
-
-fn press_each(tab: BrowserTab, labels: [Str]) {
-  for label in labels { tab.press_in(label, "enter") }
-}
+const c_d_e_listed = "3 notes at 130: C4 D4 E4"
+const c_to_a_listed = "5 notes at 130: C4 D4 E4 G4…"
 
 fn draw_new_tune(tab: BrowserTab) {
   tab.press_in("Clear the phrase", "enter")
@@ -214,19 +209,19 @@ test "a new tune leaves alone a saved one that it begins with" {
   set_time_limit(120s)
   tab = open_tab("/")
   for _ in 0..2 { draw_new_tune(tab) }
-  expect own_pieces(tab) == [three_listed]
+  expect own_pieces(tab) == [c_d_e_listed]
   press_each(tab, ["G4 at step 7", "A4 at step 9"])
-  expect own_pieces(tab) == [five_listed, three_listed]
+  expect own_pieces(tab) == [c_to_a_listed, c_d_e_listed]
   for _ in 0..5 { tab.press("ctrl+z") }
-  expect own_pieces(tab) == [three_listed]
+  expect own_pieces(tab) == [c_d_e_listed]
   for _ in 0..5 { tab.press("ctrl+shift+z") }
-  expect own_pieces(tab) == [five_listed, three_listed]
+  expect own_pieces(tab) == [c_to_a_listed, c_d_e_listed]
 
-  press_each(tab, ["Spellbook", three_listed, "C5 at step 7"])
-  expect own_pieces(tab) == ["4 notes at 130: C4 D4 E4 C5", five_listed]
+  press_each(tab, ["Spellbook", c_d_e_listed, "C5 at step 7"])
+  expect own_pieces(tab) == ["4 notes at 130: C4 D4 E4 C5", c_to_a_listed]
   tab.reload()
   tab.press_in("C4 at step 1", "enter")
-  expect own_pieces(tab) == ["3 notes at 130: D4 E4 C5", five_listed]
+  expect own_pieces(tab) == ["3 notes at 130: D4 E4 C5", c_to_a_listed]
 }
 
 test "going through the scales leaves alone a saved piece that's passed on the way" {

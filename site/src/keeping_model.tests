@@ -2,7 +2,7 @@
 // notes with different names, so its title says all that's in it.
 import random
 import test_tabs { BrowserTab, css, open_blank_tab }
-import ./reading { own_pieces }
+import ./pressing { own_pieces, press_each, press_keys }
 
 with test_tabs
 
@@ -98,12 +98,12 @@ fn perform(act: Act, choice: Int, tab: BrowserTab, edit model: Model) {
     }
     :pick => {
       picked = model.pick(rows[choice % rows.size])
-      for label in ["Spellbook", title(picked.tune)] { tab.press_in(label, "enter") }
+      press_each(tab, ["Spellbook", title(picked.tune)])
       model.move_to(picked, false)
     }
     :remove => {
       tune = rows[choice % rows.size]
-      for label in ["Spellbook", "Remove {title(tune)}"] { tab.press_in(label, "enter") }
+      press_each(tab, ["Spellbook", "Remove {title(tune)}"])
       at = model.listed.find_where(it => it.tune == tune) else panic("a row is listed")
       removed = model.listed.filter(it => it.tune == tune)
       model.listed.retain(it => it.tune != tune)
@@ -111,7 +111,7 @@ fn perform(act: Act, choice: Int, tab: BrowserTab, edit model: Model) {
     }
     :put_back => {
       (removed, older) = model.offers.pop() else return
-      for key in ["f8", "enter"] { tab.press(key) }
+      press_keys(tab, ["f8", "enter"])
       for version in removed.filter(it => not model.listed.has(it)) {
         model.listed.insert(max(0, model.listed.size - older), version)
       }

@@ -1,5 +1,7 @@
 import test_tabs { BrowserTab, css, open_tab, role }
-import ./reading { figures, is_pressed, ode_to_joy, own_pieces, three, wand_settings }
+import ./pressing { click_each, own_pieces, press_each, press_keys }
+import ./reading { figures, is_pressed, wand_settings }
+import ./tunes { ode_to_joy, three }
 
 with test_tabs
 
@@ -8,7 +10,7 @@ test "Space leaves a clicked note alone, but presses a button that was tabbed to
   tab.click("C4 at step 15")
   tab.press("space")
   expect is_pressed(tab, "C4 at step 15")
-  for key in ["tab", "shift+tab", "space"] { tab.press(key) }
+  press_keys(tab, ["tab", "shift+tab", "space"])
   expect not is_pressed(tab, "C4 at step 15")
 }
 
@@ -53,15 +55,13 @@ test "the help opens at its top, even on a phone" {
 test "Space picks the item that the arrows reached in the Spellbook" {
   tab = open_tab("/")
   tab.click("Spellbook")
-  for key in ["end", "up", "space"] { tab.press(key) }
+  press_keys(tab, ["end", "up", "space"])
   expect figures(tab)[0] == "16 notes" and tab.value("Tempo") == "180" and tab.is_visible("Play")
 }
 
 test "no shortcut reaches the page behind an open menu or dialog" {
   tab = open_tab("/")
-  for label in ["Release later", "Release later", "Undo", each("Spellbook", "How it works")] {
-    tab.click(label)
-  }
+  click_each(tab, ["Release later", "Release later", "Undo", each("Spellbook", "How it works")])
 
   tab.press(commands[each(0..commands.size)].keys.replace("mod", "ctrl"))
   expect tab.is_visible("Play") and is_pressed(tab, "With echoes")
@@ -103,9 +103,7 @@ test "each letter in the help does the same on every kind of control, and leaves
   for control in ["Spellbook", "Loop length", "Scale", "Copy a link", "Tempo", "C4 at step 1"] {
     if tab.is_visible("Stop") { tab.press_in("Stop", "enter") }
     if not tab.is_visible("End solo") { tab.press_in("Solo Flick 2 (E4 at step 3)", "enter") }
-    for label in ["With echoes", if letter == "d" { "Ban a note" } else { "Draw" }] {
-      tab.press_in(label, "enter")
-    }
+    press_each(tab, ["With echoes", if letter == "d" { "Ban a note" } else { "Draw" }])
 
     before = settings(tab)
     tab.press_in(control, letter)

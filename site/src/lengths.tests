@@ -1,15 +1,17 @@
 import random
 import test_tabs { BrowserTab, css, open_blank_tab, open_tab }
-import ./reading { figures, link_of, ode_to_joy, own_pieces, three }
+import ./pressing { link_of, own_pieces, press_each, press_keys }
+import ./reading { figures }
 import ./rules/notation
 import ./rules/piece { Piece, loop_lengths }
 import ./rules/words
+import ./tunes { ode_to_joy, three }
 
 with test_tabs
 
 fn press_on_length(tab: BrowserTab, keys: [Str]) {
   tab.focus("Loop length")
-  for key in keys { tab.press(key) }
+  press_keys(tab, keys)
 }
 
 fn newest_notice(tab: BrowserTab) -> Text? {
@@ -152,12 +154,10 @@ test "a run that comes back to where it began leaves the Spellbook as it was" {
 
   // The older of these has its one note on a step that the run will cut.
   press_on_length(tab, ["down"])
-  for label in ["Clear the phrase", "D4 at step 12", "Clear the phrase", "C4 at step 1"] {
-    tab.press_in(label, "enter")
-  }
+  press_each(tab, ["Clear the phrase", "D4 at step 12", "Clear the phrase", "C4 at step 1"])
 
   listed = own_pieces(tab)
-  for label in ["Spellbook", "1 note at 130: D4"] { tab.press_in(label, "enter") }
+  press_each(tab, ["Spellbook", "1 note at 130: D4"])
   press_on_length(tab, ["up", "down", "down", "up"])
   expect listed.size == 3 and own_pieces(tab) == listed
   tab.press_in("D4 at step 12", "enter")

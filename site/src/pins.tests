@@ -1,5 +1,7 @@
 import test_tabs { BrowserTab, css, open_tab, wait }
-import ./reading { flicks, own_pieces, press_with, steps_of, strays, tally, three }
+import ./pressing { own_pieces, press_each, press_keys, press_with }
+import ./reading { flicks, steps_of, strays, tally }
+import ./tunes { below_grid, three }
 
 with test_tabs
 
@@ -78,7 +80,7 @@ test "pins that outnumber the limit are the whole plan, and a piece with only pi
   expect tally(tab) == "2 flicks: 0 missing, 4 strays" and own_pieces(tab) == ["2 pins at 130"]
   tab.click("Clear the phrase")
   expect signs(tab) == (0, 0) and own_pieces(tab) == ["2 pins at 130"]
-  for label in ["Spellbook", "2 pins at 130"] { tab.press_in(label, "enter") }
+  press_each(tab, ["Spellbook", "2 pins at 130"])
   expect signs(tab) == (2, 0)
 }
 
@@ -141,11 +143,8 @@ test "a resting pin beyond the grid is shown, and can be unpinned" {
   expect reasons(tab).size == 1
 }
 
-// Its one flick is A3 at step 7, below the grid.
-const flick_below = "/#1:0,3:2/.,0,.,.x2,.,.,.,./major/130/every_note/any"
-
 test "a flick beyond the grid is pinned and unpinned at its star, by a click, a tap or a key" {
-  tab = open_tab(flick_below)
+  tab = open_tab(below_grid)
   tab.resize(390, 1200)
   way = each("click", "tap", "key")
   for (label, story) in [
@@ -155,9 +154,9 @@ test "a flick beyond the grid is pinned and unpinned at its star, by a click, a 
     match way {
       "click" => tab.click(css(".flick > path"))
       "tap" => for target in [css(".flick > path"), label] { tab.tap(target) }
-      else => for key in ["left", "enter"] {
-        if key == "left" { tab.focus("Each flick and its echoes") }
-        tab.press(key)
+      else => {
+        tab.focus("Each flick and its echoes")
+        press_keys(tab, ["left", "enter"])
       }
     }
 
@@ -169,6 +168,6 @@ test "a flick beyond the grid is pinned and unpinned at its star, by a click, a 
 test "a star keeps the focus when its flick is renumbered, so Enter pins that same flick" {
   tab = three_with_pins(["C5 at step 2"])
   tab.focus("Flick 3 (E4 at step 3)")
-  for key in ["ctrl+z", "enter"] { tab.press(key) }
+  press_keys(tab, ["ctrl+z", "enter"])
   expect tab.is_focused("Flick 2 (E4 at step 3), pinned") and signs(tab) == (1, 0)
 }

@@ -1,6 +1,8 @@
 import test_tabs { css, open_tab, wait }
 import ./listening { FakeSpeaker, chimes, listen_for }
-import ./reading { press_with, steps_of, three }
+import ./pressing { press_with }
+import ./reading { steps_of }
+import ./tunes { three }
 
 with test_tabs, Speaker = FakeSpeaker {}
 

@@ -1,11 +1,11 @@
 import test_tabs { BrowserTab, css, open_blank_tab, open_tab, role, wait }
-import ./reading { figures, is_pressed, own_pieces, three }
+import ./pressing { click_each, own_pieces }
+import ./reading { figures, is_pressed }
 import ./rules/examples { examples }
 import ./rules/notation
+import ./tunes { three, three_listed }
 
 with test_tabs
-
-const three_listed = "3 notes at 130: C4 E4 G4"
 
 fn open_three() -> BrowserTab {
   tab = open_tab(three)
@@ -15,7 +15,7 @@ fn open_three() -> BrowserTab {
 
 test "a double click on one of the player's pieces just opens it" {
   tab = open_three()
-  for label in ["Fewest misses", "Spellbook"] { tab.click(label) }
+  click_each(tab, ["Fewest misses", "Spellbook"])
   tab.double_click(three_listed)
   expect figures(tab)[0] == "3 notes" and own_pieces(tab) == [three_listed]
 }
@@ -84,7 +84,7 @@ test "a double click or tap on a row's × only removes that piece" {
 
 test "just after a pick, a click of its own draws, and two on the grid draw and then erase" {
   tab = open_three()
-  for label in ["Fewest misses", "Spellbook", three_listed] { tab.click(label) }
+  click_each(tab, ["Fewest misses", "Spellbook", three_listed])
   if each(true, false) {
     tab.pointer_down()
     tab.pointer_up()

@@ -1,17 +1,15 @@
 import test_tabs { css, open_blank_tab, open_tab }
+import ./pressing { click_each, link_of }
 import ./reading { figures }
+import ./tunes { two_notes }
 
 with test_tabs
-
-const two_notes = "/#1:0,2:0/0,0,.,.,.,.,.,./major/100/every_note/any"
 
 test "a copied link opens the same piece for a friend" {
   tab = open_tab("/")
   tab.click("C4 at step 15")
   tab.type("Tempo", "90")
-  tab.click("Copy a link")
-  link = tab.copied() else panic("nothing was copied")
-  friend = open_tab("/#{link.cut('#').1 else ""}", browser: "friend")
+  friend = open_tab(link_of(tab), browser: "friend")
   expect figures(friend) == ["16 notes", "4 flicks", "16 of 16 covered", "0 missing, 0 strays"]
   expect friend.value("Tempo") == "90"
 }
@@ -44,7 +42,7 @@ test "what's undone stays undone after a reload" {
 
 test "what's redone stays done after a reload" {
   tab = open_tab("/")
-  for label in ["Clear the phrase", "Undo", "Redo"] { tab.click(label) }
+  click_each(tab, ["Clear the phrase", "Undo", "Redo"])
   tab.reload()
   expect figures(tab)[0] == "0 notes"
 }

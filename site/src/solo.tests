@@ -1,11 +1,11 @@
 import test_tabs { BrowserTab, css, open_blank_tab, open_tab }
 import ./listening { FakeSpeaker, chimes, listen_for }
-import ./reading {
-  flicks, is_pressed, ode_to_joy, own_pieces, press_with, steps_of, tally, three, wand_settings,
-}
+import ./pressing { click_each, own_pieces, press_each, press_keys, press_with }
+import ./reading { flicks, is_pressed, steps_of, tally, wand_settings }
 import ./rules/examples { examples }
 import ./rules/scale { Scale }
 import ./speaker { Chime, Speaker }
+import ./tunes { ode_to_joy, three }
 
 with test_tabs, Speaker = FakeSpeaker {}
 
@@ -148,11 +148,11 @@ test "a finger solos a flick and ends it, and a star still pins" {
 test "Tab and the arrows reach each name, Enter or Space solos it, and S ends the solo" {
   tab = open_tab(three)
   tab.focus("C4 at step 1")
-  for key in ["tab", "down", each("enter", "space")] { tab.press(key) }
+  press_keys(tab, ["tab", "down", each("enter", "space")])
   expect is_pressed(tab, second) and tab.is_visible("Play")
   tab.press("tab")
   expect tab.is_focused("Each flick and its echoes")
-  for key in ["shift+tab", "up", "enter"] { tab.press(key) }
+  press_keys(tab, ["shift+tab", "up", "enter"])
   expect is_pressed(tab, first)
   tab.press("s")
   expect told(tab).is_empty()
@@ -174,7 +174,7 @@ test "the bar stays in view at the wand, clear of any notice, and moves nothing"
   expect tab.bounding_box(second) == before
   tab.click("End solo")
   expect tab.bounding_box(second) == before
-  for label in [second, "Copy a link", "Release later"] { tab.click(label) }
+  click_each(tab, [second, "Copy a link", "Release later"])
   bar = tab.bounding_box(css(".solo-bar section"))
   expect 0.0 < bar.y and bar.y + bar.height < 700.0
   expect not bar.overlaps(tab.bounding_box(css(".toast")))
@@ -200,7 +200,7 @@ test "a solo outlasts an Undo that shortens the loop just if its step does" {
   tab = open_tab("/#1:0,3:2/.,.,.,.,.,.,.,.p0/major/130/every_note/any")
   tab.type("Loop length", "12 steps")
   press_with(tab, "Pin a flick", ["G4 at step 9"])
-  for label in [name, "Undo"] { tab.click(label) }
+  click_each(tab, [name, "Undo"])
   expect told(tab).size == 1
   tab.click("Undo")
   expect tab.value("Loop length") == "8" and told(tab).is_empty() != lasts
@@ -230,9 +230,7 @@ test "any other way to another piece ends a solo, and so does a reload" {
   tab.click(first)
   expect told(tab).size == 1
   match each("Spellbook", "link", "reload", "Undo", "Redo") {
-    "Spellbook" => for label in ["Spellbook", examples[1].title[..]] {
-      tab.press_in(label, "enter")
-    }
+    "Spellbook" => press_each(tab, ["Spellbook", examples[1].title[..]])
     "link" => tab.visit(three.replace("130", "100"))
     "reload" => tab.reload()
     "Undo" => tab.click("Undo")

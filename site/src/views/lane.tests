@@ -1,4 +1,5 @@
 import test_tabs { css, open_tab, role, wait }
+import ../pressing { press_keys }
 import ../reading { figures, hint, steps_of, tally }
 
 with test_tabs
@@ -7,7 +8,7 @@ test "the keyboard can find out why a note is missing" {
   tab = open_tab("/")
   tab.click("No strays")
   tab.focus("C4 at step 1")
-  for key in ["tab", "tab", "tab", "tab", "right"] { tab.press(key) }
+  press_keys(tab, ["tab", "tab", "tab", "tab", "right"])
   wait(1s)
   expect tab.texts(role(:tooltip))
     == ["Missing: E4 at step 2. It would take one more flick, and add 1 stray."]

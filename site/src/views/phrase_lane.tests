@@ -1,5 +1,7 @@
 import test_tabs { BrowserTab, css, open_tab, wait }
-import ../reading { figures, is_pressed, link_of, own_pieces, steps_of, three }
+import ../pressing { link_of, own_pieces, press_keys }
+import ../reading { figures, is_pressed, steps_of }
+import ../tunes { three }
 
 with test_tabs
 
@@ -106,7 +108,7 @@ test "the arrow keys reach every cell and the step numbers" {
   tab.press_in("C6 at step 1", "right")
   tab.press("enter")
   expect is_pressed(tab, "C6 at step 2")
-  for key in ["up", "up", "left", "left", "enter"] { tab.press(key) }
+  press_keys(tab, ["up", "up", "left", "left", "enter"])
   expect not is_pressed(tab, "Keep step 16 silent")
   expect tab.count(css("#phrase [tabindex='0']")) == 1
 }

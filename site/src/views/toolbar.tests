@@ -1,8 +1,7 @@
 import test_tabs { BrowserTab, css, open_tab }
-import ../reading {
-  figures, hint, is_pressed, link_of, own_pieces, press_with, shows_ban, steps_of, three,
-  wand_settings,
-}
+import ../pressing { click_each, link_of, own_pieces, press_with }
+import ../reading { figures, hint, is_pressed, shows_ban, steps_of, wand_settings }
+import ../tunes { three, three_listed }
 
 with test_tabs
 
@@ -43,9 +42,7 @@ test "a cleared phrase invites a note, and one note costs a flick and three stra
 fn clear_steered_three() -> BrowserTab {
   tab = open_tab(three)
   expect tab.is_visible("Pick a bar to make do with fewer flicks.")
-  for label in ["Keep step 8 silent", "No strays", "1 flick: 1 missing, 0 strays"] {
-    tab.click(label)
-  }
+  click_each(tab, ["Keep step 8 silent", "No strays", "1 flick: 1 missing, 0 strays"])
 
   expect tab.has_text(css("#search"), "Held to 1 flick.")
   tab.click("Clear the phrase")
@@ -62,10 +59,10 @@ test "after Clear, a ban alone is remembered but not listed, and a resting pin i
   tab = clear_steered_three()
   press_with(tab, "Ban a note", ["C4 at step 1"])
   tab.reload()
-  expect shows_ban(tab, "C4 at step 1") and own_pieces(tab) == ["3 notes at 130: C4 E4 G4"]
+  expect shows_ban(tab, "C4 at step 1") and own_pieces(tab) == [three_listed]
   press_with(tab, "Pin a flick", ["D4 at step 3"])
   expect tab.attribute("D4 at step 3", "aria-description") == "Resting pin"
-  expect own_pieces(tab) == ["1 pin at 130", "3 notes at 130: C4 E4 G4"]
+  expect own_pieces(tab) == ["1 pin at 130", three_listed]
 }
 
 test "a longer loop repeats the phrase, and a shorter one says what it cut" {

@@ -1,6 +1,7 @@
 import random
 import test_tabs { BrowserTab, css, open_tab }
-import ../reading { steps_of, three, wand_settings }
+import ../reading { steps_of, wand_settings }
+import ../tunes { three }
 
 with test_tabs
 
