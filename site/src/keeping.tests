@@ -3,6 +3,7 @@ import random
 import test_tabs { BrowserTab, css, open_blank_tab, open_tab }
 import ./pressing { click_each, own_pieces, press_each, press_keys }
 import ./reading { figures }
+import ./storing { shelf_json, store_last_piece, store_older_shelf, stored_shelf_json }
 import ./tunes { mary, two_notes }
 
 with test_tabs
@@ -79,7 +80,7 @@ test "whatever is done to other pieces, in any tab, the player's own can be foun
     make_own_piece().close()
   } else {
     // A browser may hold just the last piece, with no list of the player's own.
-    first.store(:local, "piece", `"1:0,2:0/0,0,.,.,0,.,.,./major/77/every_note/any"`)
+    store_last_piece(first, "1:0,2:0/0,0,.,.,0,.,.,./major/77/every_note/any")
     first.visit("/")
   }
 
@@ -175,16 +176,15 @@ test "a removed piece stays on the grid and off the list until it's edited, or p
 
 test "a finger removes just one of two pieces with the same title, and puts it back in its place" {
   tab = open_blank_tab()
-  pieces = ["0,.", ".,0", "1,."].map(it => "\"1:0,2:0/{it},.,.,.,.,.,./major/77/every_note/any\"")
-  all = "\"pieces\":[{pieces.join(",")}]"
-  tab.store(:local, "made", "\{{all}}")
+  pieces = ["0,.", ".,0", "1,."].map(it => "1:0,2:0/{it},.,.,.,.,.,./major/77/every_note/any")
+  store_older_shelf(tab, pieces)
   tab.visit("/")
   tab.tap("Spellbook")
   tab.tap(css(".own-piece:nth-of-type(2) > :last-child"))
-  expect tab.stored(:local, "made") == "\{{all.replace("{pieces[1]},", "")},\"ids\":[0,2]}"
+  expect stored_shelf_json(tab) == shelf_json([pieces[0], pieces[2]], [0, 2])
   expect figures(tab)[0] == "15 notes" and tab.is_disabled("Undo")
   tab.tap("Put it back")
-  expect tab.stored(:local, "made") == "\{{all},\"ids\":[0,1,2]}"
+  expect stored_shelf_json(tab) == shelf_json(pieces, [0, 1, 2])
 }
 
 test "putting a piece back keeps what another tab has made meanwhile" {
@@ -296,9 +296,9 @@ test "removing two pieces that match takes off their one row, and both are put b
 
 test "the pieces that an older page saved, with no ids, are each their own" {
   tab = open_blank_tab()
-  pieces = ["0,.", "0,0"].map(it => "\"1:0,2:0/{it},.,.,.,.,.,./major/100/every_note/any\"")
-  tab.store(:local, "made", "\{\"pieces\":[{pieces.join(",")}]}")
-  tab.store(:local, "piece", pieces[0])
+  pieces = ["0,.", "0,0"].map(it => "1:0,2:0/{it},.,.,.,.,.,./major/100/every_note/any")
+  store_older_shelf(tab, pieces)
+  store_last_piece(tab, pieces[0])
   tab.visit("/")
   press_each(tab, ["C4 at step 2", "E4 at step 3"])
   expect own_pieces(tab) == ["3 notes at 100: C4 C4 E4", c_c]

@@ -3,6 +3,7 @@
 import random
 import test_tabs { BrowserTab, css, open_blank_tab }
 import ./pressing { own_pieces, press_each, press_keys }
+import ./storing { store_last_piece }
 
 with test_tabs
 
@@ -142,7 +143,7 @@ test "a piece leaves the list only when it's removed, or that very piece is edit
   var rng = random.new(each(0..4))
   var model = Model { shown: first, last: first.tune, listed: [first] }
   tab = open_blank_tab()
-  tab.store(:local, "piece", "\"{notation_of(first.tune)}\"")
+  store_last_piece(tab, notation_of(first.tune))
   tab.visit("/")
   for _ in 0..60 {
     act = if rng.below(3) == 0 { Act.toggle_note } else { Act.all[rng.below(Act.all.size)] }

@@ -1,6 +1,7 @@
 import test_tabs { BrowserTab, css, open_tab, role }
 import ./pressing { click_each, own_pieces, press_each, press_keys }
 import ./reading { figures, is_pressed, wand_settings }
+import ./storing { stored_last_piece }
 import ./tunes { ode_to_joy, three }
 
 with test_tabs
@@ -92,7 +93,7 @@ const letters: List<Text> = commands.filter(it => it.keys.size == 1).map(it => "
 // What the letters act on, and then the piece.
 fn settings(tab: BrowserTab) -> (Bool, Bool, List<Text>, Text?) {
   pressed = tab.texts(css(".segmented [aria-pressed='true']"))
-  (tab.is_visible("Stop"), tab.is_visible("End solo"), pressed, tab.stored(:local, "piece"))
+  (tab.is_visible("Stop"), tab.is_visible("End solo"), pressed, stored_last_piece(tab))
 }
 
 test "each letter in the help does the same on every kind of control, and leaves the piece alone" {

@@ -5,6 +5,7 @@ import ./reading { figures }
 import ./rules/notation
 import ./rules/piece { Piece, loop_lengths }
 import ./rules/words
+import ./storing { store_last_piece, stored_last_piece }
 import ./tunes { ode_to_joy, three }
 
 with test_tabs
@@ -103,14 +104,14 @@ test "any run of lengths comes out as one choice of the last, in the piece, its 
   piece = notation.parse(marked) else panic("not a piece")
   var rng = random.new(each(0..3)), model = Model { shown: piece, before_run: piece }
   tab = open_blank_tab()
-  tab.store(:local, "piece", "\"{marked}\"")
+  store_last_piece(tab, marked)
   tab.visit("/")
   tab.focus("Loop length")
   for _ in 0..30 {
     act = Act.all[rng.below(if rng.below(3) == 0 { 3 } else { Act.all.size })]
     perform(act, rng.below(loop_lengths.size), tab, edit model)
     is_changed = model.shown != model.before_run
-    expect tab.stored(:local, "piece") == "\"{notation.write(model.shown)}\""
+    expect stored_last_piece(tab) == notation.write(model.shown)
     expect tab.is_enabled("Undo") == (is_changed or not model.done.is_empty())
     expect tab.is_enabled("Redo") == not (is_changed or model.undone.is_empty())
   }

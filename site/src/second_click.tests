@@ -3,6 +3,7 @@ import ./pressing { click_each, own_pieces }
 import ./reading { figures, is_pressed }
 import ./rules/examples { examples }
 import ./rules/notation
+import ./storing { store_older_shelf, stored_last_piece, stored_shelf_json }
 import ./tunes { three, three_listed }
 
 with test_tabs
@@ -34,7 +35,7 @@ const own: List<Text> =
 fn open_with_own(width: Int) -> BrowserTab {
   tab = open_blank_tab()
   tab.resize(width, 800)
-  tab.store(:local, "made", "\{\"pieces\":[\"{own.join("\",\"")}\"]}")
+  store_older_shelf(tab, own)
   tab.visit(three)
   tab
 }
@@ -61,13 +62,13 @@ test "a double click or tap anywhere on a piece's row opens it, and does nothing
   (width, is_touch) = each((1280, false), (390, false), (390, true))
   across = each(0.15, 0.5, 0.9)
   tab = open_with_own(width)
-  listed = tab.stored(:local, "made")
+  listed = stored_shelf_json(tab)
   rows: List<(Text, Text)> = examples.map(it => (it.title, notation.write(it.piece)))
     + [("1 note at 130: C4", own[0]), ("1 note at 130: D4", own[1])]
   for (title, piece) in rows {
     tab.click("Spellbook")
     press_twice(tab, title, across, is_touch)
-    expect tab.stored(:local, "piece") == "\"{piece}\"" and tab.stored(:local, "made") == listed
+    expect stored_last_piece(tab) == piece and stored_shelf_json(tab) == listed
     expect tab.texts(css(".segmented [aria-pressed='true']"))[..2] == ["With echoes", "Draw"]
     expect tab.is_focused("Spellbook") and tab.is_visible("Play")
     expect tab.count(css(".toast, .solo-bar section")) + tab.count(role(:dialog)) == 0
@@ -79,7 +80,7 @@ test "a double click or tap on a row's × only removes that piece" {
   tab = open_with_own(width)
   tab.click("Spellbook")
   press_twice(tab, "Remove 1 note at 130: C4", 0.5, is_touch)
-  expect own_pieces(tab) == ["1 note at 130: D4"] and tab.stored(:local, "piece") is none
+  expect own_pieces(tab) == ["1 note at 130: D4"] and stored_last_piece(tab) is none
 }
 
 test "just after a pick, a click of its own draws, and two on the grid draw and then erase" {

@@ -1,6 +1,7 @@
 import test_tabs { css, open_blank_tab, open_tab }
 import ./pressing { click_each, link_of }
 import ./reading { figures }
+import ./storing { store_last_piece }
 import ./tunes { two_notes }
 
 with test_tabs
@@ -58,7 +59,7 @@ test "two tabs keep their own pieces, and the last change is the one that's reme
 
 test "a damaged link is refused, and damaged storage gives the first lesson" {
   tab = open_blank_tab()
-  tab.store(:local, "piece", `"1:0/nonsense"`)
+  store_last_piece(tab, "1:0/nonsense")
   tab.visit(two_notes[..20])
   expect tab.has_text(css(".toast"), "That link is damaged") and figures(tab)[0] == "15 notes"
 }

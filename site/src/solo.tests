@@ -5,6 +5,7 @@ import ./reading { flicks, is_pressed, steps_of, tally, wand_settings }
 import ./rules/examples { examples }
 import ./rules/scale { Scale }
 import ./speaker { Chime, Speaker }
+import ./storing { stored_last_piece }
 import ./tunes { ode_to_joy, three }
 
 with test_tabs, Speaker = FakeSpeaker {}
@@ -312,14 +313,14 @@ test "a solo dims the other flicks in the lanes, which can still be traced" {
 test "a solo isn't saved or undone, and can begin in the middle of a drag on the wand" {
   tab = open_tab("/")
   tab.click("Solo Flick 1 (A4 at step 5)")
-  expect tab.is_disabled("Undo") and tab.stored(:local, "piece") is none
+  expect tab.is_disabled("Undo") and stored_last_piece(tab) is none
 
   before = wand_settings(tab)
   tab.finger_down(css("#wand-chart"), 125.0, 47.0)
   tab.press_in("Solo Flick 2 (C5 at step 7)", "enter")
   tab.finger_move(css("#wand-chart"), 152.0, 110.0)
   tab.finger_up()
-  expect wand_settings(tab) != before and tab.stored(:local, "piece") is not none
+  expect wand_settings(tab) != before and stored_last_piece(tab) is not none
   tab.click("Undo")
   expect wand_settings(tab) == before and tab.is_disabled("Undo")
   expect told(tab) == ["Solo: Flick 2 (C5 at step 7)"]
