@@ -1,41 +1,39 @@
 import test_tabs { css, open_tab, wait }
-import ./listening { FakeSpeaker, chimes, listen_for }
+import ./listening { FakeSpeaker, Heard, chimes, listen_for, one_turn }
 import ./pressing { press_with }
 import ./reading { steps_of }
 import ./tunes { three }
 
 with test_tabs, Speaker = FakeSpeaker {}
 
-// Plays one turn of the first lesson, at a quarter of a second for each step. It returns each
-// chime's step and its rounded frequency.
-fn one_turn(listening: Str) -> Text {
+// One turn of the first lesson, at a quarter of a second for each step.
+fn first_lesson(listening: Str) -> Heard {
   tab = open_tab("/")
   tab.type("Tempo", "120")
   tab.click(listening)
-  tab.click("Play")
-  listen_for(3700ms)
-  first = chimes()[0].start
-  heard = chimes().map(chime => (((chime.start - first) * 4.0).round() + 1.0, chime.hertz))
-  heard.sorted().map(((step, hertz)) => "{step.to_fixed(0)}:{hertz.to_fixed(0)}").join(" ")
+  one_turn(tab)
 }
 
 const first_steps =
   "1:392 1:523 2:330 3:587 4:523 5:440 7:440 7:659 9:294 9:523 10:587 11:440 12:659 13:784"
 
 test "with echoes, the loop is the phrase and its one stray, and nothing rings into a silence" {
-  expect one_turn("With echoes") == "{first_steps} 15:262 15:880"
-  first = chimes()[0].start
-  for chime in chimes() {
+  heard = first_lesson("With echoes")
+  expect heard.frequencies() == "{first_steps} 15:262 15:880"
+  first = heard.chimes[0].start
+  for chime in heard.chimes {
     silence = if chime.start - first < 1.75 { 1.75 } else { 3.75 }
     expect (chime.end - first - silence).abs() < 0.000001
   }
 }
 
 test "without echoes, it's just the four releases" {
-  expect one_turn("Without echoes") == "1:392 7:440 9:523 15:262"
+  expect first_lesson("Without echoes").frequencies() == "1:392 7:440 9:523 15:262"
 }
 
-test "as drawn, it has no stray" { expect one_turn("As drawn") == "{first_steps} 15:880" }
+test "as drawn, it has no stray" {
+  expect first_lesson("As drawn").frequencies() == "{first_steps} 15:880"
+}
 
 test "the notes light up as they sound, round the loop, until Stop" {
   tab = open_tab("/")
@@ -62,28 +60,17 @@ test "a step that's silenced while the loop plays isn't sounded" {
   expect chimes().all(chime => (chime.start - start - 2.0).abs() > 0.1)
 }
 
-// The steps and frequencies of one turn of "Three", with a pin on G4 at step 5.
-fn turn_with_pin(listening: Str, bans: [Str]) -> List<Text> {
-  tab = open_tab(three)
-  press_with(tab, "Pin a flick", ["G4 at step 5"])
-  press_with(tab, "Ban a note", bans)
-  tab.click(listening)
-  tab.click("Play")
-  listen_for(1600ms)
-  first = chimes()[0].start
-  chimes().map(
-    chime => "{((chime.start - first) * 130.0 / 30.0 + 2.0).to_fixed(0)}:{chime.hertz.to_fixed(0)}"
-  )
-}
-
 test "a pin is heard like any flick, unless it rests" {
   (way, is_banned, heard) = each(
     ("Without echoes", false, "2:262 6:392"),
     ("With echoes", false, "2:262 4:330 6:392 8:494"),
     ("With echoes", true, "2:262 4:330 4:330 6:392"),
   )
-  bans: List<Str> = if is_banned { ["B4 at step 8"] } else { [] }
-  expect turn_with_pin(way, bans).join(" ") == heard
+  tab = open_tab(three)
+  press_with(tab, "Pin a flick", ["G4 at step 5"])
+  if is_banned { press_with(tab, "Ban a note", ["B4 at step 8"]) }
+  tab.click(way)
+  expect one_turn(tab).frequencies() == heard
 }
 
 test "after a stall, the loop carries on and doesn't rush to catch up" {

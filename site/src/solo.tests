@@ -1,10 +1,9 @@
 import test_tabs { BrowserTab, css, open_blank_tab, open_tab }
-import ./listening { FakeSpeaker, chimes, listen_for }
+import ./listening { FakeSpeaker, Heard, chimes, listen_for, one_turn, play }
 import ./pressing { click_each, own_pieces, press_each, press_keys, press_with }
 import ./reading { flicks, is_pressed, steps_of, tally, wand_settings }
 import ./rules/examples { examples }
-import ./rules/scale { Scale }
-import ./speaker { Chime, Speaker }
+import ./speaker { Speaker }
 import ./storing { stored_last_piece }
 import ./tunes { ode_to_joy, three }
 
@@ -12,7 +11,6 @@ with test_tabs, Speaker = FakeSpeaker {}
 
 const first = "Solo Flick 1 (C4 at step 1)"
 const second = "Solo Flick 2 (E4 at step 3)"
-const step_seconds = 30.0 / 130.0
 
 fn three_with_solo() -> BrowserTab {
   tab = open_tab(three)
@@ -23,39 +21,6 @@ fn three_with_solo() -> BrowserTab {
 // What the bar says.
 fn told(tab: BrowserTab) -> List<Text> { tab.texts(css(".solo-bar p > *")) }
 
-// Returns the time of the loop's first step.
-fn play(tab: BrowserTab) -> F64 {
-  tab.press_in("Play", "enter")
-  Speaker.now() + 0.05
-}
-
-// As in "E4@4". A chime that's off the beat fails the test.
-fn name_of(chime: Chime, start: F64, steps: Int) -> Text {
-  elapsed = (chime.start - start) / step_seconds
-  expect (elapsed - elapsed.round()).abs() < 0.001
-  step = (elapsed.round().to_int() else panic("it's a number")) % steps
-  pitch =
-    List.filled_by(31, at => at - 10).first_where(it => Scale.major.hertz_of(it) == chime.hertz)
-  "{Scale.major.name_of(pitch else panic("it's in the scale"))}@{step + 1}"
-}
-
-// Listens to the next whole turn of a loop that began at `start`.
-fn next_turn(start: F64, steps: Int = 8) -> Text {
-  length = F64(steps) * step_seconds
-  from = start + ((Speaker.now() - start) / length).ceil() * length - 0.01
-  while Speaker.now() < from + length { listen_for(50ms) }
-  heard = chimes().filter(chime => from <= chime.start < from + length)
-  heard.map(chime => name_of(chime, start, steps)).join(" ")
-}
-
-// Plays one turn, and stops.
-fn one_turn(tab: BrowserTab, steps: Int = 8) -> Text {
-  heard = next_turn(play(tab), steps: steps)
-  tab.press_in("Stop", "enter")
-  listen_for(300ms)
-  heard
-}
-
 test "a solo plays one flick in each way of listening, and changes nothing in the piece" {
   tab = open_tab(three)
   tab.click("Copy a link")
@@ -64,12 +29,12 @@ test "a solo plays one flick in each way of listening, and changes nothing in th
   expect tab.is_visible("Play") and is_pressed(tab, second) and not is_pressed(tab, first)
   expect told(tab) == ["Solo: Flick 2 (E4 at step 3)"]
 
-  start = play(tab)
-  for _ in 0..2 { expect next_turn(start) == "E4@4 G4@6" }
+  beat = play(tab)
+  for _ in 0..2 { expect beat.next_turn().names() == "E4@4 G4@6" }
   tab.click("Without echoes")
-  expect next_turn(start) == "E4@4"
+  expect beat.next_turn().names() == "E4@4"
   tab.click("As drawn")
-  expect next_turn(start) == "C4@2 E4@4 G4@6"
+  expect beat.next_turn().names() == "C4@2 E4@4 G4@6"
 
   tab.click("Copy a link")
   expect tab.copied() == link and tally(tab) == "2 flicks: 0 missing, 0 strays"
@@ -78,23 +43,23 @@ test "a solo plays one flick in each way of listening, and changes nothing in th
 
 test "the loop keeps its beat as the solo begins, moves and ends" {
   tab = open_tab(three)
-  start = play(tab)
+  beat = play(tab)
   for name in [second, first] {
     listen_for(350ms)
     tab.click(name)
   }
 
-  expect next_turn(start) == "C4@2 E4@4" and not is_pressed(tab, second)
+  expect beat.next_turn().names() == "C4@2 E4@4" and not is_pressed(tab, second)
   tab.click(each("End solo", first))
-  expect next_turn(start) == "C4@2 E4@4 E4@4 G4@6" and told(tab).is_empty()
+  expect beat.next_turn().names() == "C4@2 E4@4 E4@4 G4@6" and told(tab).is_empty()
 }
 
 test "a solo stays with its flick when that's renumbered, and a pin can be soloed" {
   tab = three_with_solo()
   press_with(tab, "Pin a flick", ["C5 at step 1"])
-  expect told(tab) == ["Solo: Flick 3 (E4 at step 3)"] and one_turn(tab) == "E4@4 G4@6"
+  expect told(tab) == ["Solo: Flick 3 (E4 at step 3)"] and one_turn(tab).names() == "E4@4 G4@6"
   tab.click("Solo Flick 2 (C5 at step 1)")
-  expect one_turn(tab) == "C5@2 E5@4"
+  expect one_turn(tab).names() == "C5@2 E5@4"
 }
 
 test "a solo follows the wand out of the plan, and back with Undo" {
@@ -102,19 +67,21 @@ test "a solo follows the wand out of the plan, and back with Undo" {
   tab.click("Release later")
   expect flicks(tab) == ["1·E4 at step 2", "2·G4 at step 4", "3·C4 at step 8"]
   expect tally(tab) == "3 flicks: 0 missing, 3 strays"
-  expect told(tab) == ["Solo: E4 at step 3 isn't in the plan"] and one_turn(tab) == "E4@5 G4@6"
+  expect told(tab) == ["Solo: E4 at step 3 isn't in the plan"]
+    and one_turn(tab).names() == "E4@5 G4@6"
   expect tab.count(css("#flicks [aria-pressed='true']")) == 0
   tab.click("Undo")
-  expect is_pressed(tab, second) and one_turn(tab) == "E4@4 G4@6"
+  expect is_pressed(tab, second) and one_turn(tab).names() == "E4@4 G4@6"
   tab.click("Redo")
-  expect one_turn(tab) == "E4@5 G4@6"
+  expect one_turn(tab).names() == "E4@5 G4@6"
 }
 
 test "a solo is still heard when a bar leaves its flick out" {
   tab = three_with_solo()
   tab.click("1 flick: 1 missing, 0 strays")
   expect tally(tab) == "1 flick: 1 missing, 0 strays"
-  expect told(tab) == ["Solo: E4 at step 3 isn't in the plan"] and one_turn(tab) == "E4@4 G4@6"
+  expect told(tab) == ["Solo: E4 at step 3 isn't in the plan"]
+    and one_turn(tab).names() == "E4@4 G4@6"
 }
 
 test "a solo sounds no silent step and no banned note, and says what it leaves out" {
@@ -123,12 +90,12 @@ test "a solo sounds no silent step and no banned note, and says what it leaves o
   tab.click("Keep step 6 silent")
   expect told(tab)
     == ["Solo: E4 at step 3 isn't in the plan", "Not played: G4 at step 6 (silent step)"]
-  expect one_turn(tab) == "E4@4"
+  expect one_turn(tab).names() == "E4@4"
   press_with(tab, "Ban a note", ["E4 at step 4"])
   expect told(tab)[1] == "Not played: E4 at step 4 (banned), G4 at step 6 (silent step)"
-  expect one_turn(tab) == ""
+  expect one_turn(tab).names() == ""
   tab.click("Keep step 6 silent")
-  expect one_turn(tab) == "G4@6"
+  expect one_turn(tab).names() == "G4@6"
 }
 
 test "a finger solos a flick and ends it, and a star still pins" {
@@ -185,13 +152,13 @@ test "the bar stays in view at the wand, clear of any notice, and moves nothing"
 test "a shorter loop that cuts its step ends a solo, and Undo doesn't bring it back" {
   set_time_limit(120s)
   tab = open_tab(ode_to_joy)
-  whole = one_turn(tab, steps: 32)
+  whole = one_turn(tab).names()
   tab.click("Solo Flick 9 (G4 at step 31)")
-  expect one_turn(tab, steps: 32) == "F4@6 E4@7 E4@8 G4@15 G4@32"
+  expect one_turn(tab).names() == "F4@6 E4@7 E4@8 G4@15 G4@32"
   tab.type("Loop length", "16 steps")
   expect told(tab).is_empty()
   tab.click("Undo")
-  expect told(tab).is_empty() and one_turn(tab, steps: 32) == whole
+  expect told(tab).is_empty() and one_turn(tab).names() == whole
   expect whole.split(' ').list().size == 9 * 5
 }
 
@@ -211,15 +178,15 @@ test "Clear ends a solo, and Undo brings back the piece without it" {
   tab = open_tab(three)
   tab.click(first)
   tab.click("Clear the phrase")
-  expect told(tab).is_empty() and one_turn(tab) == ""
+  expect told(tab).is_empty() and one_turn(tab).names() == ""
   tab.click("Undo")
-  expect told(tab).is_empty() and one_turn(tab) == "C4@2 E4@4 E4@4 G4@6"
+  expect told(tab).is_empty() and one_turn(tab).names() == "C4@2 E4@4 E4@4 G4@6"
 }
 
 test "a solo outlasts every note, but not Clear on the empty grid" {
   tab = three_with_solo()
   press_with(tab, "Draw", ["C4 at step 2", "E4 at step 4", "G4 at step 6"])
-  expect one_turn(tab) == "E4@4 G4@6"
+  expect one_turn(tab).names() == "E4@4 G4@6"
   tab.click("Clear the phrase")
   expect told(tab).is_empty()
 }
@@ -243,14 +210,14 @@ test "any other way to another piece ends a solo, and so does a reload" {
 
 test "a solo hushes what's queued, and sends its own part of that again" {
   tab = open_tab(three)
-  start = play(tab)
+  beat = play(tab)
 
   // Step 4 has been queued, with an E4 from each flick, and isn't due yet.
   listen_for(650ms)
-  expect chimes().map(chime => name_of(chime, start, 8)) == ["C4@2", "E4@4", "E4@4"]
+  expect Heard { beat, chimes: chimes() }.names() == "C4@2 E4@4 E4@4"
   tab.click(second)
   expect Speaker.hush.calls.size == 1 and Speaker.wake.calls.size == 2
-  expect chimes()[3..].map(chime => name_of(chime, start, 8)) == ["E4@4"]
+  expect Heard { beat, chimes: chimes()[3..] }.names() == "E4@4"
 }
 
 test "a solo doesn't interrupt As drawn, unless a flick is still ringing" {
@@ -276,10 +243,10 @@ const lights = [
 
 // Plays one turn, and names each thing that's lit in the middle of each step.
 fn lit_in_turn(tab: BrowserTab) -> List<Text> {
-  start = play(tab)
+  beat = play(tab)
   var lit = List<Text>()
   for step in 0..8 {
-    while Speaker.now() < start + (F64(step) + 0.5) * step_seconds { listen_for(50ms) }
+    while Speaker.now() < beat.start + (F64(step) + 0.5) * beat.step_seconds { listen_for(50ms) }
     for (name, selector) in lights { lit.grow_by(tab.count(css(selector)), "{name}@{step + 1}") }
   }
 
