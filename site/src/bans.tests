@@ -1,4 +1,5 @@
 import test_tabs { BrowserTab, css, open_blank_tab, open_tab, role, wait }
+import ./dragging { begin_drag, drag, end_drag, hold, inside }
 import ./pressing { link_of, press_keys, press_with }
 import ./reading { bans, figures, is_pressed, shows_ban, strays, tally }
 import ./tunes { below_grid, ode_to_joy, three }
@@ -40,10 +41,7 @@ test "a stroke that erases leaves a ban alone, and one that draws lifts it" {
   press_with(tab, "Ban a note", ["D4 at step 3"])
   tab.click("Draw")
   for is_erasing in [true, false] {
-    tab.hover("C4 at step 2")
-    tab.pointer_down()
-    tab.point_at("E4 at step 4", 8.0, 8.0)
-    tab.pointer_up()
+    drag(tab, :mouse, inside("C4 at step 2"), inside("E4 at step 4"))
     expect shows_ban(tab, "D4 at step 3") == is_erasing
     expect figures(tab)[0] == (if is_erasing { "1 note" } else { "4 notes" })
   }
@@ -53,8 +51,7 @@ test "a press that bans doesn't carry on the last stroke, and leaves nothing if 
   tab = open_tab(three)
   tab.click("F5 at step 1")
   tab.click("Ban a note")
-  tab.finger_down("C5 at step 1", 8.0, 8.0)
-  tab.finger_move("C5 at step 4", 8.0, 8.0)
+  begin_drag(tab, :finger, inside("C5 at step 1"), inside("C5 at step 4"))
   expect shows_ban(tab, "C5 at step 1") and figures(tab)[0] == "4 notes"
   tab.cancel_touch()
   expect tab.count(css(".cell .ban-sign")) == 0
@@ -153,12 +150,10 @@ test "a stray's tooltip doesn't keep the pointer from the ban below it" {
 
 test "during a stroke, another brush changes nothing, and nor does a press on a mark" {
   tab = open_tab(below_grid)
-  tab.hover("F5 at step 1")
-  tab.pointer_down()
+  hold(tab, :mouse, inside("F5 at step 1"))
   tab.press("b")
   tab.press_in("Banned: E4 at step 4", "enter")
-  tab.point_at("F5 at step 3", 8.0, 8.0)
-  tab.pointer_up()
+  end_drag(tab, :mouse, inside("F5 at step 3"))
   expect figures(tab)[0] == "4 notes" and bans(tab) == ["E4 at step 4"]
   tab.click("Undo")
   expect figures(tab)[0] == "1 note" and bans(tab) == ["E4 at step 4"]

@@ -1,4 +1,5 @@
 import test_tabs { BrowserTab, css, open_tab, role }
+import ./dragging { end_drag, hold, inside }
 import ./pressing { click_each, own_pieces, press_each, press_keys }
 import ./reading { figures, is_pressed, wand_settings }
 import ./storing { stored_last_piece }
@@ -26,11 +27,9 @@ test "E turns the echoes off and on" {
 test "undoing in the middle of a stroke takes back just that stroke, and ends it" {
   tab = open_tab("/")
   tab.click("C4 at step 15")
-  tab.hover("C6 at step 1")
-  tab.pointer_down()
+  hold(tab, :mouse, inside("C6 at step 1"))
   tab.press("ctrl+z")
-  tab.point_at("C6 at step 4", 8.0, 8.0)
-  tab.pointer_up()
+  end_drag(tab, :mouse, inside("C6 at step 4"))
   expect figures(tab)[0] == "16 notes"
   tab.press("ctrl+z")
   expect figures(tab)[0] == "15 notes"

@@ -1,5 +1,6 @@
 import random
 import test_tabs { BrowserTab, css, open_blank_tab, open_tab }
+import ./dragging { drag, on_chart }
 import ./pressing { link_of, own_pieces, press_each, press_keys }
 import ./reading { figures }
 import ./rules/notation
@@ -122,13 +123,7 @@ test "a link or a finger ends a run, though the focus stays on Loop length" {
   press_on_length(tab, ["down"])
   twelve = three.replace("4,.,./", "4,.,.,.,0,.,2/")
   is_link = each(true, false)
-  if is_link {
-    tab.visit(twelve)
-  } else {
-    tab.finger_down(css("#wand-chart"), 95.0, 47.0)
-    tab.finger_move(css("#wand-chart"), 155.0, 47.0)
-    tab.finger_up()
-  }
+  if is_link { tab.visit(twelve) } else { drag(tab, :finger, on_chart(3, 2), on_chart(7, 2)) }
 
   expect tab.is_focused("Loop length")
   tab.press("down")

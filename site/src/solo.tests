@@ -1,4 +1,5 @@
 import test_tabs { BrowserTab, css, open_blank_tab, open_tab }
+import ./dragging { end_drag, first_lessons_repeat, hold, on_chart }
 import ./listening { FakeSpeaker, Heard, chimes, listen_for, one_turn, play }
 import ./pressing { click_each, own_pieces, press_each, press_keys, press_with }
 import ./reading { flicks, is_pressed, steps_of, tally, wand_settings }
@@ -283,10 +284,9 @@ test "a solo isn't saved or undone, and can begin in the middle of a drag on the
   expect tab.is_disabled("Undo") and stored_last_piece(tab) is none
 
   before = wand_settings(tab)
-  tab.finger_down(css("#wand-chart"), 125.0, 47.0)
+  hold(tab, :finger, first_lessons_repeat())
   tab.press_in("Solo Flick 2 (C5 at step 7)", "enter")
-  tab.finger_move(css("#wand-chart"), 152.0, 110.0)
-  tab.finger_up()
+  end_drag(tab, :finger, on_chart(7, -3))
   expect wand_settings(tab) != before and stored_last_piece(tab) is not none
   tab.click("Undo")
   expect wand_settings(tab) == before and tab.is_disabled("Undo")

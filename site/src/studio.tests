@@ -1,4 +1,8 @@
 import test_tabs { BrowserTab, css, open_tab }
+import ./dragging {
+  Pointer, Spot, begin_drag, drag, end_drag, first_lessons_repeat, hold, inside, lift, on_chart,
+  on_slider,
+}
 import ./reading { figures, wand_settings }
 
 with test_tabs
@@ -9,15 +13,13 @@ fn piece_shown(tab: BrowserTab) -> (List<Text>, Text, Text) {
 
 test "however a gesture ends, it's kept whole or leaves nothing, and what shows is what's saved" {
   set_time_limit(120s)
-  (target, x, y) =
-    each((css(".grid"), 8.0, 8.0), (css("#wand-chart"), 125.0, 47.0), ("Tempo", 20.0, 8.0))
+  from = each(inside(css(".grid")), first_lessons_repeat(), on_slider(20.0))
   tab = open_tab("/")
   for is_finished in [false, true] {
     before = piece_shown(tab)
-    tab.finger_down(target, x, y)
-    tab.finger_move(target, x + 20.0, y)
+    begin_drag(tab, :finger, from, from.moved(20.0, 0.0))
     during = piece_shown(tab)
-    if is_finished { tab.finger_up() } else { tab.cancel_touch() }
+    if is_finished { lift(tab, :finger) } else { tab.cancel_touch() }
     expect during != before and piece_shown(tab) == (if is_finished { during } else { before })
     expect tab.is_enabled("Undo") == is_finished
   }
@@ -29,12 +31,9 @@ test "however a gesture ends, it's kept whole or leaves nothing, and what shows 
 
 test "Redo in the middle of a stroke does nothing" {
   tab = open_tab("/")
-  tab.hover("C6 at step 1")
-  tab.pointer_down()
-  tab.point_at("C6 at step 3", 8.0, 8.0)
+  begin_drag(tab, :mouse, inside("C6 at step 1"), inside("C6 at step 3"))
   tab.press("ctrl+shift+z")
-  tab.point_at("C6 at step 5", 8.0, 8.0)
-  tab.pointer_up()
+  end_drag(tab, :mouse, inside("C6 at step 5"))
   expect figures(tab)[0] == "20 notes"
   tab.click("Undo")
   expect figures(tab)[0] == "15 notes"
@@ -43,92 +42,63 @@ test "Redo in the middle of a stroke does nothing" {
 test "a second finger that taps a repeat doesn't cut a stroke short" {
   tab = open_tab("/")
   settings = wand_settings(tab)
-  tab.finger_down("C6 at step 1", 8.0, 8.0)
-  tab.finger_move("C6 at step 3", 8.0, 8.0)
-  tab.finger_down(css("#wand-chart"), 125.0, 47.0, finger: 2)
-  tab.finger_up(finger: 2)
-  tab.finger_move("C6 at step 5", 8.0, 8.0)
-  tab.finger_up()
+  begin_drag(tab, :finger, inside("C6 at step 1"), inside("C6 at step 3"))
+  hold(tab, :second_finger, first_lessons_repeat())
+  lift(tab, :second_finger)
+  end_drag(tab, :finger, inside("C6 at step 5"))
   expect figures(tab)[0] == "20 notes" and wand_settings(tab) == settings
   tab.click("Undo")
   expect figures(tab)[0] == "15 notes"
 }
 
 // A place to press, and how far to the right a drag from there has to go to change something.
-type Handle { target: Text, x: F64, y: F64, stride: F64 }
+type Handle { spot: Spot, stride: F64 }
 
-fn grid(y: F64) -> Handle { Handle { target: css(".grid"), x: 8.0, y, stride: 50.0 } }
-fn repeat(x: F64, y: F64) -> Handle { Handle { target: css("#wand-chart"), x, y, stride: 15.0 } }
+fn Handle.after(self, strides: F64) -> Spot { @spot.moved(strides * @stride, 0.0) }
+
+fn grid(y: F64) -> Handle {
+  Handle { spot: Spot { target: css(".grid"), x: 8.0, y }, stride: 50.0 }
+}
+
+fn repeat(spot: Spot) -> Handle { Handle { spot, stride: 15.0 } }
 
 // The slider runs from about 50 to 190 in its label.
 fn tempo(x: F64) -> Handle {
-  Handle { target: css(".transport label"), x, y: 10.0, stride: 25.0 }
+  Handle { spot: Spot { target: css(".transport label"), x, y: 10.0 }, stride: 25.0 }
 }
 
-type Drag { handle: Handle, is_touch: Bool }
-
-fn any_drag(index: Int) -> Drag {
-  Drag {
-    handle: [grid(8.0), repeat(125.0, 47.0), tempo(65.0)][index / 2],
-    is_touch: index % 2 == 0,
-  }
-}
-
-fn Drag.begin(self, tab: BrowserTab) {
-  if @is_touch {
-    tab.finger_down(@handle.target, @handle.x, @handle.y)
-  } else {
-    tab.point_at(@handle.target, @handle.x, @handle.y)
-    tab.pointer_down()
-  }
-
-  @move(tab, 1.0)
-}
-
-fn Drag.move(self, tab: BrowserTab, strides: F64) {
-  x = @handle.x + strides * @handle.stride
-  if @is_touch {
-    tab.finger_move(@handle.target, x, @handle.y)
-  } else {
-    tab.point_at(@handle.target, x, @handle.y)
-  }
-}
-
-fn Drag.finish(self, tab: BrowserTab) {
-  @move(tab, 2.0)
-  if @is_touch { tab.finger_up() } else { tab.pointer_up() }
-}
+fn each_control() -> Handle { each(grid(8.0), repeat(first_lessons_repeat()), tempo(65.0)) }
 
 type Intrusion = redo | tap(Handle) | slide(Handle) | enter(Text)
 
 fn intrude(intrusion: Intrusion, tab: BrowserTab) {
   match intrusion {
     :redo => tab.press("ctrl+shift+z")
-    :tap(at) | :slide(at) => {
-      tab.finger_down(at.target, at.x, at.y, finger: 2)
-      if intrusion is :slide(_) {
-        tab.finger_move(at.target, at.x + at.stride, at.y, finger: 2)
-      }
-
-      tab.finger_up(finger: 2)
+    :tap(at) => {
+      hold(tab, :second_finger, at.spot)
+      lift(tab, :second_finger)
     }
+    :slide(at) => drag(tab, :second_finger, at.spot, at.after(1.0))
     :enter(label) => tab.press_in(label, "enter")
   }
 }
 
 test "whatever else is pressed during a drag, it's kept whole, and is one step to undo" {
   set_time_limit(120s)
-  drag = any_drag(each(0..6))
+  (handle, pointer) = (each_control(), each(Pointer.finger, Pointer.mouse))
   tab = open_tab("/")
   before = piece_shown(tab)
-  drag.begin(tab)
+  begin_drag(tab, pointer, handle.spot, handle.after(1.0))
   halfway = piece_shown(tab)
-  drag.finish(tab)
+  end_drag(tab, pointer, handle.after(2.0))
   whole = piece_shown(tab)
   expect before != halfway and halfway != whole
 
   var intrusions: List<Intrusion> = [:redo]
-  for at in [grid(30.0), repeat(230.0, 59.0), tempo(150.0)] { intrusions += [:tap(at), :slide(at)] }
+  for at in [grid(30.0), repeat(on_chart(12, 1)), tempo(150.0)] {
+    intrusions += [:tap(at), :slide(at)]
+  }
+
   for label in ["C4 at step 2", "Keep step 1 silent", "Release later"] {
     intrusions.push(:enter(label))
   }
@@ -136,10 +106,10 @@ test "whatever else is pressed during a drag, it's kept whole, and is one step t
   for intrusion in intrusions {
     tab.press("ctrl+z")
     expect piece_shown(tab) == before and tab.is_disabled("Undo")
-    drag.begin(tab)
+    begin_drag(tab, pointer, handle.spot, handle.after(1.0))
     intrude(intrusion, tab)
     expect (intrusion, piece_shown(tab)) == (intrusion, halfway)
-    drag.finish(tab)
+    end_drag(tab, pointer, handle.after(2.0))
     expect (intrusion, piece_shown(tab)) == (intrusion, whole)
   }
 
@@ -149,18 +119,18 @@ test "whatever else is pressed during a drag, it's kept whole, and is one step t
 
 test "a drag leaves nothing behind if Undo or Clear comes in the middle of it" {
   set_time_limit(120s)
-  drag = any_drag(each(0..6))
+  (handle, pointer) = (each_control(), each(Pointer.finger, Pointer.mouse))
   tab = open_tab("/")
   tab.click("C4 at step 15")
   before = piece_shown(tab)
-  drag.begin(tab)
+  begin_drag(tab, pointer, handle.spot, handle.after(1.0))
   tab.press("ctrl+z")
-  drag.finish(tab)
+  end_drag(tab, pointer, handle.after(2.0))
   expect piece_shown(tab) == before
 
-  drag.begin(tab)
+  begin_drag(tab, pointer, handle.spot, handle.after(1.0))
   tab.press_in("Clear the phrase", "enter")
-  drag.finish(tab)
+  end_drag(tab, pointer, handle.after(2.0))
   (shown, settings, speed) = piece_shown(tab)
   expect shown[0] == "0 notes" and (settings, speed) == (before.1, before.2)
   tab.click("Undo")

@@ -1,4 +1,5 @@
 import test_tabs { BrowserTab, css, open_tab, wait }
+import ./dragging { end_drag, hold, on_chart }
 import ./reading { wand_settings }
 
 with test_tabs
@@ -32,11 +33,9 @@ test "an answer for a phrase that has since changed is thrown away" {
 
 test "an answer that comes during a drag is thrown away, and the drag goes on" {
   tab = start_fitting()
-  tab.point_at(css("#wand-chart"), 95.0, 131.0)
-  tab.pointer_down()
+  hold(tab, :mouse, on_chart(3, -5))
   wait(1s)
-  tab.point_at(css("#wand-chart"), 110.0, 131.0)
-  tab.pointer_up()
+  end_drag(tab, :mouse, on_chart(4, -5))
   expect wand_settings(tab) == "2 late, 4 late, 5 down"
   expect tab.has_text(css(".toast"), "the wand was left alone")
 }

@@ -1,4 +1,5 @@
 import test_tabs { BrowserTab, css, open_tab, wait }
+import ../dragging { drag, hold, inside, move_to }
 import ../pressing { link_of, own_pieces, press_keys }
 import ../reading { figures, is_pressed, steps_of }
 import ../tunes { three }
@@ -45,16 +46,9 @@ test "a right click neither draws nor erases" {
   expect link_of(tab) == three and own_pieces(tab) == []
 }
 
-fn start_dragging(tab: BrowserTab, from: Str, to: Str) {
-  tab.hover(from)
-  tab.pointer_down()
-  tab.point_at(to, 8.0, 8.0)
-}
-
 test "a quick drag draws a note on each step that isn't silent, and is undone as one" {
   tab = open_tab("/")
-  start_dragging(tab, "C6 at step 6", "D5 at step 10")
-  tab.pointer_up()
+  drag(tab, :mouse, inside("C6 at step 6"), inside("D5 at step 10"))
   expect ["C6 at step 6", "A5 at step 7", "E5 at step 9"].all(cell => is_pressed(tab, cell))
   expect note_count(tab) == "18 notes"  // D5 at step 10 was there already.
   tab.click("Undo")
@@ -71,8 +65,7 @@ test "silent steps outlast drawing, erasing, another length and a reload" {
   tab = open_tab("/")
   tab.click("Keep step 3 silent")
   for (from, to) in [("C6 at step 2", "C6 at step 9"), ("C6 at step 9", "C6 at step 2")] {
-    start_dragging(tab, from, to)
-    tab.pointer_up()
+    drag(tab, :mouse, inside(from), inside(to))
     expect silent_steps(tab) == "3 8 16"
   }
 
@@ -85,17 +78,16 @@ test "silent steps outlast drawing, erasing, another length and a reload" {
 
 test "a drag that starts on a note erases, and may be let go outside the grid" {
   tab = open_tab("/")
-  start_dragging(tab, "G4 at step 1", "Keep step 1 silent")
-  tab.pointer_up()
+  drag(tab, :mouse, inside("G4 at step 1"), inside("Keep step 1 silent"))
   tab.hover("D5 at step 3")
   expect note_count(tab) == "13 notes" and not is_pressed(tab, "Keep step 1 silent")
 }
 
 test "a touch that's interrupted leaves nothing behind, and a second finger is ignored" {
   tab = open_tab("/")
-  tab.finger_down("C6 at step 1", 8.0, 8.0)
-  tab.finger_down("C4 at step 5", 8.0, 8.0, finger: 2)
-  tab.finger_move("C6 at step 3", 8.0, 8.0)
+  hold(tab, :finger, inside("C6 at step 1"))
+  hold(tab, :second_finger, inside("C4 at step 5"))
+  move_to(tab, :finger, inside("C6 at step 3"))
   expect note_count(tab) == "18 notes"
   tab.cancel_touch()
   expect note_count(tab) == "15 notes" and tab.is_disabled("Undo")
@@ -144,7 +136,7 @@ test "the grid holds still for as long as a stroke goes on" {
       before = tab.bounding_box(css(".grid"))
       tab.pointer_down()
       expect tab.bounding_box(css(".grid")) == before
-      tab.point_at(to, 8.0, 8.0)
+      move_to(tab, :mouse, inside(to))
       expect tab.bounding_box(css(".grid")) == before and note_count(tab) != "5 notes"
       tab.pointer_up()
       tab.press("ctrl+z")

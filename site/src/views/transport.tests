@@ -1,11 +1,11 @@
 import test_tabs { css, open_tab }
+import ../dragging { begin_drag, hold, inside, lift, move_to, on_slider }
 
 with test_tabs
 
 test "the tempo goes back if its slide is interrupted" {
   tab = open_tab("/")
-  tab.finger_down("Tempo", 20.0, 8.0)
-  tab.finger_move("Tempo", 40.0, 8.0)
+  begin_drag(tab, :finger, on_slider(20.0), on_slider(40.0))
   expect tab.value("Tempo") != "130"
   tab.cancel_touch()
   expect tab.value("Tempo") == "130" and tab.is_disabled("Undo")
@@ -15,13 +15,13 @@ test "a tap, a click, a key and a slide that ends off the page are each one step
   tab = open_tab("/")
   tab.resize(1800, 800)
   var tempos: List<Text> = ["130"]
-  tab.finger_down("Tempo", 20.0, 8.0)
-  tab.finger_up()
+  hold(tab, :finger, on_slider(20.0))
+  lift(tab, :finger)
   tempos.push(tab.value("Tempo"))
   tab.click("Tempo")
   tempos.push(tab.value("Tempo"))
   tab.pointer_down()
-  for x in [20.0, -900.0] { tab.point_at("Tempo", x, 8.0) }
+  for x in [20.0, -900.0] { move_to(tab, :mouse, on_slider(x)) }
   tab.point_at(css("html"), 5.0, 5.0)
   tab.pointer_up()
   tab.press("right")
@@ -37,10 +37,10 @@ test "a tap, a click, a key and a slide that ends off the page are each one step
 
 test "the slider and the loop's length keep their values if they're changed during a stroke" {
   tab = open_tab("/")
-  tab.finger_down("C6 at step 1", 8.0, 8.0)
+  hold(tab, :finger, inside("C6 at step 1"))
   tab.press_in("Tempo", "right")
   tab.type("Loop length", "8 steps")
-  tab.finger_up()
+  lift(tab, :finger)
   expect (tab.value("Tempo"), tab.value("Loop length")) == ("130", "16")
   expect tab.count(css(".toast")) == 0
 }

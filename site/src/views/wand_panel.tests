@@ -1,5 +1,6 @@
 import random
-import test_tabs { BrowserTab, css, open_tab }
+import test_tabs { css, open_tab }
+import ../dragging { Pointer, begin_drag, drag, end_drag, first_lessons_repeat, move_to, on_chart }
 import ../reading { steps_of, wand_settings }
 import ../tunes { three }
 
@@ -27,18 +28,11 @@ test "the buttons stop at the wand's limits" {
 
 test "a dragged repeat snaps to whole steps, and the release stops short of it" {
   tab = open_tab("/")
-  chart = css("#wand-chart")
-  tab.point_at(chart, 125.0, 47.0)
-  tab.pointer_down()
-  tab.point_at(chart, 200.0, 60.0)
-  tab.point_at(chart, 152.0, 110.0)
-  tab.pointer_up()
+  begin_drag(tab, :mouse, first_lessons_repeat(), on_chart(10, 1).moved(0.0, 1.0))
+  end_drag(tab, :mouse, on_chart(7, -3).moved(-3.0, 3.0))
   expect wand_settings(tab) == "2 late, 7 late, 3 down, 8 late, 4 up, 12 late, 1 up"
 
-  tab.point_at(chart, 80.0, 71.0)
-  tab.pointer_down()
-  tab.point_at(chart, 280.0, 20.0)
-  tab.pointer_up()
+  drag(tab, :mouse, on_chart(2, 0), on_chart(15, 4).moved(5.0, -3.0))
   expect wand_settings(tab) == "6 late, 7 late, 3 down, 8 late, 4 up, 12 late, 1 up"
 
   for _ in 0..2 { tab.click("Undo") }
@@ -47,17 +41,10 @@ test "a dragged repeat snaps to whole steps, and the release stops short of it" 
 
 test "a repeat that's dragged past a corner of the chart stops at the wand's limits" {
   tab = open_tab(three)
-  chart = css("#wand-chart")
-  tab.point_at(chart, 95.0, 47.0)
-  tab.pointer_down()
-  tab.point_at(chart, 320.0, -20.0)
-  tab.pointer_up()
+  drag(tab, :mouse, on_chart(3, 2), on_chart(18, 8))
   expect wand_settings(tab) == "1 late, 16 late, 5 up"
 
-  tab.point_at(chart, 290.0, 11.0)
-  tab.pointer_down()
-  tab.point_at(chart, -20.0, 180.0)
-  tab.pointer_up()
+  drag(tab, :mouse, on_chart(16, 5), on_chart(-5, -9))
   expect wand_settings(tab) == "1 late, 2 late, 5 down"
   tab.click("Undo")
   expect wand_settings(tab) == "1 late, 16 late, 5 up"
@@ -66,40 +53,24 @@ test "a repeat that's dragged past a corner of the chart stops at the wand's lim
 test "a repeat goes back if its drag is interrupted" {
   tab = open_tab("/")
   before = wand_settings(tab)
-  tab.finger_down(css("#wand-chart"), 125.0, 47.0)
-  tab.finger_move(css("#wand-chart"), 152.0, 110.0)
+  begin_drag(tab, :finger, first_lessons_repeat(), on_chart(7, -3))
   expect wand_settings(tab) != before
   tab.cancel_touch()
   expect wand_settings(tab) == before and tab.is_disabled("Undo")
 }
 
-// Drags from a point of the chart, four steps to the right.
-fn drag_later(tab: BrowserTab, x: F64, y: F64, is_touch: Bool) {
-  chart = css("#wand-chart")
-  if is_touch {
-    tab.finger_down(chart, x, y)
-    tab.finger_move(chart, x + 60.0, y)
-    tab.finger_up()
-  } else {
-    tab.point_at(chart, x, y)
-    tab.pointer_down()
-    tab.point_at(chart, x + 60.0, y)
-    tab.pointer_up()
-  }
-}
-
 test "the middle one of three stacked repeats is dragged by its center" {
-  (width, is_touch) = each((1280, false), (390, true))
+  (width, pointer) = each((1280, Pointer.mouse), (390, Pointer.finger))
   tab = open_tab("/#1:0,8:0,8:1,8:-1/.,0,.,2,.,4,.,./major/130/every_note/any")
   tab.resize(width, 800)
-  drag_later(tab, 170.0, 71.0, is_touch)
+  drag(tab, pointer, on_chart(8, 0), on_chart(12, 0))
   expect wand_settings(tab) == "1 late, 12 late, level, 8 late, 1 up, 8 late, 1 down"
 }
 
 test "pointing at stacked repeats picks out the one that a press would grab" {
   tab = open_tab("/#1:0,8:0,8:1,8:-1/.,0,.,2,.,4,.,./major/130/every_note/any")
-  for (y, name) in [(71.0, "1"), (64.0, "2"), (78.0, "3")] {
-    tab.point_at(css("#wand-chart"), 170.0, y)
+  for (down, name) in [(0.0, "1"), (-7.0, "2"), (7.0, "3")] {
+    move_to(tab, :mouse, on_chart(8, 0).moved(0.0, down))
     expect tab.texts(css(".delay.aimed")) == [name]
   }
 }
@@ -118,7 +89,7 @@ fn link_to(delays: [(Int, Int)]) -> Text {
 // A step is 15 wide and a shift is 12 high, so each of these points is nearest to its own center.
 test "among crowded discs, a press by mouse or finger grabs the one whose center is nearest" {
   set_time_limit(120s)
-  (width, is_touch) = each((1280, false), (390, true), (800, false))
+  (width, pointer) = each((1280, Pointer.mouse), (390, Pointer.finger), (800, Pointer.mouse))
   delays = crowded[each(0..crowded.size)]
   var rng = random.new(width)
   tab = open_tab(link_to(delays))
@@ -126,7 +97,8 @@ test "among crowded discs, a press by mouse or finger grabs the one whose center
   for index, (steps, shift) in delays {
     for _ in 0..3 {
       (right, down) = (rng.below(11) - 5, rng.below(9) - 4)
-      drag_later(tab, F64(50 + 15 * steps + right), F64(71 - 12 * shift + down), is_touch)
+      (from, to) = (on_chart(steps, shift), on_chart(steps + 4, shift))
+      drag(tab, pointer, from.moved(F64(right), F64(down)), to.moved(F64(right), F64(down)))
 
       // The release stops short of the first repeat.
       first_repeat = delays[1..].map(it => it.0).min() else panic("a wand has a repeat")
