@@ -3,6 +3,7 @@ import ./keeping
 import ./rules/examples { examples }
 import ./rules/phrase { Phrase }
 import ./rules/piece { Piece }
+import ./rules/shelf { Place }
 import ./rules/timeline { Timeline, Version }
 import ./solo
 
@@ -26,7 +27,7 @@ pub live can_redo = @timeline.can_redo()
 // or was on the grid already, and then the next visit doesn't open on it.
 type Change =
   | edited(before: Frozen<Version>)
-  | reverted(before: Frozen<Version>, place: Size?)
+  | reverted(before: Frozen<Version>, place: Place?)
   | opened
   | shown
 
@@ -75,11 +76,11 @@ fn change_from(before: Frozen<Version>) -> Change {
   if before.opening == @timeline.now.opening { :edited(before) } else { :opened }
 }
 
-// The timeline at some moment, and the place that its piece then had in the Spellbook.
-pub type Checkpoint { timeline: Timeline, place: Size? }
+// The timeline at some moment, and the place that its piece then had on the shelf.
+pub type Checkpoint { timeline: Timeline, place: Place? }
 
 pub fn checkpoint() -> Checkpoint {
-  Checkpoint { timeline: @timeline, place: keeping.place_of(@timeline.now.value) }
+  Checkpoint { timeline: @timeline, place: keeping.place_on_shelf(@timeline.now.value) }
 }
 
 pub fn Checkpoint.phrase(self) -> read Phrase { @timeline.now.piece.phrase }

@@ -1,4 +1,4 @@
-// What the browser remembers: the piece to open next time, and each piece that the player has made.
+// What the browser remembers: the piece to open next time, and the shelf of the player's own.
 import clock
 import json { Json }
 import storage
@@ -6,36 +6,50 @@ import widgets/toasts
 import ./rules/examples { examples }
 import ./rules/notation
 import ./rules/piece { Piece }
-import ./rules/shelf { Entry }
+import ./rules/shelf { Entry, Place, place_of, restored, reverted, revised, row_of, without }
 import ./rules/timeline { Version }
 import ./rules/words
 
-// Each piece's id is at the same place in `ids`. An older page saved none, and then the place will
-// do.
-data Made { pieces: List<Text> = [], ids: List<Int> = [] }
-Made is Json
+// Each piece's id is at the same position in `ids`. An older page saved none, and then the position
+// will do.
+data StoredShelf { pieces: List<Text> = [], ids: List<Int> = [] }
+StoredShelf is Json
 
-fn Made.of(entries: [Entry]) -> Made {
-  Made { pieces: entries.map(entry => entry.text), ids: entries.map(entry => entry.id) }
+fn StoredShelf.of(shelf: [Entry]) -> StoredShelf {
+  StoredShelf { pieces: shelf.map(entry => entry.text), ids: shelf.map(entry => entry.id) }
 }
 
-fn Made.entries(self) -> List<Entry> {
+fn StoredShelf.shelf(self) -> List<Entry> {
   List.filled_by(@pieces.size, at => Entry { id: @ids.get(at) else at, text: @pieces[at] })
 }
 
+// Browsers already hold these under their keys, so the keys can't be renamed.
 live last = storage.slot<Text>("piece", "")
-live made = storage.slot("made", Made {})
+live stored = storage.slot("made", StoredShelf {})
 
-// A browser that has no list yet may still have a piece.
-live entries: List<Entry> = if @made.found is none and not @last.value.is_empty() {
-  Made { pieces: [@last.value] }.entries()
+// The oldest page kept only the last piece. So until a shelf is stored, that piece stands in for
+// one.
+live shelf: List<Entry> = if @stored.found is none and not @last.value.is_empty() {
+  StoredShelf { pieces: [@last.value] }.shelf()
 } else {
-  @made.value.entries()
+  @stored.value.shelf()
 }
 
-// Pieces that match are shown once.
-pub live own_pieces =
-  Set.of(@entries.map(entry => entry.text)).keys().filter_map(text => notation.parse(text))
+// Call this before either slot is written. Otherwise a last piece that stands in for the shelf
+// would be lost, and a piece that's only opened would stand in next, and be listed.
+fn ensure_shelf_is_stored() {
+  if @stored.found is none { @stored.set(StoredShelf.of(@shelf)) }
+}
+
+// The change is made to what's stored just now, which may be another tab's work.
+fn change_shelf(change: pure fn([Entry]) -> List<Entry>) {
+  ensure_shelf_is_stored()
+  @stored.change(it => it = StoredShelf.of(change(it.shelf())))
+}
+
+// The piece that each row of the Spellbook shows.
+pub live rows =
+  Set.of(@shelf.map(entry => entry.text)).keys().filter_map(text => notation.parse(text))
 
 pub fn last_piece() -> Piece? { notation.parse(@last.value) }
 
@@ -45,55 +59,45 @@ pub fn new_id() -> Int { clock.random_id(1 << 48) }
 // The id of the listed piece that's just like this one, or a new one if there's none.
 pub fn id_of(piece: Piece) -> Int {
   text = notation.write(piece)
-  @entries.first_where(entry => entry.text == text)?.id else new_id()
+  @shelf.first_where(entry => entry.text == text)?.id else new_id()
 }
 
 fn entry_for(version: Version) -> Entry {
   Entry { id: version.id, text: notation.write(version.piece) }
 }
 
-fn start_list() {
-  if @made.found is none { @made.set(Made.of(@entries)) }
-}
+pub fn place_on_shelf(version: Version) -> Place? { place_of(@shelf, entry_for(version)) }
 
-// Makes this the piece that the next visit opens on.
+// Makes this the piece that the next visit opens on. Saving an edit or a reversion does that too.
 pub fn remember(piece: Piece) {
-  start_list()
+  ensure_shelf_is_stored()
   @last.set(notation.write(piece))
 }
 
 pub fn save_edit(before: Version, after: Version) {
-  replaced = entry_for(before)
-  latest: Entry? = if is_worth_listing(after.piece) { entry_for(after) } else { none }
-  start_list()
-  @made.change(it => it = Made.of(shelf.revised(it.entries(), replaced, latest)))
-  remember(after.piece)
+  (replaced, edited) = (entry_for(before), entry_for(after))
+  listed: Entry? = if is_worth_listing(after.piece) { edited } else { none }
+  change_shelf(it => revised(it, replaced, listed))
+  @last.set(edited.text)
 }
 
-// How many entries come after this one, if it's listed.
-pub fn place_of(version: Version) -> Size? { @entries.reversed().find(entry_for(version)) }
-
-// Saves a return to an earlier version, which is listed where it was then, or not at all.
-pub fn save_reversion(before: Version, after: Version, place: Size?) {
+// Saves a return to an earlier version, which is listed in the place that it had, or not at all.
+pub fn save_reversion(before: Version, after: Version, place: Place?) {
   (replaced, original) = (entry_for(before), entry_for(after))
-  start_list()
-  @made.change(it => it = Made.of(shelf.reverted(it.entries(), replaced, original, place)))
-  remember(after.piece)
+  change_shelf(it => reverted(it, replaced, original, place))
+  @last.set(original.text)
 }
 
-// Takes a piece off the list, and offers to put it back.
+// Takes a piece's row off the shelf, and offers to put it back.
 pub action remove(piece: Piece) {
   overlap if running
 
   text = notation.write(piece)
-  at = @entries.find_where(entry => entry.text == text) else return
-  removed = @entries.filter(entry => entry.text == text)
-  older = @entries.size - at - removed.size
-  start_list()
-  @made.change(it => it = Made.of(shelf.without(it.entries(), text)))
+  row = row_of(@shelf, text) else return
+  change_shelf(it => without(it, text))
 
   if await toasts.show_with_button("Removed “{words.title(piece)}”.", "Put it back") {
-    @made.change(it => it = Made.of(shelf.restored(it.entries(), removed, older)))
+    change_shelf(it => restored(it, row.entries, row.place))
   }
 }
 

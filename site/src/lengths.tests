@@ -28,6 +28,7 @@ test "two presses of ↓ give the tune twice over, and are one step to undo" {
   expect link_of(tab) == three
 }
 
+// Chromium forgets the 1 after a second of real time, so an overloaded machine can get 12 steps.
 test "typing 16 keeps the steps that fit, and counts what's cut from before the 1" {
   set_time_limit(120s)
   tab = open_tab(ode_to_joy)

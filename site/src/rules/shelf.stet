@@ -1,17 +1,43 @@
-// The pieces that the player has worked on, with the latest first.
+// The shelf is the list of pieces that the player has worked on, with the latest first. The
+// Spellbook shows it in rows, and entries that match share a row.
 
 // `id` says which piece it is, since two may be alike. `text` is as notation.stet writes it, so a
 // piece that this version of the page can't read is still kept.
 pub data Entry { id: Int, text: Text }
 
+// Where something is on the shelf, as the number of other entries that come after it. It's counted
+// from the end because edited pieces go in at the front, and mustn't shift it.
+pub type Place = Size
+
+fn place_at(shelf: [Entry], at: Int, own: [Entry]) -> Place {
+  shelf[at..].count(entry => not own.has(entry))
+}
+
+fn inserted(shelf: [Entry], added: [Entry], place: Place) -> List<Entry> {
+  at = max(0, shelf.size - place)
+  shelf[..at] + added + shelf[at..]
+}
+
+pub fn place_of(shelf: [Entry], entry: Entry) -> Place? {
+  place_at(shelf, try shelf.find_last_where(it => it == entry), [entry])
+}
+
+pub data Row { entries: List<Entry>, place: Place }
+
+pub fn row_of(shelf: [Entry], text: Text) -> Row? {
+  at = try shelf.find_where(entry => entry.text == text)
+  entries = shelf.filter(entry => entry.text == text)
+  Row { place: place_at(shelf, at, entries), entries }
+}
+
 spec fn copies(shelf: [Entry], entry: Entry) -> Int { shelf.count(it => it == entry) }
 
 // Puts an edited piece in place of what it was. `after` is none if there's nothing left to keep.
 pub fn revised(shelf: [Entry], before: Entry, after: Entry?) -> List<Entry> {
+  claim if after is some(entry) { result.first() == entry }
+
   // An edit costs no piece but the one that was edited. If another tab has edited that one since,
   // both tabs' versions are kept.
-  claim every entry in shelf { entry == before or result.has(entry) }
-  claim if after is some(entry) { result.first() == entry }
   claim every entry: Entry {
     copies(result, entry)
       == copies(shelf, entry)
@@ -19,27 +45,25 @@ pub fn revised(shelf: [Entry], before: Entry, after: Entry?) -> List<Entry> {
         + (if after == entry { 1 } else { 0 })
   }
 
-  var entries: List<Entry> = shelf
-  if shelf.find(before) is some(own) { _ = entries.remove(own) }
-  if after is some(entry) { [entry] + entries } else { entries }
+  var rest: List<Entry> = shelf
+  if shelf.find(before) is some(own) { _ = rest.remove(own) }
+  if after is some(entry) { [entry] + rest } else { rest }
 }
 
-// Takes off an edited piece, and returns the original to just ahead of the `older` ones. That's
-// none if the original wasn't listed.
-pub fn reverted(shelf: [Entry], edited: Entry, original: Entry, older: Size?) -> List<Entry> {
+// Takes off an edited piece, and returns the original to its place, if it had one.
+pub fn reverted(shelf: [Entry], edited: Entry, original: Entry, place: Place?) -> List<Entry> {
   claim every entry: Entry {
     copies(result, entry)
       == copies(shelf, entry)
         - (if entry == edited and shelf.has(edited) { 1 } else { 0 })
-        + (if entry == original and older is not none { 1 } else { 0 })
+        + (if entry == original and place is not none { 1 } else { 0 })
   }
 
-  var entries = revised(shelf, edited, none)
-  if older is some(count) { entries.insert(max(0, entries.size - count), original) }
-  entries
+  rest = revised(shelf, edited, none)
+  if place is some(own) { inserted(rest, [original], own) } else { rest }
 }
 
-// Pieces that match share a row of the Spellbook, so they're removed together.
+// Takes off a whole row.
 pub fn without(shelf: [Entry], removed: Text) -> List<Entry> {
   claim every entry: Entry {
     result.has(entry) == (shelf.has(entry) and entry.text != removed)
@@ -48,14 +72,13 @@ pub fn without(shelf: [Entry], removed: Text) -> List<Entry> {
   shelf.filter(entry => entry.text != removed)
 }
 
-// Puts removed pieces back, ahead of the `older` pieces that came after them.
-pub fn restored(shelf: [Entry], removed: [Entry], older: Size) -> List<Entry> {
+// Puts a row's entries back in its place.
+pub fn restored(shelf: [Entry], removed: [Entry], place: Place) -> List<Entry> {
   claim every entry: Entry {
     result.has(entry) == (shelf.has(entry) or removed.has(entry))
   }
 
   claim result.size == shelf.size + removed.count(entry => not shelf.has(entry))
 
-  at = max(0, shelf.size - older)
-  shelf[..at] + removed.filter(entry => not shelf.has(entry)) + shelf[at..]
+  inserted(shelf, removed.filter(entry => not shelf.has(entry)), place)
 }

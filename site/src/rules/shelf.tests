@@ -16,3 +16,11 @@ test "an edit that's reverted gives way to the original, where that was listed" 
   expect reverted([edited] + entries("a c"), edited, original, 1) == entries("a b c")
   expect reverted([edited] + entries("a c"), edited, original, none) == entries("a c")
 }
+
+test "an entry's place counts one that only matches it, and their row's place doesn't" {
+  (own, double) = (entries("b")[0], Entry { id: 'x', text: "b" })
+  shelf = entries("a b c") + [double] + entries("d")
+  expect place_of(shelf, own) == 3 and place_of(shelf, double) == 1
+  expect row_of(shelf, "b") == Row { entries: [own, double], place: 2 }
+  expect place_of(shelf, entries("z")[0]) is none and row_of(shelf, "z") is none
+}

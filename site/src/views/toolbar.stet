@@ -58,10 +58,10 @@ view Spellbook() {
     <menus.MenuItem on.click={studio.open(conjure(Random.below(1_000_000_000)), :fresh)}>
       <Icon name={icons.sparkles}/>"Conjure a new one"
     </menus.MenuItem>
-    if not keeping.own_pieces.is_empty() {
+    if not keeping.rows.is_empty() {
       <hr/>
       <small class="own-heading">"Your pieces. Clear starts one, × removes one."</small>
-      for index, piece in keeping.own_pieces key index { <OwnPiece piece={piece}/> }
+      for index, piece in keeping.rows key index { <OwnPiece piece={piece}/> }
     }
   </menus.Menu>
 }
