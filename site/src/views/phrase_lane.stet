@@ -1,12 +1,10 @@
 // The grid on which the phrase is drawn, under a row of step numbers that mark silences.
 import icons { Icon }
-import widgets/toasts
 import ../gestures
 import ../brushes
-import ../overruling
 import ../player
 import ../rules/echoes { Flick }
-import ../rules/phrase { Note, Phrase, pitch_count }
+import ../rules/phrase { Note, pitch_count }
 import ../rules/stroke { Stroke }
 import ../rules/words
 import ../second_click
@@ -30,39 +28,18 @@ live pins = studio.phrase.pins
 // The latest stroke, which only drawing has. gestures.stet knows whether it's still going on.
 var stroke: Stroke? = none
 
-// A mouse's press that may be the second of a double click in the Spellbook. It waits for the
-// `mousedown`, which only gets here if it isn't.
-var doubtful_press: PointerEvent? = none
-
+// A pointer's press is a gesture, with any brush, so it's only kept when the pointer lets go.
 fn press_by_pointer(event: PointerEvent, cell: Note) {
-  @doubtful_press = if second_click.is_possible_by_mouse { event } else { none }
-  if @doubtful_press is none { begin_stroke(event, cell) }
-}
-
-fn begin_stroke(event: PointerEvent, cell: Note) {
   if not gestures.begin(:grid, event) { return }
   var phrase = studio.phrase
-  @stroke = press(cell, edit phrase)
+  @stroke = brushes.apply(cell, edit phrase)
   studio.preview_phrase(phrase)
 }
 
 fn press_by_key(cell: Note) {
   var phrase = studio.phrase
-  _ = press(cell, edit phrase)
+  _ = brushes.apply(cell, edit phrase)
   studio.set_phrase(phrase)
-}
-
-fn press(cell: Note, edit phrase: Phrase) -> Stroke? {
-  match brushes.brush {
-    :draw => {
-      respond_to_press(cell)
-      return Stroke.begin(edit phrase, cell)
-    }
-    :pin => overruling.toggle_pin(Flick.at(cell), edit phrase)
-    :ban => phrase.toggle_ban(cell)
-  }
-
-  none
 }
 
 fn extend_stroke(event: PointerEvent) {
@@ -80,12 +57,6 @@ fn cell_under(event: PointerEvent) -> Note {
   row = (event.y / event.height * F64(pitch_count)).floor().to_int_clamped(-1, pitch_count)
   step = (event.x / event.width * F64(steps)).floor().to_int_clamped(-1, steps)
   Note { step, pitch: pitch_count - 1 - row }
-}
-
-fn respond_to_press(cell: Note) {
-  if studio.phrase.silent_steps.has(cell.step) {
-    toasts.show("Step {cell.step + 1} is silent. Press its number to allow notes there.")
-  }
 }
 
 fn move_cursor(event: KeyEvent) {
@@ -166,10 +137,10 @@ view Cell(cell: Note) {
     aria-label={words.note(cell, studio.scale)}
     aria-description={describe(@is_banned, @is_pinned, @is_resting)}
     aria-pressed={studio.phrase.notes.has(cell)}
-    on.pointerdown={press_by_pointer(event, cell)}
-    on.mousedown={if @doubtful_press.take() is some(press) { begin_stroke(press, cell) }}
+    on.pointerdown={second_click.run_or_hold(event, press => press_by_pointer(press, cell))}
+    on.mousedown={second_click.run_held(press => press_by_pointer(press, cell))}
     on.click={
-      // A pointer's click has already been handled as a stroke, so this is only for a key's.
+      // A pointer's click has already been handled as a gesture, so this is only for a key's.
       if event.click_count > 0 { return }
       press_by_key(cell)
     }
