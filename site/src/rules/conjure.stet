@@ -1,11 +1,10 @@
 // Makes up a piece, by flicking a random wand and writing down what it sounds.
 import random { Rng }
-import ./echoes { Flick, landing }
-import ./examples { wand_of }
+import ./echoes { Flick }
 import ./phrase { Note, Phrase, pitch_count }
 import ./piece { Piece }
 import ./scale { Scale }
-import ./wand { Wand }
+import ./wand { Wand, wand_of }
 
 const steps = 16
 const flick_count = 4
@@ -45,12 +44,9 @@ fn random_wand(edit rng: Rng) -> Wand {
 
 // The notes of a flick that stays on the grid, and falls on steps that are still empty if it can.
 fn next_spell(edit rng: Rng, wand: Wand, taken: [Note]) -> List<Note> {
-  var spells = List.filled_by(steps * pitch_count, cell => {
-    wand.delays.map(
-      delay => landing(Flick { step: cell % steps, pitch: cell / steps }, delay, steps)
-    )
-  })
-
+  flicks =
+    List.filled_by(steps * pitch_count, cell => Flick { step: cell % steps, pitch: cell / steps })
+  var spells = flicks.map(flick => flick.notes(wand, steps))
   spells.retain(spell => spell.all(note => 0 <= note.pitch < pitch_count))
   rng.shuffle(edit spells)
   spells.min_by(spell => spell.sum(note => taken.count(other => other.step == note.step)))

@@ -2,8 +2,10 @@
 import ./phrase { LoopLength, Note, Phrase }
 import ./wand { Delay, Wand }
 
-// A flick makes no sound at its own step, so it may be made during a silence.
+// A flick makes no sound at its own step, so it may be made during a silence. Flicks sort as notes
+// do.
 pub data Flick { step: Int, pitch: Int }
+Flick is Ordered
 
 // Where a flick is on the grid, or beyond it.
 pub fn Flick.cell(self) -> Note { Note { step: @step, pitch: @pitch } }
@@ -20,6 +22,11 @@ pub fn landing(flick: Flick, delay: Delay, steps: LoopLength) -> Note {
   claim result.pitch == flick.pitch + delay.shift
 
   Note { step: (flick.step + delay.steps).floor_mod(steps), pitch: flick.pitch + delay.shift }
+}
+
+// The note that each delay sounds. Two delays that are a whole loop apart can sound the same one.
+pub fn Flick.notes(self, wand: Wand, steps: LoopLength) -> List<Note> {
+  wand.delays.map(delay => landing(self, delay, steps))
 }
 
 // The flick that would sound this note by this delay.

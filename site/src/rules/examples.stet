@@ -2,7 +2,7 @@
 import ./notation
 import ./phrase { Phrase }
 import ./piece { Piece }
-import ./wand { Delay, Wand }
+import ./wand { wand_of }
 
 pub data Example { key title: Text, piece: Piece }
 
@@ -61,11 +61,6 @@ pub const examples: List<Example> = [
     },
   },
 ]
-
-// Each pair is a delay's steps and its shift.
-pub fn wand_of(pairs: [(Int, Int)]) -> Wand {
-  Wand.from(pairs.map(((steps, shift)) => Delay { steps, shift })) else panic("not a wand")
-}
 
 // Each word is a step, as notation.stet writes it.
 fn tune(text: Str) -> Phrase {

@@ -1,8 +1,8 @@
 import random
 import ./conjure { conjure }
-import ./examples { wand_of }
 import ./helpers { phrase_of, with_bans, with_pins }
 import ./notation
+import ./wand { wand_of }
 
 test "given only a conjured phrase, it finds a wand as good as the one that made it" {
   conjured = conjure(each(0..12))

@@ -1,6 +1,7 @@
 import ./conjure { conjure }
-import ./examples { examples, wand_of }
+import ./examples { examples }
 import ./helpers { Sketch, phrase_of, with_bans, with_pins }
+import ./wand { wand_of }
 
 const sample = "2:0,5:-1/35,.,2,_,4,.,a,./major/130/every_note/any"
 

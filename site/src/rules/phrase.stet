@@ -13,6 +13,9 @@ pub type LoopLength = Int where 1 <= it <= max_steps
 // An echo may be shifted past either end of the drawn range, so a pitch has no limits here.
 pub data Note { step: Int, pitch: Int }
 
+// Notes sort by their fields in order, which is by step, and then from low to high.
+Note is Ordered
+
 pub type Phrase {
   pub readonly steps: LoopLength,
   pub readonly notes: Set<Note>,
@@ -171,10 +174,8 @@ pub fn Phrase.toggle_silence(edit self, step: Int) {
   if @silent_steps.has(step) { @silent_steps.swap_remove(step) } else { @silence(step) }
 }
 
-// The notes by step and then by pitch, whatever order they were drawn in.
-pub fn Phrase.notes_in_order(self) -> List<Note> {
-  @notes.keys().sorted_by(note => (note.step, note.pitch))
-}
+// The order in which the notes were drawn makes no difference to this.
+pub fn Phrase.notes_in_order(self) -> List<Note> { @notes.keys().sorted() }
 
 // A shorter loop loses its end, and a longer one is filled by repeating the phrase.
 pub fn Phrase.resized(self, steps: LoopLength) -> Phrase {

@@ -1,5 +1,5 @@
 // Which pins are awake, and why the others rest.
-import ./echoes { Flick, keeps_bans, keeps_silences, landing, reaches }
+import ./echoes { Flick, keeps_bans, keeps_silences, reaches }
 import ./phrase { Note, Phrase }
 import ./search { Aim }
 import ./wand { Wand }
@@ -37,7 +37,7 @@ pub fn why_resting(pin: Flick, wand: Wand, phrase: Phrase, aim: Aim) -> Rest? {
     }
   }
 
-  notes = wand.delays.map(delay => landing(pin, delay, phrase.steps))
+  notes = pin.notes(wand, phrase.steps)
   if notes.first_where(it => phrase.silent_steps.has(it.step)) is some(note) {
     return :silent(note)
   }
@@ -66,6 +66,6 @@ pub fn resting_pins(phrase: Phrase, wand: Wand, aim: Aim) -> List<Resting> {
     phrase.pins.has(it.pin) and why_resting(it.pin, wand, phrase, aim) == it.reason
   }
 
-  pins = phrase.pins.keys().sorted_by(pin => (pin.step, pin.pitch))
+  pins = phrase.pins.keys().sorted()
   pins.filter_map(pin => Resting { pin, reason: try why_resting(pin, wand, phrase, aim) })
 }

@@ -1,5 +1,5 @@
-import ./examples { wand_of }
 import ./helpers { phrase_of, with_bans, with_pins }
+import ./wand { wand_of }
 
 test "a pin rests for a silence before a ban, and for a ban before a stray" {
   (pin, wand) = (Flick { step: 4, pitch: 4 }, wand_of([(1, 0), (3, 2), (5, -5)]))

@@ -1,5 +1,5 @@
-import ./examples { wand_of }
 import ./helpers { notes_of, phrase_of, with_bans }
+import ./wand { wand_of }
 
 fn flick(step: Int, pitch: Int) -> Flick { Flick { step, pitch } }
 

@@ -4,7 +4,7 @@
 // flick to each of the best drafts so far, in every useful way, and keeps the best results. An
 // earlier flick that this leaves with nothing to do is dropped. The awake pins are no part of a
 // draft, which only has to complete them.
-import ./echoes { Flick, flicks_reaching, keeps_bans, keeps_silences, landing }
+import ./echoes { Flick, flicks_reaching, keeps_bans, keeps_silences }
 import ./phrase { Note, Phrase, max_steps, pitch_count }
 import ./pins { awake_pins, is_awake, keeps_to_notes }
 import ./plan { Plan }
@@ -144,7 +144,7 @@ fn in_order(pins: [Flick], added: [Flick]) -> List<Flick> {
   claim every flick: Flick { result.has(flick) == (pins.has(flick) or added.has(flick)) }
   claim result.size == pins.size + added.size
 
-  (pins + added).sorted_by(flick => (flick.step, flick.pitch))
+  (pins + added).sorted()
 }
 
 spec fn are_just_pins(plan: Plan, aim: Aim) -> Bool {
@@ -205,15 +205,14 @@ pub proof fn chosen_plan_suits(phrase: Phrase, wand: Wand, aim: Aim, limit: Flic
 
 fn Puzzle.new(pinned: Plan, aim: Aim) -> Puzzle {
   (phrase, wand) = (pinned.phrase, pinned.wand)
-  wanted = pinned.missing.keys().sorted_by(note => (note.step, note.pitch))
+  wanted = pinned.missing.keys().sorted()
   flicks = Set.of(wanted.flat_map(note => flicks_reaching(note, wand, phrase)))
   var positions = Map<Note, Int>(), candidates = List<Candidate>()
   for flick in flicks {
-    // Two delays can land on the same note, if they're a whole loop apart.
     var notes = Set<Int>()
-    for delay in wand.delays {
+    for note in flick.notes(wand, phrase.steps) {
       next_position = positions.size
-      notes.add(positions.get_or_insert(landing(flick, delay, phrase.steps), next_position))
+      notes.add(positions.get_or_insert(note, next_position))
     }
 
     candidates.push(Candidate { flick, notes: notes.keys() })

@@ -1,8 +1,8 @@
 import random
-import ./examples { wand_of }
 import ./helpers { Sketch, phrase_of, with_bans, with_pins }
 import ./notation
 import ./phrase { LoopLength, pitch_count }
+import ./wand { wand_of }
 
 // Each plan's flicks, missing notes and strays.
 fn tallies(phrase: Phrase, wand: Wand, aim: Aim) -> List<(Int, Int, Int)> {

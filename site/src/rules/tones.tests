@@ -1,5 +1,5 @@
-import ./examples { wand_of }
 import ./helpers { Sketch, phrase_of, with_bans }
+import ./wand { wand_of }
 
 test "a repeat and a release on one note are both struck, and only the release without echoes" {
   flicks = [Flick { step: 0, pitch: 1 }, Flick { step: 2, pitch: 3 }]

@@ -30,6 +30,11 @@ pub fn Wand.from(delays: [Delay]) -> Wand? {
   if is_wand(delays) { Wand { delays } } else { none }
 }
 
+// For delays that are known to make a wand. Each pair is a delay's steps and its shift.
+pub fn wand_of(pairs: [(Int, Int)]) -> Wand {
+  Wand.from(pairs.map(((steps, shift)) => Delay { steps, shift })) else panic("not a wand")
+}
+
 // How many steps after a flick its last repeat sounds.
 pub fn Wand.last_delay(self) -> Int {
   @delays.map(delay => delay.steps).max() else panic("a wand has delays")

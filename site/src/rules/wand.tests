@@ -1,5 +1,3 @@
-import ./examples { wand_of }
-
 test "a delay moves by itself" {
   wand = wand_of([(2, 0), (5, 1)])
   expect wand.nudged(1, 1, -3) == wand_of([(2, 0), (6, -2)])

@@ -1,5 +1,5 @@
 // The sentences that explain a plan. People count steps and flicks from 1.
-import ./echoes { Echo, Flick, flicks_reaching, is_walled_off, landing }
+import ./echoes { Echo, Flick, flicks_reaching, is_walled_off }
 import ./phrase { Note, Phrase }
 import ./piece { Piece }
 import ./pins { Resting }
@@ -67,7 +67,7 @@ pub fn solo(soloed: Flick, plan: Plan, scale: Scale) -> Text {
 
 // The notes of a solo that aren't played, if there are any.
 pub fn left_out(soloed: Flick, plan: Plan, scale: Scale) -> Text? {
-  notes = Set.of(plan.wand.delays.map(it => landing(soloed, it, plan.phrase.steps))).keys()
+  notes = Set.of(soloed.notes(plan.wand, plan.phrase.steps)).keys()
   parts = notes.filter(it => is_forbidden(it, plan.phrase)).map(it => {
     cause = if plan.phrase.silent_steps.has(it.step) { "silent step" } else { "banned" }
     "{note(it, scale)} ({cause})"
@@ -121,7 +121,7 @@ fn why_missing(missing: Note, plan: Plan) -> Text {
   claim result.starts_with("Your bans") == not (is_silenced or is_in_reach)
 
   extra_strays = flicks_reaching(missing, plan.wand, plan.phrase).map(extra => {
-    notes = Set.of(plan.wand.delays.map(it => landing(extra, it, plan.phrase.steps)))
+    notes = Set.of(extra.notes(plan.wand, plan.phrase.steps))
     notes.count(it => not plan.phrase.notes.has(it) and not plan.strays.has(it))
   })
 

@@ -1,6 +1,6 @@
 import ./echoes { Flick }
-import ./examples { wand_of }
 import ./helpers { phrase_of, with_bans, with_pins }
+import ./wand { wand_of }
 
 test "an echo is traced to its flick and its delay" {
   plan = Plan(phrase_of(8, []), wand_of([(1, 0), (2, -2)]), [Flick { step: 6, pitch: 4 }])

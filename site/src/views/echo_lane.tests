@@ -1,11 +1,11 @@
 import random
 import test_tabs { BoundingBox, BrowserTab, css, open_tab, role, wait }
 import ../rules/echoes { echoes_of, flicks_reaching }
-import ../rules/examples { wand_of }
 import ../rules/notation
 import ../rules/phrase { Note, Phrase }
 import ../rules/piece { Piece }
 import ../tunes { mary }
+import ../rules/wand { wand_of }
 
 with test_tabs
 
