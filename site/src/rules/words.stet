@@ -1,5 +1,6 @@
 // The sentences that explain a plan. People count steps and flicks from 1.
-import ./echoes { Echo, Flick, flicks_reaching, is_walled_off }
+import ./echoes { Echo, Flick }
+import ./misses { why_missing }
 import ./phrase { Note, Phrase }
 import ./piece { Piece }
 import ./pins { Resting }
@@ -108,30 +109,14 @@ pub fn stray(stray: Note, plan: Plan, scale: Scale) -> Text {
 pub fn ban(banned: Note, scale: Scale) -> Text { "Banned: {note(banned, scale)}" }
 
 pub fn missing(missing: Note, plan: Plan, scale: Scale) -> Text {
-  "Missing: {note(missing, scale)}. {why_missing(missing, plan)}"
-}
-
-fn why_missing(missing: Note, plan: Plan) -> Text {
-  // Another flick is suggested just when the search may add one. The silent steps are blamed
-  // just when they rule out every flick, and the bans when they rule out all that are left.
-  spec is_silenced = is_walled_off(missing, plan.wand, plan.phrase)
-  spec is_in_reach = not flicks_reaching(missing, plan.wand, plan.phrase).is_empty()
-  claim result.starts_with("It would take") == (is_in_reach and plan.flicks.size < max_flicks)
-  claim result.ends_with("silent step.") == (is_silenced and not is_in_reach)
-  claim result.starts_with("Your bans") == not (is_silenced or is_in_reach)
-
-  extra_strays = flicks_reaching(missing, plan.wand, plan.phrase).map(extra => {
-    notes = Set.of(extra.notes(plan.wand, plan.phrase.steps))
-    notes.count(it => not plan.phrase.notes.has(it) and not plan.strays.has(it))
-  })
-
-  match extra_strays.min() {
-    none if is_walled_off(missing, plan.wand, plan.phrase) =>
-      "Every flick that reaches it would also sound in a silent step."
-    none => "Your bans rule out the flicks that could reach it."
-    _ if plan.flicks.size >= max_flicks =>
-      "The search stops at {max_flicks} flicks. Try “Fit to my phrase”."
-    some(0) => "It would take one more flick."
-    some(count) => "It would take one more flick, and add {count.with_noun("stray", "strays")}."
+  cause = match why_missing(missing, plan) {
+    :silenced => "Every flick that reaches it would also sound in a silent step."
+    :banned => "Your bans rule out the flicks that could reach it."
+    :out_of_flicks => "The search stops at {max_flicks} flicks. Try “Fit to my phrase”."
+    :needs_flick(0) => "It would take one more flick."
+    :needs_flick(count) =>
+      "It would take one more flick, and add {count.with_noun("stray", "strays")}."
   }
+
+  "Missing: {note(missing, scale)}. {cause}"
 }
