@@ -18,6 +18,7 @@ fn inserted(shelf: [Entry], added: [Entry], place: Place) -> List<Entry> {
   shelf[..at] + added + shelf[at..]
 }
 
+// Two tabs that make the same edit list it twice, and then this is the older copy's place.
 pub fn place_of(shelf: [Entry], entry: Entry) -> Place? {
   place_at(shelf, try shelf.find_last_where(it => it == entry), [entry])
 }

@@ -4,8 +4,8 @@ import ../rules/echoes { echoes_of, flicks_reaching }
 import ../rules/notation
 import ../rules/phrase { Note, Phrase }
 import ../rules/piece { Piece }
-import ../tunes { mary }
 import ../rules/wand { wand_of }
+import ../tunes { mary }
 
 with test_tabs
 
