@@ -1,5 +1,6 @@
 import test_tabs { BrowserTab, css, open_tab, role, wait }
-import ./reading { figures, steps_of }
+import ./reading { figures, flicks, steps_of, strays, tally, wand_settings }
+import ./tunes { three }
 
 with test_tabs
 
@@ -14,6 +15,29 @@ test "the page opens on a phrase that four flicks cover" {
   expect figures(tab) == ["15 notes", "4 flicks", "15 of 15 covered", "0 missing, 1 stray"]
   expect tab.texts(css("#flicks .row-label")) == ["1·A4", "2·C5", "3·C4", "4·G4"]
   expect steps_of(tab, ".flick") == [5, 7, 13, 15]
+}
+
+test "the README's example runs as shown" {
+  tab = open_tab(three)
+  two_flicks: List<Text> = ["1·C4 at step 1", "2·E4 at step 3"]
+  three_flicks = two_flicks + ["3·C5 at step 6"]
+  expect wand_settings(tab) == "1 late, 3 late, 2 up"
+  expect flicks(tab) == two_flicks and steps_of(tab, ".echo", steps: 8) == [2, 4, 4, 6]
+  expect tally(tab) == "2 flicks: 0 missing, 0 strays"
+
+  tab.click("C5 at step 7")
+  expect flicks(tab) == three_flicks and strays(tab) == ["E5 at step 1"]
+  expect tally(tab) == "3 flicks: 0 missing, 1 stray"
+
+  tab.click("No strays")
+  expect flicks(tab) == two_flicks and tally(tab) == "2 flicks: 1 missing, 0 strays"
+  tab.hover(css(".miss-missing text"))
+  wait(1s)
+  expect tab.texts(role(:tooltip))
+    == ["Missing: C5 at step 7. It would take one more flick, and add 1 stray."]
+
+  tab.click("E5 at step 1")
+  expect flicks(tab) == three_flicks and tally(tab) == "3 flicks: 0 missing, 0 strays"
 }
 
 test "a flick's echoes are drawn at its delays, wrapped around the loop, and at their pitches" {
